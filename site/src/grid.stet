@@ -1,0 +1,95 @@
+// Square grids, and the cells and lines that they're made of.
+
+pub table Axis | line_noun: Str {
+  across       | "row"
+  down         | "column"
+}
+
+// Rows count from the top, and columns from the left.
+pub data Cell { row: Int, column: Int }
+
+// A row runs across, and a column runs down.
+pub data Line { axis: Axis, index: Int }
+
+pub fn Cell.line(self, axis: Axis) -> Line {
+  Line { axis, index: if axis == :across { @row } else { @column } }
+}
+
+// How far along its row or its column the cell is.
+pub fn Cell.place(self, axis: Axis) -> Int {
+  if axis == :across { @column } else { @row }
+}
+
+pub fn Cell.shares_side(self, other: Cell) -> Bool {
+  (@row - other.row).abs() + (@column - other.column).abs() == 1
+}
+
+// A name such as "B3", for the second column and the third row.
+pub fn Cell.name(self) -> Text { @line(:down).label() + @line(:across).label() }
+
+pub fn Line.cell(self, place: Int) -> Cell {
+  match @axis {
+    :across => Cell { row: @index, column: place }
+    :down => Cell { row: place, column: @index }
+  }
+}
+
+pub fn Line.label(self) -> Text {
+  match @axis {
+    :across => "{@index + 1}"
+    :down => "{Char(u8('A' + @index))}"
+  }
+}
+
+pub fn Line.name(self) -> Text { "{@axis.line_noun} {@label()}" }
+
+pub type Grid<T: Copy + Equal> { pub readonly rows: List<List<T>> }
+  claim every row in @rows { row.size == @rows.size }
+
+pub fn Grid.new<T: Copy + Equal>(size: Size, value_at: fn(Cell) -> T) -> Grid<T> {
+  Grid {
+    rows: List.filled_by(size, row => List.filled_by(size, column => value_at(Cell {
+      row,
+      column,
+    }))),
+  }
+}
+
+pub fn Grid.size(self) -> Size { @rows.size }
+
+pub fn Grid.has(self, cell: Cell) -> Bool { 0 <= cell.row < @size() and 0 <= cell.column < @size() }
+
+pub fn Grid.at(self, cell: Cell) -> read T { @rows[cell.row][cell.column] }
+
+pub fn Grid.set(edit self, cell: Cell, take value: T) { @rows[cell.row][cell.column] = value }
+
+pub fn Grid.along(self, line: Line) -> List<T> {
+  require 0 <= line.index < @size()
+  claim never panics
+  claim result.size == @size()
+  claim every place in 0..@size() { identical(result[place], @at(line.cell(place))) }
+
+  List.filled_by(@size(), place => @at(line.cell(place)))
+}
+
+// Every cell, in reading order.
+pub fn Grid.cells(self) -> List<Cell> {
+  var cells = List<Cell>()
+  for row in 0..@size() {
+    for column in 0..@size() { cells.push(Cell { row, column }) }
+  }
+
+  cells
+}
+
+// Finds a cell that shares a side with this one and holds the value.
+pub fn Grid.neighbor_with(self, cell: Cell, value: T) -> Cell? {
+  Cell { row, column } = cell
+  sides = [
+    Cell { row: row - 1, column },
+    Cell { row, column: column - 1 },
+    Cell { row, column: column + 1 },
+    Cell { row: row + 1, column },
+  ]
+  sides.first_where(side => @has(side) and @at(side) == value)
+}
