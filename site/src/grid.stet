@@ -20,10 +20,6 @@ pub fn Cell.place(self, axis: Axis) -> Int {
   if axis == :across { @column } else { @row }
 }
 
-pub fn Cell.shares_side(self, other: Cell) -> Bool {
-  (@row - other.row).abs() + (@column - other.column).abs() == 1
-}
-
 // A name such as "B3", for the second column and the third row.
 pub fn Cell.name(self) -> Text { @line(:down).label() + @line(:across).label() }
 
@@ -43,10 +39,10 @@ pub fn Line.label(self) -> Text {
 
 pub fn Line.name(self) -> Text { "{@axis.line_noun} {@label()}" }
 
-pub type Grid<T: Copy + Equal> { pub readonly rows: List<List<T>> }
+pub type Grid<T: Copy + Equal + Owned> { pub readonly rows: List<List<T>> }
   claim every row in @rows { row.size == @rows.size }
 
-pub fn Grid.new<T: Copy + Equal>(size: Size, value_at: fn(Cell) -> T) -> Grid<T> {
+pub fn Grid.new<T: Copy + Equal + Owned>(size: Size, value_at: fn(Cell) -> T) -> Grid<T> {
   Grid {
     rows: List.filled_by(size, row => List.filled_by(size, column => value_at(Cell {
       row,
@@ -55,13 +51,31 @@ pub fn Grid.new<T: Copy + Equal>(size: Size, value_at: fn(Cell) -> T) -> Grid<T>
   }
 }
 
+pub fn Grid.filled<T: Copy + Equal + Owned>(size: Size, value: T) -> Grid<T> {
+  Grid { rows: List.filled(size, List.filled(size, value)) }
+}
+
 pub fn Grid.size(self) -> Size { @rows.size }
 
 pub fn Grid.has(self, cell: Cell) -> Bool { 0 <= cell.row < @size() and 0 <= cell.column < @size() }
 
 pub fn Grid.at(self, cell: Cell) -> read T { @rows[cell.row][cell.column] }
 
-pub fn Grid.set(edit self, cell: Cell, take value: T) { @rows[cell.row][cell.column] = value }
+pub fn Grid.set(edit self, cell: Cell, value: T) {
+  from value
+  require @has(cell)
+  claim @size() == old @size() and identical(@at(cell), value)
+  claim every other: Cell {
+    if @has(other) and other != cell { identical(@at(other), (old self).at(other)) }
+  }
+
+  claim every counted: T {
+    @exact_count(counted) + Int(old @at(cell) == counted)
+      == (old self).exact_count(counted) + Int(value == counted)
+  }
+
+  @rows[cell.row][cell.column] = value
+}
 
 pub fn Grid.along(self, line: Line) -> List<T> {
   require 0 <= line.index < @size()
@@ -72,11 +86,32 @@ pub fn Grid.along(self, line: Line) -> List<T> {
   List.filled_by(@size(), place => @at(line.cell(place)))
 }
 
+pub fn Grid.count(self, value: T) -> Int {
+  claim result == @exact_count(value)
+
+  @rows.sum(row => row.count(other => other == value))
+}
+
+// Claims count with this, since it can't overflow.
+pub spec fn Grid.exact_count(self, value: T) -> Int {
+  @rows.sum(row => row.count(other => other == value))
+}
+
 // Every cell, in reading order.
 pub fn Grid.cells(self) -> List<Cell> {
+  claim every cell: Cell { result.has(cell) == @has(cell) }
+
   var cells = List<Cell>()
   for row in 0..@size() {
-    for column in 0..@size() { cells.push(Cell { row, column }) }
+    invariant every cell: Cell { cells.has(cell) == (@has(cell) and cell.row < row) }
+
+    for column in 0..@size() {
+      invariant every cell: Cell {
+        cells.has(cell) == (@has(cell) and (cell.row, cell.column) < (row, column))
+      }
+
+      cells.push(Cell { row, column })
+    }
   }
 
   cells

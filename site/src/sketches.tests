@@ -1,4 +1,5 @@
 // Helpers that let tests draw a table as text.
+import ./clues { Clues }
 import ./grid { Cell, Grid }
 import ./physics { Layout }
 
@@ -13,4 +14,11 @@ pub fn layout(sketch: Str) -> Layout {
     'S' => :south
     else => :blank
   })
+}
+
+// Reads a layout that has an "o" for each compass.
+pub fn clues_of(sketch: Str) -> Clues {
+  rows = sketch.words().list()
+  hidden = layout(sketch)
+  Clues(hidden, hidden.cells().filter(at => rows[at.row][at.column] == 'o'))
 }

@@ -1,0 +1,68 @@
+// The marks on a table partway through a game. No position can break the rules about where poles
+// may stand, since `Position.set` is the only way to change one.
+import ./clues { Clues }
+import ./grid { Cell, Grid, Line }
+import ./physics { Layout, Piece, reading }
+
+// `layout` has the poles that are marked, and is blank everywhere else.
+pub type Position { pub readonly clues: Clues, pub readonly layout: Layout, blanks: Grid<Bool> }
+  claim @clues.allows(@layout) and @blanks.size() == @layout.size()
+  claim @layout.exact_count(:north) <= @clues.pairs and @layout.exact_count(:south) <= @clues.pairs
+
+pub type Refusal = compass | beside(Cell) | none_left
+
+pub fn Position.new(clues: Clues) -> Position {
+  claim result.clues == clues
+  claim every cell: Cell {
+    if result.layout.has(cell) { result.is_open(cell) != clues.has_compass(cell) }
+  }
+
+  size = clues.size()
+  Position { clues, layout: Grid.filled(size, Piece.blank), blanks: Grid.filled(size, false) }
+}
+
+// Returns none for a cell that's still open. A compass's cell counts as a blank.
+pub fn Position.mark(self, cell: Cell) -> Piece? {
+  piece = @layout.at(cell)
+  if piece != :blank or @blanks.at(cell) or @clues.has_compass(cell) { piece } else { none }
+}
+
+pub fn Position.is_open(self, cell: Cell) -> Bool { @mark(cell) is none }
+
+pub fn Position.left(self, pole: Piece) -> Int { @clues.pairs - @layout.count(pole) }
+
+pub fn Position.refusal(self, cell: Cell, piece: Piece) -> Refusal? {
+  if @clues.has_compass(cell) { return :compass }
+  if piece == :blank or piece == @layout.at(cell) { return none }
+  if @layout.neighbor_with(cell, piece) is some(other) { return :beside(other) }
+  if @left(piece) == 0 { :none_left } else { none }
+}
+
+// Marks a cell, or opens it again if the mark is none.
+pub fn Position.set(edit self, cell: Cell, mark: Piece?) {
+  require @layout.has(cell)
+  claim @clues == old @clues
+  claim if fails { identical(self, old self) } else { @mark(cell) == mark }
+  claim every other: Cell {
+    if @layout.has(other) and other != cell { @mark(other) == (old self).mark(other) }
+  }
+
+  piece = mark else :blank
+  if @refusal(cell, piece) is some(refusal) { fail refusal }
+  @layout.set(cell, piece)
+  @blanks.set(cell, mark == :blank)
+}
+
+// Whether the marked poles alone would turn this cell's needle the way that it points.
+pub fn Position.explains(self, cell: Cell) -> Bool {
+  @clues.needles.at(cell) == reading(@layout, cell)
+}
+
+// Blanks are only an aid, so they needn't be marked.
+pub fn Position.is_solved(self) -> Bool {
+  claim result == @clues.is_solved_by(@layout)
+
+  @left(:north) == 0
+    and @left(:south) == 0
+    and @layout.cells().all(cell => not @clues.has_compass(cell) or @explains(cell))
+}

@@ -1,0 +1,39 @@
+import ./sketches { cell, clues_of }
+
+const sketch = "No.S .o.. ..o. S..N"
+
+test "like poles can't share a side, though they can share a corner" {
+  var position = Position(clues_of(sketch))
+  position.set(cell("C1"), :north)
+  expect position.set(cell("C2"), :north) fails Refusal.beside(Cell { row: 0, column: 2 })
+  position.set(cell("C2"), :south)
+  position.set(cell("D2"), :north)
+}
+
+test "poles run out, and come back when they're taken off" {
+  var position = Position(clues_of(sketch))
+  position.set(cell("A1"), :south)
+  position.set(cell("A3"), :south)
+  position.set(cell("A3"), :south)
+  expect position.set(cell("D4"), :south) fails Refusal.none_left
+  position.set(cell("A3"), :north)
+  expect (position.left(:north), position.left(:south)) == (1, 1)
+}
+
+test "a compass can't be marked" {
+  var position = Position(clues_of(sketch))
+  expect position.set(cell("B1"), each(Piece.blank, Piece.north)) fails Refusal.compass
+}
+
+test "a table is solved by its poles, with no blanks marked" {
+  var position = Position(clues_of(sketch))
+  position.set(cell("A1"), :north)
+  position.set(cell("D1"), :south)
+  expect position.explains(cell("B1")) and not position.is_solved()
+  position.set(cell("A4"), :south)
+  position.set(cell("D3"), :north)
+  expect not position.explains(cell("C3")) and not position.is_solved()
+  position.set(cell("D3"), none)
+  position.set(cell("D4"), :north)
+  expect position.is_solved()
+}
