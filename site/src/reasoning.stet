@@ -1,0 +1,130 @@
+// Works out which cells are forced, in steps that a person could follow. It never sees the answer,
+// and never guesses.
+import ./grid { Axis, Cell, Line }
+import ./physics { Piece }
+import ./position { Position, Refusal }
+import ./survey { Demand, Survey, count }
+
+// The kinds of argument, from the easiest to the hardest.
+pub type Skill = one_needle | whole_line | counting
+
+// The poles that a counting argument is about.
+pub type Stock = norths | souths | both
+
+pub fn Stock.used_by(self, way: [Piece]) -> Int {
+  match self {
+    :norths => count(way, :north)
+    :souths => count(way, :south)
+    :both => count(way, :north) + count(way, :south)
+  }
+}
+
+// Why a piece can't be in a cell.
+pub type Objection =
+  | refused(Refusal)
+  // These needles, in the cell's row or column, couldn't all point as they do.
+  | conflict(Axis, List<Demand>)
+  // The rows, or the columns, would need more poles between them than there are.
+  | shortage(Axis, Stock)
+
+pub fn Objection.skill(self) -> Skill {
+  match self {
+    :refused(_) => :one_needle
+    :conflict(_, demands) => if demands.size == 1 { :one_needle } else { :whole_line }
+    :shortage(_, _) => :counting
+  }
+}
+
+// A cell has to hold a piece, since there's an objection to each of the other two.
+pub data Deduction { cell: Cell, piece: Piece, objections: List<(Piece, Objection)> }
+
+pub type Reasoner { position: Position, rows: List<Survey>, columns: List<Survey> }
+
+pub fn Reasoner.new(position: Position) -> Reasoner {
+  Reasoner { position, rows: survey_all(position, :across), columns: survey_all(position, :down) }
+}
+
+fn survey_all(position: Position, axis: Axis) -> List<Survey> {
+  List.filled_by(position.clues.size(), index => Survey(position, Line { axis, index }))
+}
+
+fn Reasoner.surveys(self, axis: Axis) -> [Survey] {
+  if axis == :across { @rows } else { @columns }
+}
+
+// Every open cell that one step of this skill, or of an easier one, can settle.
+pub fn Reasoner.deductions(self, skill: Skill) -> List<Deduction> {
+  var found = List<Deduction>()
+  for cell in @position.layout.cells() {
+    if @position.is_open(cell) and @deduce(cell, skill) is some(deduction) { found.push(deduction) }
+  }
+
+  found
+}
+
+fn Reasoner.deduce(self, cell: Cell, skill: Skill) -> Deduction? {
+  to_blank = @objection(cell, :blank, skill)
+  to_north = @objection(cell, :north, skill)
+  to_south = @objection(cell, :south, skill)
+  match (to_blank, to_north, to_south) {
+    (none, some(a), some(b)) => Deduction {
+      cell,
+      piece: :blank,
+      objections: [(:north, a), (:south, b)],
+    }
+    (some(a), none, some(b)) => Deduction {
+      cell,
+      piece: :north,
+      objections: [(:blank, a), (:south, b)],
+    }
+    (some(a), some(b), none) => Deduction {
+      cell,
+      piece: :south,
+      objections: [(:blank, a), (:north, b)],
+    }
+    else => none
+  }
+}
+
+// Gives the easiest objection that there is.
+fn Reasoner.objection(self, cell: Cell, piece: Piece, skill: Skill) -> Objection? {
+  if @position.refusal(cell, piece) is some(refusal) { return :refused(refusal) }
+  if @smallest_conflict(cell, piece) is some(conflict) {
+    return if Int(conflict.skill()) <= Int(skill) { conflict } else { none }
+  }
+
+  if skill != :counting { return none }
+  for stock in Stock.all {
+    for axis in Axis.all {
+      if @runs_short(cell, piece, axis, stock) { return :shortage(axis, stock) }
+    }
+  }
+
+  none
+}
+
+fn Reasoner.smallest_conflict(self, cell: Cell, piece: Piece) -> Objection? {
+  in_row = @rows[cell.row].conflict(cell.column, piece)
+  in_column = @columns[cell.column].conflict(cell.row, piece)
+  match (in_row, in_column) {
+    (some(across), some(down)) if down.size < across.size => :conflict(:down, down)
+    (some(across), _) => :conflict(:across, across)
+    (none, some(down)) => :conflict(:down, down)
+    (none, none) => none
+  }
+}
+
+fn Reasoner.runs_short(self, cell: Cell, piece: Piece, axis: Axis, stock: Stock) -> Bool {
+  (surveys, index) = (@surveys(axis), cell.line(axis).index)
+  needs = @needs(axis, stock)
+  supply = if stock == :both { 2 * @position.clues.pairs } else { @position.clues.pairs }
+  to_spare = supply - (needs.sum() - needs[index])
+  not surveys[index].fits.any(
+    way => way[cell.place(axis)] == piece and stock.used_by(way) <= to_spare
+  )
+}
+
+// The fewest poles that each row, or each column, could be finished with, counting those marked.
+pub fn Reasoner.needs(self, axis: Axis, stock: Stock) -> List<Int> {
+  @surveys(axis).map(survey => survey.fits.map(way => stock.used_by(way)).min() else 0)
+}
