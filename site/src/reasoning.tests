@@ -1,3 +1,6 @@
+import ./brute_force { solutions }
+import ./clues { Clues }
+import ./generator { Recipe, generate }
 import ./sketches { cell, clues_of }
 
 fn objection_to(sketch: Str, name: Str, piece: Piece, skill: Skill) -> Objection? {
@@ -31,4 +34,21 @@ test "when two rows need the only two poles, a row with no needles is blank" {
 
 test "rows that could each use either pole still use up both" {
   expect objection_to("No. .oS ...", "A3", :north, :counting) == :shortage(:across, :both)
+}
+
+test "even where clues have many solutions, none of them has a piece that was objected to" {
+  hidden =
+    generate(Recipe { size: 4, pairs: 2, skill: :counting, fewest_compasses: 6 }, each(0..40))
+  compasses = hidden.solution.cells().filter(at => hidden.clues.has_compass(at))
+  fewer = Clues(hidden.solution, compasses[2..])
+  possible = solutions(fewer)
+  expect possible.has(hidden.solution)
+
+  reasoner = Reasoner(Position(fewer))
+  for at in hidden.solution.cells() {
+    for piece in Piece.all {
+      if fewer.has_compass(at) or reasoner.objection(at, piece, :counting) is none { continue }
+      expect possible.all(layout => layout.at(at) != piece)
+    }
+  }
 }
