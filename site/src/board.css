@@ -1,0 +1,37 @@
+.paper {
+  --margin: clamp(1.1rem, 3.2vw, 1.9rem);
+  display: grid;
+  grid-template: var(--margin) auto / var(--margin) minmax(0, 1fr);
+  padding: 0 var(--margin) var(--margin) 0;
+  border-radius: 6px;
+  background: radial-gradient(circle at 35% 25%, #faf3e0, #ecdfc0);
+  box-shadow: 0 2px 0 #b9a982, 0 4px 0 #8d7f5f, 0 22px 44px rgb(0 0 0 / 45%);
+  color: var(--ink);
+  user-select: none;
+  -webkit-user-select: none;
+}
+
+.labels { display: flex; align-items: center; justify-content: space-around; color: #6f6144; font: 600 0.85rem var(--font-heading) }
+.labels-down { grid-area: 1 / 2 }
+.labels-across { grid-area: 2 / 1; flex-direction: column }
+
+.cells {
+  position: relative;
+  container-type: inline-size;
+  display: grid;
+  grid-area: 2 / 2;
+  grid-template-columns: repeat(var(--size), minmax(0, 1fr));
+  outline: 2px solid #8b7b58;
+}
+
+.cell {
+  position: relative;
+  display: block;
+  aspect-ratio: 1;
+  min-height: 0;
+  padding: 4%;
+  border-radius: 0;
+  box-shadow: inset 0 0 0 0.5px #b9aa86;
+  touch-action: manipulation;
+  transition: background-color 0.15s;
+}
