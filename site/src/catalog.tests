@@ -1,4 +1,5 @@
 import ./brute_force { solutions }
+import ./sketches { layout }
 
 expect PuzzleId.parse("tricky-12") == PuzzleId { level: :tricky, number: 12 }
 expect PuzzleId.parse(each("", "tricky", "tricky-0", "tricky-1000", "tricky--1", "hard-1")) is none
@@ -13,9 +14,17 @@ test "trying every layout finds a puzzle's solution, and no other" {
 
 test "each level has the size and the poles of its recipe" {
   set_time_limit(120s)
-  for level in Level.all {
+  for level in Level.all[1..] {
     hidden = PuzzleId { level, number: 1 }.puzzle().solution
-    expect hidden.size() == 4 + Int(level)
-    expect hidden.count(:north) == 2 + Int(level) and hidden.count(:south) == 2 + Int(level)
+    expect hidden.size() == 3 + Int(level)
+    expect hidden.count(:north) == 1 + Int(level) and hidden.count(:south) == 1 + Int(level)
+  }
+}
+
+test "a lesson's only solution is the one that was sketched" {
+  for index, lesson in course {
+    puzzle = PuzzleId { level: :lesson, number: index + 1 }.puzzle()
+    expect puzzle.solution == layout(lesson.sketch)
+    expect solutions(puzzle.clues) == [puzzle.solution]
   }
 }
