@@ -7,6 +7,9 @@
   --ink: #27231b;
   --cream: #f5ecd5;
   --brass: #e2bb68;
+  --north: #c63d2f;
+  --south: #2563ad;
+  --agrees: #2c7a43;
   --felt: #132e2a;
 }
 
@@ -24,10 +27,27 @@ body {
   padding: 0 1rem 1.5rem;
   background: none;
   color: inherit;
+  --accent: rgb(255 255 255 / 10%);
 }
 
 .masthead { display: flex; flex-wrap: wrap; align-items: center; gap: 0.25rem 1rem; padding: 1.1rem 0 }
 .masthead h1 { flex: 1; color: var(--cream); font-size: clamp(1.35rem, 3vw, 1.9rem); white-space: nowrap }
 .masthead em { color: var(--brass); font-weight: 400 }
 
-main { display: grid; grid-template-columns: minmax(0, 1fr) 26rem; gap: 0.75rem 2rem; align-items: start }
+main {
+  display: grid;
+  grid-template: "tabletop brief" auto "tabletop desk" 1fr / minmax(0, 1fr) 26rem;
+  gap: 0.9rem 2rem;
+  align-items: start;
+}
+
+.tabletop { grid-area: tabletop }
+.brief { grid-area: brief; display: grid; gap: 0.4rem }
+.desk { grid-area: desk; display: grid; gap: 0.7rem }
+.goal { color: #d3dfd3; font-size: 0.95rem; line-height: 1.45 }
+.goal b { color: var(--brass) }
+
+@media (max-width: 56rem) {
+  .page { max-width: 36rem; padding-inline: 0.6rem }
+  main { grid-template: "brief" "tabletop" "desk" / minmax(0, 1fr) }
+}

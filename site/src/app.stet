@@ -1,14 +1,30 @@
+import widgets/toasts { ToastList }
 import ./board { Board }
-import ./catalog { PuzzleId }
 import ./compass { Brass }
-import ./position { Position }
-
-var shown = Position(PuzzleId { level: :gentle, number: 1 }.puzzle().clues)
+import ./game
+import ./tray { Tray }
 
 view Page() {
   <div class="page dark">
     <header class="masthead"><h1>"Needles " <em>"and"</em> " Hidden Poles"</h1></header>
-    <main><Board position={@shown}/></main>
+    <main>
+      <div class="brief"><Brief/></div>
+      <div class="tabletop"><Board/></div>
+      <div class="desk"><Tray/></div>
+    </main>
     <Brass/>
+    <ToastList/>
   </div>
+}
+
+view Brief() {
+  if game.id.lesson() is some(lesson) {
+    <p class="goal"><b>"{lesson.title}. "</b>{lesson.advice}</p>
+  } else {
+    pairs = game.puzzle.clues.pairs
+    <p class="goal">
+      <b>"Find {pairs} north and {pairs} south poles. "</b>
+      "North pushes and south pulls, along rows and columns. Like poles never share a side."
+    </p>
+  }
 }

@@ -35,3 +35,7 @@
   touch-action: manipulation;
   transition: background-color 0.15s;
 }
+
+@media (hover: hover) {
+  .cell:hover { background-color: rgb(140 105 40 / 14%) }
+}

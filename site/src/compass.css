@@ -7,6 +7,10 @@
 .tail { fill: #c2c2ba }
 .balanced { fill: #6c47a3 }
 .balanced .ring { fill: none; stroke: #6c47a3; stroke-width: 4.5 }
+.agrees .dial { fill: #e6f4dd }
+.seal circle { fill: var(--agrees); stroke: #fffcf2; stroke-width: 1.5 }
+.seal path { fill: none; stroke: white; stroke-width: 2.5; stroke-linecap: round; stroke-linejoin: round }
+.pip { fill: #ea7413; stroke: #fffcf2; stroke-width: 1.5; stroke-linejoin: round }
 
 @media (prefers-reduced-motion: no-preference) {
   .swing { animation: settle var(--settle-time, 1.2s) ease-in-out }

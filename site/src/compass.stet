@@ -1,8 +1,9 @@
 // The drawing of a compass.
 import ./physics { Needle }
 
-pub view Compass(needle: Needle) {
-  <svg class="compass" viewBox="-50 -50 100 100" aria-hidden="true">
+// `marked` is what the needle would show if there were only the poles that the player has marked.
+pub view Compass(needle: Needle, marked: Needle? = none) {
+  <svg class="compass" class.agrees={marked == needle} viewBox="-50 -50 100 100" aria-hidden="true">
     <circle class="shadow" cy="3" r="43"/>
     <circle r="42" fill="url(#brass)"/>
     <circle class="dial" r="36"/>
@@ -20,6 +21,13 @@ pub view Compass(needle: Needle) {
         </g>
       </g>
       <circle r="4" fill="url(#brass)"/>
+    }
+    if marked == needle {
+      <g class="seal" transform="translate(33 -33)">
+        <circle r="10"/><path d="M-4.5 0L-1 3.5L4.5-3.5"/>
+      </g>
+    } else if marked is some(other) and not other.is_balanced() {
+      <path class="pip" d="M0-51L9-37H-9Z" transform="rotate({bearing(other)})"/>
     }
   </svg>
 }

@@ -1,5 +1,6 @@
 // The words that the page uses for pieces, needles and forces.
-import ./physics { Needle, Sign }
+import ./physics { Needle, Piece, Sign }
+import ./position { Refusal }
 
 pub fn describe_needle(needle: Needle) -> Str { direction(needle.across, needle.down) }
 
@@ -14,3 +15,18 @@ table direction(across: Sign, down: Sign) -> Str {
   -1 | _  => "points down and left"
   _  | _  => "points down and right"
 }
+
+pub fn noun(piece: Piece) -> Text {
+  if piece == :blank { "blank" } else { "{piece.name} pole" }
+}
+
+pub fn describe_refusal(refusal: Refusal, piece: Piece) -> Text {
+  match refusal {
+    :compass => "There's never a pole under a compass."
+    :beside(other) =>
+      "Like poles never share a side, and there's a {noun(piece)} at {other.name()}."
+    :none_left => "You've placed every {noun(piece)}. Take one back first."
+  }
+}
+
+pub fn capitalized(words: Str) -> Text { words[..1].upper_ascii() + words[1..] }

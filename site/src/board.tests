@@ -1,0 +1,55 @@
+import test_tabs { css }
+import ./player { drawn, label, open_puzzle, place }
+
+with test_tabs
+
+test "each needle is drawn the way that it points, and a balanced one is a ring" {
+  tab = open_puzzle("lesson-4")
+  expect tab.attribute(css("#cell-A1 .needle"), "transform") == "rotate(-90)"
+  expect tab.attribute(css("#cell-A4 .needle"), "transform") == "rotate(90)"
+  expect tab.count(css("#cell-C1 .needle")) == 0 and tab.count(css("#cell-C1 .balanced")) == 1
+  tab.visit("/?puzzle=lesson-2")
+  expect tab.attribute(css("#cell-C1 .needle"), "transform") == "rotate(135)"
+  expect label(tab, "C1") == "C1, needle points down and right"
+}
+
+test "a click places the chosen piece, replaces another, or takes the same one back" {
+  tab = open_puzzle("lesson-4")
+  place(tab, "north", "B1 A2")
+  place(tab, "south", "A2 C3")
+  place(tab, "blank", "D1 D2 D1")
+  expect drawn(tab) == "oNo. S..x ..S. o.o."
+  expect tab.texts(css(".tool small")) == ["1 left", "0 left", "no pole"]
+  expect label(tab, "A2") == "A2, south pole" and label(tab, "D1") == "D1, open"
+}
+
+test "a pole is refused beside its like, or when there are none left" {
+  tab = open_puzzle("lesson-4")
+  place(tab, "north", "B1 B2")
+  expect tab.is_visible("Like poles never share a side, and there's a north pole at B1.")
+  place(tab, "north", "C2 A3")
+  expect tab.is_visible("You've placed every north pole. Take one back first.")
+  expect drawn(tab) == "oNo. ..N. .... o.o."
+}
+
+test "a compass shows where the marked poles would turn it, and whether that agrees" {
+  tab = open_puzzle("lesson-2")
+  expect tab.count(css(".cell .pip")) == 0
+  place(tab, "north", "B1")
+  expect label(tab, "A1") == "A1, needle points left, and your poles agree"
+  expect tab.count(css(".cell .agrees")) == 1 and tab.count(css("#cell-A1 .agrees")) == 1
+  expect tab.attribute(css("#cell-C1 .pip"), "transform") == "rotate(90)"
+}
+
+test "moves can be undone and redone, Clear is one of them, and a refusal isn't" {
+  tab = open_puzzle("lesson-4")
+  expect tab.is_disabled("Undo") and tab.is_disabled("Redo") and tab.is_disabled("Clear")
+  place(tab, "north", "B1 D1 D2")
+  tab.click("Clear")
+  expect drawn(tab) == "o.o. .... .... o.o."
+  tab.click("Undo")
+  tab.click("Undo")
+  expect drawn(tab) == "oNo. .... .... o.o."
+  tab.click("Redo")
+  expect drawn(tab) == "oNoN .... .... o.o."
+}

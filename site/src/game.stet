@@ -1,0 +1,57 @@
+// The game that's being played, and the moves that a player can make in it.
+import router
+import extra/undo { History }
+import widgets/toasts
+import ./catalog { PuzzleId }
+import ./grid { Cell }
+import ./physics { Piece }
+import ./position { Position }
+import ./wording { describe_refusal }
+
+pub var id = PuzzleId.parse(router.query("puzzle") else "")
+  else PuzzleId { level: :lesson, number: 1 }
+
+pub live puzzle = @id.puzzle()
+pub var position = Position(@puzzle.clues)
+pub live is_solved = @position.is_solved()
+
+// What a click on a cell puts there.
+pub var tool = Piece.north
+
+var history = History<Position>.new()
+pub live can_undo = @history.can_undo()
+pub live can_redo = @history.can_redo()
+pub live has_marks = @position != Position(@puzzle.clues)
+
+pub fn pick_up(piece: Piece) { @tool = piece }
+
+// Marks a cell, or clears it if it has that mark already.
+pub fn toggle(cell: Cell, piece: Piece) {
+  mark([cell], if @position.mark(cell) == piece { none } else { piece })
+}
+
+// Marks some cells as one move, or else tells the player why the rules forbid it.
+pub fn mark(cells: [Cell], piece: Piece?) {
+  if @is_solved { return }
+  var next = copy @position
+  for cell in cells {
+    next.set(cell, piece) catch refusal {
+      toasts.show(describe_refusal(refusal, piece else :blank))
+      return
+    }
+  }
+
+  move_to(next)
+}
+
+pub fn start_over() { move_to(Position(@puzzle.clues)) }
+
+pub fn undo_move() { @history.undo(edit @position) }
+
+pub fn redo_move() { @history.redo(edit @position) }
+
+fn move_to(next: Position) {
+  if next == @position { return }
+  @history.record(@position)
+  @position = next
+}

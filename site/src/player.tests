@@ -1,0 +1,31 @@
+// Steps that the page tests share.
+import test_tabs { BrowserTab, css, open_tab }
+
+pub fn open_puzzle(slug: Str) -> BrowserTab { open_tab("/?puzzle={slug}") }
+
+// Picks up a piece, and clicks cells such as "A1 B2".
+pub fn place(tab: BrowserTab, piece: Str, cells: Str) {
+  tab.click(css(".tool-{piece}"))
+  for cell in cells.words() { tab.click(css("#cell-{cell}")) }
+}
+
+pub fn label(tab: BrowserTab, cell: Str) -> Text? {
+  tab.attribute(css("#cell-{cell}"), "aria-label")
+}
+
+// What's drawn on the board, as a word for each row, with "x" for a blank and "o" for a compass.
+pub fn drawn(tab: BrowserTab) -> Text {
+  columns = tab.texts(css(".labels-down span"))
+  rows = tab.texts(css(".labels-across span"))
+  rows.map(row => columns.map(column => symbol(tab, column + row)).join("")).join(" ")
+}
+
+fn symbol(tab: BrowserTab, cell: Str) -> Text {
+  for (class, letter) in [
+    ("compass", "o"), ("token-north", "N"), ("token-south", "S"), ("token-blank", "x"),
+  ] {
+    if tab.count(css("#cell-{cell} > .{class}")) == 1 { return letter }
+  }
+
+  "."
+}

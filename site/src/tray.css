@@ -1,0 +1,20 @@
+.tray { display: grid; grid-template-columns: repeat(3, minmax(0, 1fr)); gap: 0.5rem }
+
+.tool {
+  display: flex;
+  align-items: center;
+  gap: 0.25rem;
+  padding: 0.45rem 0.3rem;
+  border-radius: 12px;
+  background: rgb(0 0 0 / 24%);
+  color: var(--cream);
+  line-height: 1.25;
+  white-space: nowrap;
+  transition: background-color 0.15s, color 0.15s;
+}
+
+.tool:hover { background: rgb(255 255 255 / 10%) }
+.tool[aria-pressed="true"] { background: var(--cream); color: var(--ink); box-shadow: 0 0 0 2px var(--brass) }
+.tool small { display: block; color: inherit; opacity: 0.8 }
+.sample { flex: 0 0 44% }
+.actions { display: flex; flex-wrap: wrap; gap: 0.1rem }

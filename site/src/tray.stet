@@ -1,0 +1,39 @@
+// The pieces that a player can pick up, and the buttons that take moves back.
+import icons { Icon }
+import ./game
+import ./physics { Piece }
+import ./token { Token }
+import ./wording { capitalized }
+
+pub view Tray() {
+  <div class="tray" role="group" aria-label="What to place">
+    for piece in [Piece.north, Piece.south, Piece.blank] { <Tool piece={piece}/> }
+  </div>
+  <div class="actions">
+    <button class="ghost" disabled={not game.can_undo} on.click={game.undo_move()}>
+      <Icon name={icons.undo_2}/>"Undo"
+    </button>
+    <button class="ghost" disabled={not game.can_redo} on.click={game.redo_move()}>
+      <Icon name={icons.redo_2}/>"Redo"
+    </button>
+    <button class="ghost" disabled={not game.has_marks} on.click={game.start_over()}>
+      <Icon name={icons.eraser}/>"Clear"
+    </button>
+  </div>
+}
+
+view Tool(piece: Piece) {
+  <button
+    class="plain tool tool-{piece.name}"
+    aria-pressed={game.tool == piece}
+    on.click={game.pick_up(piece)}
+  >
+    <span class="sample"><Token piece={piece}/></span>
+    <span>
+      <b>{capitalized(piece.name)}</b>
+      <small>
+        if piece == :blank { "no pole" } else { "{game.position.left(piece)} left" }
+      </small>
+    </span>
+  </button>
+}
