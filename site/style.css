@@ -47,6 +47,21 @@ main {
 .goal { color: #d3dfd3; font-size: 0.95rem; line-height: 1.45 }
 .goal b { color: var(--brass) }
 
+/* A slip of paper beside the board. */
+.note {
+  display: grid;
+  gap: 0.5rem;
+  padding: 0.85rem 1rem 1rem;
+  border-radius: 6px;
+  background: var(--cream);
+  box-shadow: 0 8px 20px rgb(0 0 0 / 30%);
+  color: var(--ink);
+  font-size: 0.92rem;
+  line-height: 1.4;
+}
+
+.note h3 { font: 700 1.25rem/1.2 var(--font-heading) }
+
 @media (max-width: 56rem) {
   .page { max-width: 36rem; padding-inline: 0.6rem }
   main { grid-template: "brief" "tabletop" "desk" / minmax(0, 1fr) }

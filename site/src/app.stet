@@ -2,6 +2,7 @@ import widgets/toasts { ToastList }
 import ./board { Board }
 import ./compass { Brass }
 import ./game
+import ./inspector { Inspector }
 import ./tray { Tray }
 
 view Page() {
@@ -10,7 +11,7 @@ view Page() {
     <main>
       <div class="brief"><Brief/></div>
       <div class="tabletop"><Board/></div>
-      <div class="desk"><Tray/></div>
+      <div class="desk"><Tray/><Inspector/></div>
     </main>
     <Brass/>
     <ToastList/>

@@ -36,6 +36,20 @@
   transition: background-color 0.15s;
 }
 
+.cell:has(.strength) { background-color: rgb(236 184 70 / 27%) }
+.cell.inspected { background-color: rgb(236 184 70 / 62%) }
+
+.strength {
+  position: absolute;
+  inset: 3% auto auto 3%;
+  padding: 0.15em 0.35em;
+  border-radius: 1em;
+  color: #73520f;
+  font: 700 clamp(0.7rem, 3cqw, 1.1rem)/1 var(--font-sans);
+}
+
+.strength.acting { background: var(--ink); color: white }
+
 @media (hover: hover) {
   .cell:hover { background-color: rgb(140 105 40 / 14%) }
 }

@@ -1,10 +1,11 @@
 // The sheet of squared paper that a puzzle is played on.
 import ./compass { Compass }
 import ./grid { Axis, Cell, Line }
+import ./forces { Force, shared_axis }
 import ./game
 import ./physics { reading }
 import ./token { Token }
-import ./wording { describe_needle, noun }
+import ./wording { arrow, describe_needle, noun }
 
 pub view Board() {
   <div class="paper" style.--size="{game.position.clues.size()}">
@@ -26,14 +27,29 @@ view Square(cell: Cell) {
     class="plain cell"
     id="cell-{cell.name()}"
     aria-label="{cell.name()}, {describe(cell)}"
-    on.click={game.toggle(cell, game.tool)}
+    class.inspected={game.inspected == cell}
+    on.click={game.press(cell)}
   >
     if game.position.clues.needles.at(cell) is some(needle) {
       <Compass needle={needle} marked={reading(game.position.layout, cell)}/>
     } else if game.position.mark(cell) is some(piece) {
       <Token piece={piece}/>
     }
+    if game.inspected is some(needle) and shared_axis(cell, needle) is some(axis) {
+      <Strength cell={cell} needle={needle} axis={axis}/>
+    }
   </button>
+}
+
+// How hard a pole in this cell acts on the needle, or would if there were one.
+view Strength(cell: Cell, needle: Cell, axis: Axis) {
+  (size, piece) = (game.position.clues.size(), game.position.layout.at(cell))
+  amount = Force(size, if piece == :blank { :north } else { piece }, cell, needle, axis).amount
+
+  <span class="strength" class.acting={piece != :blank}>
+    "{amount.abs()}"
+    if piece != :blank { {arrow(axis, amount)} }
+  </span>
 }
 
 fn describe(cell: Cell) -> Text {

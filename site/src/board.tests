@@ -19,7 +19,7 @@ test "a click places the chosen piece, replaces another, or takes the same one b
   place(tab, "south", "A2 C3")
   place(tab, "blank", "D1 D2 D1")
   expect drawn(tab) == "oNo. S..x ..S. o.o."
-  expect tab.texts(css(".tool small")) == ["1 left", "0 left", "no pole"]
+  expect tab.texts(css(".tool small")) == ["1 to place", "0 to place", "no pole"]
   expect label(tab, "A2") == "A2, south pole" and label(tab, "D1") == "D1, open"
 }
 

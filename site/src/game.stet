@@ -18,12 +18,23 @@ pub live is_solved = @position.is_solved()
 // What a click on a cell puts there.
 pub var tool = Piece.north
 
+// The compass whose forces are showing.
+pub var inspected: Cell? = none
+
 var history = History<Position>.new()
 pub live can_undo = @history.can_undo()
 pub live can_redo = @history.can_redo()
 pub live has_marks = @position != Position(@puzzle.clues)
 
 pub fn pick_up(piece: Piece) { @tool = piece }
+
+pub fn press(cell: Cell) {
+  if @position.clues.has_compass(cell) {
+    @inspected = if @inspected == cell { none } else { cell }
+  } else {
+    toggle(cell, @tool)
+  }
+}
 
 // Marks a cell, or clears it if it has that mark already.
 pub fn toggle(cell: Cell, piece: Piece) {

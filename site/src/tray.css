@@ -3,6 +3,7 @@
 .tool {
   display: flex;
   align-items: center;
+  justify-content: center;
   gap: 0.25rem;
   padding: 0.45rem 0.3rem;
   border-radius: 12px;
@@ -16,5 +17,5 @@
 .tool:hover { background: rgb(255 255 255 / 10%) }
 .tool[aria-pressed="true"] { background: var(--cream); color: var(--ink); box-shadow: 0 0 0 2px var(--brass) }
 .tool small { display: block; color: inherit; opacity: 0.8 }
-.sample { flex: 0 0 44% }
+.sample { flex: 0 1 3.2rem; min-width: 0 }
 .actions { display: flex; flex-wrap: wrap; gap: 0.1rem }

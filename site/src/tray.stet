@@ -32,7 +32,7 @@ view Tool(piece: Piece) {
     <span>
       <b>{capitalized(piece.name)}</b>
       <small>
-        if piece == :blank { "no pole" } else { "{game.position.left(piece)} left" }
+        if piece == :blank { "no pole" } else { "{game.position.left(piece)} to place" }
       </small>
     </span>
   </button>

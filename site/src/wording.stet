@@ -1,19 +1,27 @@
 // The words that the page uses for pieces, needles and forces.
-import ./physics { Needle, Piece, Sign }
+import ./grid { Axis }
+import ./physics { Needle, Piece }
 import ./position { Refusal }
 
-pub fn describe_needle(needle: Needle) -> Str { direction(needle.across, needle.down) }
+pub fn heading(axis: Axis, amount: Int) -> Str { direction(axis, amount > 0).0 }
 
-table direction(across: Sign, down: Sign) -> Str {
-  0  | 0  => "is balanced"
-  0  | -1 => "points up"
-  0  | _  => "points down"
-  -1 | 0  => "points left"
-  _  | 0  => "points right"
-  -1 | -1 => "points up and left"
-  _  | -1 => "points up and right"
-  -1 | _  => "points down and left"
-  _  | _  => "points down and right"
+pub fn arrow(axis: Axis, amount: Int) -> Str { direction(axis, amount > 0).1 }
+
+table direction(axis: Axis, is_positive: Bool) -> (Str, Str) {
+  :across | true  => ("right", "→")
+  :across | false => ("left", "←")
+  :down   | true  => ("down", "↓")
+  :down   | false => ("up", "↑")
+}
+
+pub fn describe_force(axis: Axis, amount: Int) -> Text {
+  if amount == 0 { "0" } else { "{amount.abs()} {heading(axis, amount)}" }
+}
+
+pub fn describe_needle(needle: Needle) -> Text {
+  if needle.is_balanced() { return "is balanced" }
+  leaning = [Axis.down, Axis.across].filter(axis => needle.lean(axis) != 0)
+  "points " + leaning.map(axis => Text(heading(axis, needle.lean(axis)))).join(" and ")
 }
 
 pub fn noun(piece: Piece) -> Text {

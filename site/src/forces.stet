@@ -1,0 +1,45 @@
+// Takes a needle's total apart, into the force from each pole.
+import ./grid { Axis, Cell }
+import ./physics { Layout, Piece, exact_total, force }
+
+pub data Force { source: Cell, pole: Piece, axis: Axis, amount: Int }
+
+pub fn Force.new(size: Int, pole: Piece, source: Cell, needle: Cell, axis: Axis) -> Force {
+  Force { source, pole, axis, amount: force(size, pole, source.place(axis), needle.place(axis)) }
+}
+
+pub fn forces_on(layout: Layout, needle: Cell, axis: Axis) -> List<Force> {
+  claim result.sum(it => it.amount)
+    == exact_total(layout.along(needle.line(axis)), needle.place(axis))
+
+  line = needle.line(axis)
+  var found = List<Force>()
+  for place, piece in layout.along(line) {
+    if piece != :blank {
+      found.push(Force(layout.size(), piece, line.cell(place), needle, axis))
+    }
+  }
+
+  found
+}
+
+// The axis along which a pole in this cell would act on the needle, if it would at all.
+pub fn shared_axis(cell: Cell, needle: Cell) -> Axis? {
+  if cell == needle { return none }
+  Axis.all.first_where(axis => cell.line(axis) == needle.line(axis))
+}
+
+// A force as a stretch of its axis.
+pub data Span { force: Force, start: Int, end: Int }
+
+// Lays the forces end to end, outward from zero, so that none hides another.
+pub fn end_to_end(forces: [Force]) -> List<Span> {
+  var spans = List<Span>(), forward = 0, backward = 0
+  for next in forces {
+    edit reached = if next.amount > 0 { forward } else { backward }
+    spans.push(Span { force: next, start: reached, end: reached + next.amount })
+    reached += next.amount
+  }
+
+  spans
+}

@@ -1,0 +1,40 @@
+import test_tabs { css }
+import ./player { open_puzzle, place }
+
+with test_tabs
+
+test "selecting a compass shows each cell's strength, until it's selected again" {
+  tab = open_puzzle("lesson-4")
+  tab.click(css("#cell-C1"))
+  expect tab.texts(css(".strength")) == ["2", "3", "3", "3", "2", "1"]
+  expect tab.texts(css("#cell-C4 .strength")) == ["1"]
+  expect tab.texts(css(".inspector h3")) == ["The needle at C1 is balanced"]
+  tab.click(css("#cell-C1"))
+  expect tab.count(css(".strength")) == 0 and tab.count(css(".inspector")) == 0
+}
+
+test "the inspector adds up the marked poles, and not the hidden ones" {
+  tab = open_puzzle("lesson-3")
+  tab.click(css("#cell-A1"))
+  expect tab.texts(css(".sum h4")) == ["Row 1 must turn it right", "Column A must come to 0"]
+  expect tab.texts(css(".sum li")) == ["Your total 0", "Your total 0 ✓"]
+  place(tab, "south", "C1")
+  place(tab, "north", "D1")
+  expect tab.texts(css(".sum-across li"))
+    == ["South at C1 2 right", "North at D1 1 left", "Your total 1 right ✓"]
+  expect tab.texts(css(".strength")) == ["3", "2→", "1←", "3", "2", "1"]
+}
+
+test "the diagram draws each force, their total, and where that has to land" {
+  tab = open_puzzle("lesson-3")
+  tab.click(css("#cell-A1"))
+  place(tab, "south", "B1")
+  place(tab, "north", "A3")
+  expect tab.texts(css(".sum-down li")) == ["North at A3 2 up", "Your total 2 up"]
+
+  // One unit of force is 15 wide on a table of this size.
+  expect tab.count(css(".resultant[cx='45'][cy='-30']")) == 1
+  expect tab.count(css(".arrow.south[transform='rotate(0)'][d^='M45']")) == 1
+  expect tab.count(css(".arrow.north[transform='rotate(270)'][d^='M30']")) == 1
+  expect tab.count(css(".target[x='3'][y='-5'][height='10']")) == 1
+}
