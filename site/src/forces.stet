@@ -1,6 +1,6 @@
 // Takes a needle's total apart, into the force from each pole.
 import ./grid { Axis, Cell }
-import ./physics { Layout, Piece, exact_total, force }
+import ./physics { Layout, Piece, Sign, exact_total, force, sign, total }
 
 pub data Force { source: Cell, pole: Piece, axis: Axis, amount: Int }
 
@@ -42,4 +42,37 @@ pub fn end_to_end(forces: [Force]) -> List<Span> {
   }
 
   spans
+}
+
+// The force that a needle still lacks along one axis. If it isn't exact, more would do as well.
+pub data Shortfall { needle: Cell, axis: Axis, amount: Int, is_exact: Bool }
+
+pub fn shortfall(layout: Layout, needle: Cell, axis: Axis, lean: Sign) -> Shortfall? {
+  spec so_far = exact_total(layout.along(needle.line(axis)), needle.place(axis))
+  claim (result is none) == has_sign(so_far, lean)
+
+  // The forces that would put the needle right are just those that the shortfall describes.
+  claim if result is some(missing) {
+    every extra: Int {
+      has_sign(so_far + extra, lean) == missing.is_made_up_by(extra)
+    }
+  }
+
+  sum = total(layout, needle, axis)
+  if sign(sum) == lean { return none }
+  Shortfall { needle, axis, amount: lean - sum, is_exact: lean == 0 }
+}
+
+spec fn has_sign(number: Int, lean: Sign) -> Bool {
+  (number > 0) == (lean > 0) and (number < 0) == (lean < 0)
+}
+
+spec fn Shortfall.is_made_up_by(self, extra: Int) -> Bool {
+  if @is_exact {
+    extra == @amount
+  } else if @amount > 0 {
+    extra >= @amount
+  } else {
+    extra <= @amount
+  }
 }

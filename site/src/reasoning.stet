@@ -11,6 +11,10 @@ pub type Skill = one_needle | whole_line | counting
 // The poles that a counting argument is about.
 pub type Stock = norths | souths | both
 
+pub fn Stock.supply(self, pairs: Size) -> Int {
+  if self == :both { 2 * pairs } else { pairs }
+}
+
 pub fn Stock.used_by(self, way: [Piece]) -> Int {
   match self {
     :norths => count(way, :north)
@@ -38,7 +42,7 @@ pub fn Objection.skill(self) -> Skill {
 // A cell has to hold a piece, since there's an objection to each of the other two.
 pub data Deduction { cell: Cell, piece: Piece, objections: List<(Piece, Objection)> }
 
-pub type Reasoner { position: Position, rows: List<Survey>, columns: List<Survey> }
+pub type Reasoner { pub readonly position: Position, rows: List<Survey>, columns: List<Survey> }
 
 pub fn Reasoner.new(position: Position) -> Reasoner {
   Reasoner { position, rows: survey_all(position, :across), columns: survey_all(position, :down) }
@@ -115,16 +119,22 @@ fn Reasoner.smallest_conflict(self, cell: Cell, piece: Piece) -> Objection? {
 }
 
 fn Reasoner.runs_short(self, cell: Cell, piece: Piece, axis: Axis, stock: Stock) -> Bool {
-  (surveys, index) = (@surveys(axis), cell.line(axis).index)
-  needs = @needs(axis, stock)
-  supply = if stock == :both { 2 * @position.clues.pairs } else { @position.clues.pairs }
-  to_spare = supply - (needs.sum() - needs[index])
-  not surveys[index].fits.any(
-    way => way[cell.place(axis)] == piece and stock.used_by(way) <= to_spare
-  )
+  var needs = @needs(axis, stock)
+  needs[cell.line(axis).index] = @need_with(cell, piece, axis, stock)
+  needs.sum() > stock.supply(@position.clues.pairs)
 }
 
 // The fewest poles that each row, or each column, could be finished with, counting those marked.
 pub fn Reasoner.needs(self, axis: Axis, stock: Stock) -> List<Int> {
-  @surveys(axis).map(survey => survey.fits.map(way => stock.used_by(way)).min() else 0)
+  @surveys(axis).map(survey => fewest(survey.fits, stock))
+}
+
+// The same for the cell's own line, if the cell held this piece.
+pub fn Reasoner.need_with(self, cell: Cell, piece: Piece, axis: Axis, stock: Stock) -> Int {
+  fits = @surveys(axis)[cell.line(axis).index].fits
+  fewest(fits.filter(way => way[cell.place(axis)] == piece), stock)
+}
+
+fn fewest(ways: [List<Piece>], stock: Stock) -> Int {
+  ways.map(way => stock.used_by(way)).min() else 0
 }

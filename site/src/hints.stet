@@ -1,0 +1,126 @@
+// Chooses a hint, and works out the force that it's about.
+import ./forces { Shortfall, shortfall }
+import ./grid { Axis, Cell, Line }
+import ./physics { Layout, Piece }
+import ./position { Position, Refusal }
+import ./puzzle { Puzzle }
+import ./reasoning { Deduction, Objection, Reasoner, Skill, Stock }
+import ./survey { Demand, demands_on }
+
+pub type Hint = mistake(Cell) | step(Step)
+
+// A cell's piece, and what would go wrong with each of the other two.
+pub data Step { cell: Cell, piece: Piece, dead_ends: List<(Piece, DeadEnd)> }
+
+pub type DeadEnd =
+  | refused(Refusal)
+  // Nothing could supply the force without upsetting one of the other needles, if any are listed.
+  | unsupplied(Shortfall, others: List<Cell>)
+  // There would be too few poles to supply this force and all the others.
+  | overspent(Shortfall, Budget)
+
+// How many poles would be left, and how many more each line would need.
+pub data Budget { stock: Stock, left: Int, needs: List<(Line, Int)> }
+
+pub fn DeadEnd.missing_force(self) -> Shortfall? {
+  match self {
+    :refused(_) => none
+    :unsupplied(missing, _) | :overspent(missing, _) => missing
+  }
+}
+
+pub fn Step.missing_forces(self) -> List<Shortfall> {
+  @dead_ends.filter_map(((_, dead_end)) => dead_end.missing_force())
+}
+
+// A wrong mark comes first, since nothing that followed from it could be trusted.
+pub fn hint_for(puzzle: Puzzle, position: Position) -> Hint? {
+  if first_mistake(puzzle, position) is some(cell) { return :mistake(cell) }
+  reasoner = Reasoner(position)
+  deduction = try easiest_deduction(reasoner)
+  dead_ends = deduction.objections.map(
+    ((piece, objection)) => (piece, follow(reasoner, deduction.cell, piece, objection))
+  )
+  :step(Step { cell: deduction.cell, piece: deduction.piece, dead_ends })
+}
+
+fn first_mistake(puzzle: Puzzle, position: Position) -> Cell? {
+  position.layout.cells()
+    .first_where(cell => position.mark(cell) is some(piece) and piece != puzzle.solution.at(cell))
+}
+
+fn easiest_deduction(reasoner: Reasoner) -> Deduction? {
+  for skill in Skill.all {
+    useful = reasoner.deductions(skill).filter(rests_on_a_force)
+    if useful.min_by(it => (it.piece == :blank, effort(reasoner.position, it))) is some(best) {
+      return best
+    }
+  }
+
+  none
+}
+
+// A cell where neither pole may be put is a blank, but marking it would never unlock another step.
+fn rests_on_a_force(deduction: Deduction) -> Bool {
+  deduction.objections.any(((_, objection)) => objection is not :refused(_))
+}
+
+// Roughly how many open cells someone has to think about to check the step.
+fn effort(position: Position, deduction: Deduction) -> Int {
+  open = position.layout.cells().filter(cell => position.is_open(cell))
+  deduction.objections.sum(((_, objection)) => match objection {
+    :refused(_) => 0
+    :conflict(axis, demands) =>
+      demands.size * open.count(cell => cell.line(axis) == deduction.cell.line(axis))
+    :shortage(_, _) => open.size
+  })
+}
+
+// Supposes that the piece were in the cell, to see where the objection to it leads.
+fn follow(reasoner: Reasoner, cell: Cell, piece: Piece, objection: Objection) -> DeadEnd {
+  var supposed = copy reasoner.position.layout
+  supposed.set(cell, piece)
+  match objection {
+    :refused(refusal) => :refused(refusal)
+    :conflict(axis, demands) => {
+      line = cell.line(axis)
+      missing = first_shortfall(supposed, line, demands)
+      needles = demands.map(demand => line.cell(demand.place))
+      :unsupplied(missing, needles.filter(needle => needle != missing.needle))
+    }
+    :shortage(axis, stock) => {
+      budget = budget_for(reasoner, supposed, cell, axis, stock)
+      (line, _) = budget.needs.first_where(it => it.0 == cell.line(axis)) else budget.needs[0]
+      :overspent(first_shortfall(supposed, line, demands_on(reasoner.position, line)), budget)
+    }
+  }
+}
+
+fn first_shortfall(layout: Layout, line: Line, demands: [Demand]) -> Shortfall {
+  unmet = demands.filter_map(it => shortfall(layout, line.cell(it.place), line.axis, it.lean))
+  unmet.first() else panic("a line whose demands are met could be finished with blanks")
+}
+
+fn budget_for(
+  reasoner: Reasoner,
+  supposed: Layout,
+  cell: Cell,
+  axis: Axis,
+  stock: Stock,
+) -> Budget {
+  var budget = Budget { stock, left: stock.supply(reasoner.position.clues.pairs), needs: [] }
+  for index, usual in reasoner.needs(axis, stock) {
+    line = Line { axis, index }
+    fewest = if line == cell.line(axis) {
+      reasoner.need_with(cell, supposed.at(cell), axis, stock)
+    } else {
+      usual
+    }
+
+    placed = stock.used_by(supposed.along(line))
+    budget.left -= placed
+    if fewest > placed { budget.needs.push((line, fewest - placed)) }
+  }
+
+  budget
+}

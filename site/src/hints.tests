@@ -1,0 +1,38 @@
+import random
+import ./catalog { Level, PuzzleId }
+import ./sketches { cell }
+
+test "a wrong mark is pointed out before any step, whether it's a pole or a blank" {
+  lesson = PuzzleId { level: :lesson, number: 1 }.puzzle()
+  var position = Position(lesson.clues)
+  position.set(cell("B3"), each(Piece.north, Piece.blank))
+  expect hint_for(lesson, position) == :mistake(cell("B3"))
+}
+
+test "hints finish a puzzle from any right marks, and each of them names a force" {
+  set_time_limit(120s)
+  id = PuzzleId { level: Level.all[each(0..5)], number: each(1..=6) }
+  hidden = id.puzzle()
+  var rng = random.new(id.number)
+  for share_marked in [0.0, 0.2, 0.5] {
+    var position = Position(hidden.clues)
+    for at in hidden.solution.cells() {
+      if position.is_open(at) and rng.chance(share_marked) {
+        position.set(at, hidden.solution.at(at))
+      }
+    }
+
+    while not position.is_solved() {
+      some(:step(step)) = hint_for(hidden, position) else panic("there's no step to take")
+      expect position.is_open(step.cell) and step.piece == hidden.solution.at(step.cell)
+      expect not step.missing_forces().is_empty()
+      for (_, dead_end) in step.dead_ends {
+        if dead_end is :overspent(_, budget) {
+          expect budget.needs.sum(it => it.1) > budget.left >= 0
+        }
+      }
+
+      position.set(step.cell, step.piece)
+    }
+  }
+}
