@@ -10,6 +10,7 @@
   --north: #c63d2f;
   --south: #2563ad;
   --agrees: #2c7a43;
+  --hint: #12878a;
   --felt: #132e2a;
 }
 
@@ -61,6 +62,8 @@ main {
 }
 
 .note h3 { font: 700 1.25rem/1.2 var(--font-heading) }
+.hint { border-left: 6px solid var(--hint) }
+.news:empty { position: absolute }
 
 @media (max-width: 56rem) {
   .page { max-width: 36rem; padding-inline: 0.6rem }

@@ -2,6 +2,7 @@ import widgets/toasts { ToastList }
 import ./board { Board }
 import ./compass { Brass }
 import ./game
+import ./hint_card { HintCard }
 import ./inspector { Inspector }
 import ./tray { Tray }
 
@@ -11,7 +12,13 @@ view Page() {
     <main>
       <div class="brief"><Brief/></div>
       <div class="tabletop"><Board/></div>
-      <div class="desk"><Tray/><Inspector/></div>
+      <div class="desk">
+        <Tray/>
+        <div class="news" aria-live="polite" tabindex="-1">
+          if game.hint is some(hint) { <HintCard hint={hint}/> }
+        </div>
+        <Inspector/>
+      </div>
     </main>
     <Brass/>
     <ToastList/>

@@ -38,6 +38,8 @@
 
 .cell:has(.strength) { background-color: rgb(236 184 70 / 27%) }
 .cell.inspected { background-color: rgb(236 184 70 / 62%) }
+.cell.cited { background-color: rgb(20 150 150 / 32%) }
+.cell.hinted { background-color: rgb(20 150 150 / 14%); box-shadow: inset 0 0 0 4px var(--hint) }
 
 .strength {
   position: absolute;

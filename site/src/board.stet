@@ -3,6 +3,7 @@ import ./compass { Compass }
 import ./grid { Axis, Cell, Line }
 import ./forces { Force, shared_axis }
 import ./game
+import ./hint_text { needles_of }
 import ./physics { reading }
 import ./token { Token }
 import ./wording { arrow, describe_needle, noun }
@@ -28,6 +29,8 @@ view Square(cell: Cell) {
     id="cell-{cell.name()}"
     aria-label="{cell.name()}, {describe(cell)}"
     class.inspected={game.inspected == cell}
+    class.cited={game.hint is some(:step(step)) and needles_of(step).has(cell)}
+    class.hinted={game.is_hint_revealed and game.hint?.cell() == cell}
     on.click={game.press(cell)}
   >
     if game.position.clues.needles.at(cell) is some(needle) {

@@ -4,6 +4,7 @@ import extra/undo { History }
 import widgets/toasts
 import ./catalog { PuzzleId }
 import ./grid { Cell }
+import ./hints { Hint, hint_for }
 import ./physics { Piece }
 import ./position { Position }
 import ./wording { describe_refusal }
@@ -20,6 +21,9 @@ pub var tool = Piece.north
 
 // The compass whose forces are showing.
 pub var inspected: Cell? = none
+
+pub var hint: Hint? = none
+pub var is_hint_revealed = false
 
 var history = History<Position>.new()
 pub live can_undo = @history.can_undo()
@@ -57,12 +61,32 @@ pub fn mark(cells: [Cell], piece: Piece?) {
 
 pub fn start_over() { move_to(Position(@puzzle.clues)) }
 
-pub fn undo_move() { @history.undo(edit @position) }
+pub fn undo_move() {
+  if @history.undo(edit @position) { after_move() }
+}
 
-pub fn redo_move() { @history.redo(edit @position) }
+pub fn redo_move() {
+  if @history.redo(edit @position) { after_move() }
+}
 
 fn move_to(next: Position) {
   if next == @position { return }
   @history.record(@position)
   @position = next
+  after_move()
 }
+
+fn after_move() { dismiss_hint() }
+
+// The first call gives a nudge, the second reveals the answer, and the third makes the move.
+pub fn advance_hint() {
+  if @is_solved { return }
+  match @hint {
+    none => @hint = hint_for(@puzzle, @position)
+    some(_) if not @is_hint_revealed => @is_hint_revealed = true
+    some(:mistake(cell)) => mark([cell], none)
+    some(:step(step)) => mark([step.cell], step.piece)
+  }
+}
+
+pub fn dismiss_hint() { (@hint, @is_hint_revealed) = (none, false) }

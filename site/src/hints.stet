@@ -22,6 +22,13 @@ pub type DeadEnd =
 // How many poles would be left, and how many more each line would need.
 pub data Budget { stock: Stock, left: Int, needs: List<(Line, Int)> }
 
+pub fn Hint.cell(self) -> Cell {
+  match self {
+    :mistake(cell) => cell
+    :step(step) => step.cell
+  }
+}
+
 pub fn DeadEnd.missing_force(self) -> Shortfall? {
   match self {
     :refused(_) => none

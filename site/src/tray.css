@@ -18,4 +18,5 @@
 .tool[aria-pressed="true"] { background: var(--cream); color: var(--ink); box-shadow: 0 0 0 2px var(--brass) }
 .tool small { display: block; color: inherit; opacity: 0.8 }
 .sample { flex: 0 1 3.2rem; min-width: 0 }
-.actions { display: flex; flex-wrap: wrap; gap: 0.1rem }
+.actions { display: grid; grid-template-columns: repeat(4, minmax(0, 1fr)); gap: 0.25rem }
+.actions button { padding-inline: 0 }

@@ -10,6 +10,14 @@ pub view Tray() {
     for piece in [Piece.north, Piece.south, Piece.blank] { <Tool piece={piece}/> }
   </div>
   <div class="actions">
+    <button
+      class="ghost"
+      aria-expanded={game.hint is not none}
+      disabled={game.is_solved}
+      on.click={if game.hint is none { game.advance_hint() } else { game.dismiss_hint() }}
+    >
+      <Icon name={icons.lightbulb}/>"Hint"
+    </button>
     <button class="ghost" disabled={not game.can_undo} on.click={game.undo_move()}>
       <Icon name={icons.undo_2}/>"Undo"
     </button>

@@ -1,0 +1,33 @@
+// Shows a hint in two stages: a nudge, and then the whole argument.
+import ./game
+import ./hint_text { describe_dead_end, nudge, supplied_force, verdict }
+import ./hints { Hint, Step }
+
+pub view HintCard(hint: Hint) {
+  <section id="hint" class="hint note light" aria-label="Your hint">
+    match (hint, game.is_hint_revealed) {
+      (:mistake(_), false) => <h3>"One of your marks is wrong"</h3>
+      (:mistake(cell), true) => <h3>"Your mark at {cell.name()} is wrong"</h3>
+      (:step(step), false) => <p>{nudge(step)}</p>
+      (:step(step), true) => <Argument step={step}/>
+    }
+    <div class="row">
+      <button class="primary" on.click={game.advance_hint()}>
+        if not game.is_hint_revealed {
+          "Show me"
+        } else if hint is :mistake(_) {
+          "Remove it"
+        } else {
+          "Mark it"
+        }
+      </button>
+      <button class="ghost" on.click={game.dismiss_hint()}>"Close hint"</button>
+    </div>
+  </section>
+}
+
+view Argument(step: Step) {
+  <h3>{verdict(step)}</h3>
+  if supplied_force(step, game.puzzle.clues.size()) is some(sentence) { <p><b>{sentence}</b></p> }
+  for (piece, dead_end) in step.dead_ends key piece { <p>{describe_dead_end(piece, dead_end)}</p> }
+}

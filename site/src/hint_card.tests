@@ -1,0 +1,69 @@
+import test_tabs { css }
+import ./player { drawn, open_puzzle, place }
+
+with test_tabs
+
+test "a hint nudges, then names the force that nothing else could supply, then marks it" {
+  tab = open_puzzle("lesson-1")
+  tab.click("Hint")
+  expect tab.texts(css(".hint p"))
+    == ["The needle at A1 needs a force of at least 1 to the left. What could supply it?"]
+  expect tab.count(css("#cell-A1.cited")) == 1 and tab.count(css(".hinted")) == 0
+  tab.click("Show me")
+  expect tab.texts(css(".hint h3, .hint p")) == [
+    "B1 must be a north pole",
+    "It gives the needle at A1 a push of 2 to the left.",
+    "If it were blank, A1 would need a force of at least 1 to the left. Nothing else in row 1 could supply that.",
+    "If it were a south pole, A1 would need a force of at least 3 to the left. Nothing else in row 1 could supply that.",
+  ]
+  expect tab.count(css("#cell-B1.hinted")) == 1
+  tab.click("Mark it")
+  expect drawn(tab) == "oNo ... o.o" and tab.count(css(".hint")) == 0
+}
+
+test "a hint for a blank names the exact force that would have to cancel a pole" {
+  tab = open_puzzle("lesson-2")
+  place(tab, "north", "B1")
+  tab.click("Hint")
+  tab.click("Show me")
+  expect tab.texts(css(".hint h3, .hint p")) == [
+    "A2 must be blank",
+    "Every north pole has been placed.",
+    "If it were a south pole, A1 would need a force of exactly 2 upward. Nothing else in column A could supply that.",
+  ]
+}
+
+test "a counting hint says where the poles are needed" {
+  tab = open_puzzle("lesson-6")
+  place(tab, "north", "A1")
+  place(tab, "blank", "B1 C1 A2 A3")
+  tab.click("Hint")
+  tab.click("Show me")
+  expect tab.texts(css(".hint h3, .hint p")) == [
+    "B2 must be blank",
+    "Every north pole has been placed.",
+    "If it were a south pole, A4 would need a force of at least 1 to the right. Nothing could be spared for that: you'd have 0 south poles to place, and need at least 1 for row 4.",
+  ]
+}
+
+test "a hint finds a wrong mark, and removes only that" {
+  tab = open_puzzle("lesson-4")
+  place(tab, "north", "B1 C3")
+  tab.click("Hint")
+  expect tab.is_visible("One of your marks is wrong")
+  tab.click("Show me")
+  expect tab.is_visible("Your mark at C3 is wrong")
+  tab.click("Remove it")
+  expect drawn(tab) == "oNo. .... .... o.o."
+}
+
+test "a hint goes when it's closed or the marks change, and the next one starts as a nudge" {
+  tab = open_puzzle("lesson-4")
+  place(tab, "north", "B1")
+  tab.click("Hint")
+  tab.click("Show me")
+  tab.click(each("Close hint", "Undo", "Clear", "D1, open"))
+  expect tab.count(css(".hint, .hinted, .cited")) == 0
+  tab.click("Hint")
+  expect tab.is_visible("Show me")
+}

@@ -1,0 +1,91 @@
+// Puts a hint into words.
+import ./forces { Force, Shortfall, shared_axis }
+import ./grid { Axis, Cell }
+import ./hints { Budget, DeadEnd, Step }
+import ./physics { Piece, sign }
+import ./wording { heading, noun }
+
+// The needles that a step is about.
+pub fn needles_of(step: Step) -> List<Cell> {
+  var needles = List<Cell>()
+  for missing in step.missing_forces() {
+    if not needles.has(missing.needle) { needles.push(missing.needle) }
+  }
+
+  needles
+}
+
+// Says where to look, without giving the cell away.
+pub fn nudge(step: Step) -> Text {
+  if step.piece == :blank {
+    return "Look at {name_needles(needles_of(step))}. Where would a pole add a force that nothing could make up for?"
+  }
+
+  missing = step.missing_forces()[0]
+  "The needle at {missing.needle.name()} needs {describe_shortfall(missing)}. What could supply it?"
+}
+
+pub fn verdict(step: Step) -> Text { "{step.cell.name()} must be {with_article(step.piece)}" }
+
+// Names the force that a pole supplies, if it's the one that its needle was missing.
+pub fn supplied_force(step: Step, size: Int) -> Text? {
+  missing = try step.missing_forces().first()
+  if shared_axis(step.cell, missing.needle) != missing.axis { return none }
+  amount = Force(size, step.piece, step.cell, missing.needle, missing.axis).amount
+  if sign(amount) != sign(missing.amount) { return none }
+  kind = if step.piece == :north { "push" } else { "pull" }
+  "It gives the needle at {missing.needle.name()} a {kind} of {toward(missing.axis, amount)}."
+}
+
+pub fn describe_dead_end(piece: Piece, dead_end: DeadEnd) -> Text {
+  match dead_end {
+    :refused(:compass) => "There's never a pole under a compass."
+    :refused(:beside(other)) => "A {noun(piece)} would share a side with the one at {other.name()}."
+    :refused(:none_left) => "Every {noun(piece)} has been placed."
+    :unsupplied(missing, others) => {
+      proviso = if others.is_empty() { "" } else { " and also satisfy {name_needles(others)}" }
+      line = missing.needle.line(missing.axis).name()
+      "{suppose(piece, missing)} Nothing else in {line} could supply that{proviso}."
+    }
+    :overspent(missing, budget) => "{suppose(piece, missing)} {describe_budget(budget)}"
+  }
+}
+
+fn suppose(piece: Piece, missing: Shortfall) -> Text {
+  "If it were {with_article(piece)}, {missing.needle.name()} would need {describe_shortfall(missing)}."
+}
+
+fn describe_budget(budget: Budget) -> Text {
+  kind = match budget.stock {
+    :norths => "north pole"
+    :souths => "south pole"
+    :both => "pole"
+  }
+
+  needs = listed(budget.needs.map(((line, need)) => "{need} for {line.name()}"))
+  "Nothing could be spared for that: you'd have {budget.left.with_noun(kind, "{kind}s")} to place, and need at least {needs}."
+}
+
+fn describe_shortfall(missing: Shortfall) -> Text {
+  bound = if missing.is_exact { "exactly" } else { "at least" }
+  "a force of {bound} {toward(missing.axis, missing.amount)}"
+}
+
+fn toward(axis: Axis, amount: Int) -> Text {
+  way = heading(axis, amount)
+  if axis == :across { "{amount.abs()} to the {way}" } else { "{amount.abs()} {way}ward" }
+}
+
+fn with_article(piece: Piece) -> Text {
+  if piece == :blank { "blank" } else { "a {noun(piece)}" }
+}
+
+fn name_needles(cells: [Cell]) -> Text {
+  names = listed(cells.map(cell => cell.name()))
+  if cells.size == 1 { "the needle at {names}" } else { "the needles at {names}" }
+}
+
+fn listed(items: [Text]) -> Text {
+  last = items.size - 1
+  if last < 1 { items.join("") } else { "{items[..last].join(", ")} and {items[last]}" }
+}
