@@ -28,7 +28,6 @@ body {
   padding: 0 1rem 1.5rem;
   background: none;
   color: inherit;
-  --accent: rgb(255 255 255 / 10%);
 }
 
 .masthead { display: flex; flex-wrap: wrap; align-items: center; gap: 0.25rem 1rem; padding: 1.1rem 0 }
@@ -61,8 +60,10 @@ main {
   line-height: 1.4;
 }
 
+.note > * { margin: 0 }
 .note h3 { font: 700 1.25rem/1.2 var(--font-heading) }
 .hint { border-left: 6px solid var(--hint) }
+.finish { border-left: 6px solid var(--agrees) }
 .news:empty { position: absolute }
 
 @media (max-width: 56rem) {

@@ -2,8 +2,8 @@ import widgets/toasts { ToastList }
 import ./board { Board }
 import ./compass { Brass }
 import ./game
-import ./hint_card { HintCard }
 import ./inspector { Inspector }
+import ./news { News }
 import ./tray { Tray }
 
 view Page() {
@@ -14,9 +14,7 @@ view Page() {
       <div class="tabletop"><Board/></div>
       <div class="desk">
         <Tray/>
-        <div class="news" aria-live="polite" tabindex="-1">
-          if game.hint is some(hint) { <HintCard hint={hint}/> }
-        </div>
+        <News/>
         <Inspector/>
       </div>
     </main>

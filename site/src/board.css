@@ -55,3 +55,10 @@
 @media (hover: hover) {
   .cell:hover { background-color: rgb(140 105 40 / 14%) }
 }
+
+/* On a finished table, everything else makes room for the filings. */
+.cell > :global(svg) { transition: scale 0.9s, opacity 0.9s }
+.solved .cell { box-shadow: inset 0 0 0 0.5px rgb(185 170 134 / 40%) }
+.solved .cell > :global(svg) { scale: 0.58 }
+.solved .cell > :global(.token-blank) { opacity: 0 }
+.solved .cell > :global(.token) { filter: drop-shadow(0 0 3cqw currentColor) }

@@ -1,6 +1,7 @@
 // The sheet of squared paper that a puzzle is played on.
 import ./compass { Compass }
 import ./grid { Axis, Cell, Line }
+import ./filings { Filings }
 import ./forces { Force, shared_axis }
 import ./game
 import ./hint_text { needles_of }
@@ -15,7 +16,8 @@ pub view Board() {
         for index in 0..game.position.clues.size() { <span>{Line { axis, index }.label()}</span> }
       </div>
     }
-    <div class="cells" role="group" aria-label="Tabletop">
+    <div class="cells" role="group" aria-label="Tabletop" class.solved={game.is_solved}>
+      if game.is_solved { <Filings layout={game.position.layout}/> }
       for cell in game.position.layout.cells() key cell.name() {
         <Square cell={cell}/>
       }

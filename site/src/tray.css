@@ -20,3 +20,4 @@
 .sample { flex: 0 1 3.2rem; min-width: 0 }
 .actions { display: grid; grid-template-columns: repeat(4, minmax(0, 1fr)); gap: 0.25rem }
 .actions button { padding-inline: 0 }
+.actions button:is(:enabled:hover, [aria-expanded="true"]) { background: rgb(255 255 255 / 12%) }

@@ -1,0 +1,21 @@
+import test_tabs { css }
+import ./player { drawn, open_puzzle, place }
+import ./sketches { layout }
+
+with test_tabs
+
+test "filings are scattered only when the last pole is right, and then the marks stay put" {
+  tab = open_puzzle("lesson-1")
+  place(tab, "north", "B1")
+  place(tab, "south", "B2")
+  expect tab.count(css(".filings")) == 0
+  expect tab.texts(css(".news")) == ["Every pole is placed, but 2 needles don't agree."]
+  place(tab, "south", "B2 B3")
+  expect tab.attribute(css(".filings path:first-child"), "d")
+    == pinches(scatter(layout(".N. ... .S.")))[0]
+  expect tab.is_visible("Every needle agrees") and tab.is_disabled("Hint")
+  place(tab, "south", "B3")
+  expect drawn(tab) == "oNo ... oSo"
+  tab.click("Undo")
+  expect tab.count(css(".filings")) == 0 and drawn(tab) == "oNo ... o.o"
+}

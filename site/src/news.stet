@@ -1,0 +1,32 @@
+// What the page has to say about the game: a hint, a near miss or a win.
+import ./game
+import ./hint_card { HintCard }
+
+pub view News() {
+  <div id="news" class="news" aria-live="polite" tabindex="-1">
+    if game.is_solved {
+      <Finish/>
+    } else if game.hint is some(hint) {
+      <HintCard hint={hint}/>
+    } else if game.position.left(:north) == 0 and game.position.left(:south) == 0 {
+      <NearMiss/>
+    }
+  </div>
+}
+
+view NearMiss() {
+  position = game.position
+  count = position.layout.cells()
+    .count(cell => position.clues.has_compass(cell) and not position.explains(cell))
+
+  <p class="note light">
+    "Every pole is placed, but {count.with_noun("needle doesn't", "needles don't")} agree."
+  </p>
+}
+
+view Finish() {
+  <section class="finish note light" aria-label="Solved">
+    <h3>"Every needle agrees"</h3>
+    <p>"A pinch of iron filings shows the field that was there all along."</p>
+  </section>
+}
