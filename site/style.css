@@ -32,13 +32,15 @@ body {
 
 .masthead { display: flex; flex-wrap: wrap; align-items: center; gap: 0.25rem 1rem; padding: 1.1rem 0 }
 .masthead h1 { flex: 1; color: var(--cream); font-size: clamp(1.35rem, 3vw, 1.9rem); white-space: nowrap }
+.masthead .levels { width: 26rem }
 .masthead em { color: var(--brass); font-weight: 400 }
 
-main {
+.play {
   display: grid;
   grid-template: "tabletop brief" auto "tabletop desk" 1fr / minmax(0, 1fr) 26rem;
   gap: 0.9rem 2rem;
   align-items: start;
+  padding: 0;
 }
 
 .tabletop { grid-area: tabletop }
@@ -68,5 +70,6 @@ main {
 
 @media (max-width: 56rem) {
   .page { max-width: 36rem; padding-inline: 0.6rem }
-  main { grid-template: "brief" "tabletop" "desk" / minmax(0, 1fr) }
+  .masthead .levels { width: 100% }
+  .play { grid-template: "brief" "tabletop" "desk" / minmax(0, 1fr) }
 }

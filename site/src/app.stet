@@ -1,5 +1,8 @@
+import widgets/tabs { Panel }
 import widgets/toasts { ToastList }
+import widgets/tooltips { Tooltips }
 import ./board { Board }
+import ./chooser { LevelTabs, PuzzleHeading }
 import ./compass { Brass }
 import ./game
 import ./inspector { Inspector }
@@ -8,18 +11,20 @@ import ./tray { Tray }
 
 view Page() {
   <div class="page dark">
-    <header class="masthead"><h1>"Needles " <em>"and"</em> " Hidden Poles"</h1></header>
+    <header class="masthead">
+      <h1>"Needles " <em>"and"</em> " Hidden Poles"</h1>
+      <LevelTabs/>
+    </header>
     <main>
-      <div class="brief"><Brief/></div>
-      <div class="tabletop"><Board/></div>
-      <div class="desk">
-        <Tray/>
-        <News/>
-        <Inspector/>
-      </div>
+      <Panel id="levels" class="play">
+        <div class="brief"><PuzzleHeading/><Brief/></div>
+        <div class="tabletop"><Board key={game.id.slug()}/></div>
+        <div class="desk"><Tray/><News/><Inspector/></div>
+      </Panel>
     </main>
     <Brass/>
     <ToastList/>
+    <Tooltips/>
   </div>
 }
 

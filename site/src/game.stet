@@ -1,5 +1,6 @@
 // The game that's being played, and the moves that a player can make in it.
 import router
+import storage
 import extra/undo { History }
 import widgets/toasts
 import ./catalog { PuzzleId }
@@ -7,13 +8,15 @@ import ./grid { Cell }
 import ./hints { Hint, hint_for }
 import ./physics { Piece }
 import ./position { Position }
+import ./progress { Progress }
 import ./wording { describe_refusal }
 
-pub var id = PuzzleId.parse(router.query("puzzle") else "")
-  else PuzzleId { level: :lesson, number: 1 }
+live saved = storage.slot("needles", Progress {}, on.outside_change: catch_up())
+pub live progress = @saved.value
 
+pub var id = PuzzleId.parse(router.query("puzzle") else "") else @progress.latest()
 pub live puzzle = @id.puzzle()
-pub var position = Position(@puzzle.clues)
+pub var position = @progress.position(@id, @puzzle.clues)
 pub live is_solved = @position.is_solved()
 
 // What a click on a cell puts there.
@@ -29,6 +32,31 @@ var history = History<Position>.new()
 pub live can_undo = @history.can_undo()
 pub live can_redo = @history.can_redo()
 pub live has_marks = @position != Position(@puzzle.clues)
+
+pub fn open(chosen: PuzzleId) {
+  (@id, @inspected) = (chosen, none)
+  restore_marks()
+}
+
+// This also runs as the page loads, so the address is always a link to the puzzle.
+task remember_place {
+  restart on @id
+
+  current = @id
+  @saved.change(it => it.visit(current))
+  router.replace("?puzzle={current.slug()}")
+}
+
+// Another tab may have made a move in the same puzzle.
+fn catch_up() {
+  if @progress.position(@id, @puzzle.clues) != @position { restore_marks() }
+}
+
+fn restore_marks() {
+  @position = @progress.position(@id, @puzzle.clues)
+  @history.clear()
+  dismiss_hint()
+}
 
 pub fn pick_up(piece: Piece) { @tool = piece }
 
@@ -76,7 +104,11 @@ fn move_to(next: Position) {
   after_move()
 }
 
-fn after_move() { dismiss_hint() }
+fn after_move() {
+  dismiss_hint()
+  (played, reached) = (@id, @position)
+  @saved.change(it => it.record(played, reached))
+}
 
 // The first call gives a nudge, the second reveals the answer, and the third makes the move.
 pub fn advance_hint() {

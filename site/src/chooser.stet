@@ -1,0 +1,46 @@
+// The controls for moving between levels and puzzles.
+import icons { Icon }
+import widgets/tabs { Tabs }
+import ./catalog { Level, PuzzleId }
+import ./game
+
+pub view LevelTabs() {
+  <Tabs
+    id="levels"
+    class="levels"
+    aria-label="Level"
+    items={Level.all}
+    selected={game.id.level}
+    on.select={if value != game.id.level { game.open(game.progress.latest_at(value)) }}
+  >
+    view label(level) {
+      if level == :lesson { "Learn" } else { {level.title} }
+    }
+  </Tabs>
+}
+
+pub view PuzzleHeading() {
+  <div class="heading">
+    <h2>{game.id.title()}</h2>
+    if game.progress.has_solved(game.id) {
+      <span class="done" role="img" aria-label="You've solved this one">
+        <Icon name={icons.circle_check}/>
+      </span>
+    }
+    <small class="tally">"{game.progress.solved_count(game.id.level)} solved at this level"</small>
+    <Step label="Previous puzzle" to={game.id.previous()}><Icon name={icons.chevron_left}/></Step>
+    <Step label="Next puzzle" to={game.id.next()}><Icon name={icons.chevron_right}/></Step>
+  </div>
+}
+
+view Step(label: Str, to: PuzzleId?, children: view()) {
+  <button
+    class="ghost icon"
+    aria-label={label}
+    data-tip={label}
+    disabled={to is none}
+    on.click={if to is some(id) { game.open(id) }}
+  >
+    children()
+  </button>
+}

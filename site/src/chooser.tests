@@ -1,0 +1,76 @@
+import test_tabs { css, open_tab }
+import ./player { drawn, open_puzzle, place }
+
+with test_tabs
+
+test "a solved puzzle is counted once, stays counted, and leads on to the next" {
+  tab = open_tab("/")
+  expect tab.address() == "/?puzzle=lesson-1" and tab.is_disabled("Previous puzzle")
+  place(tab, "north", "B1")
+  place(tab, "south", "B3")
+  tab.click("Clear")
+  expect tab.count(css(".done")) == 1
+  tab.click("Undo")
+  tab.click("On to Lesson 2")
+  expect tab.texts(css("h2, .tally")) == ["Lesson 2", "1 solved at this level"]
+  expect tab.address() == "/?puzzle=lesson-2" and tab.count(css(".done")) == 0
+  tab.click("Gentle")
+  expect tab.texts(css("h2, .tally")) == ["Gentle 1", "0 solved at this level"]
+}
+
+test "nothing from a large puzzle carries over to a small one" {
+  tab = open_puzzle("lesson-4")
+  place(tab, "blank", "D3")
+  tab.click(css("#cell-C4"))
+  tab.click("Hint")
+  tab.click("Previous puzzle")
+  tab.click("Previous puzzle")
+  expect drawn(tab) == "o.o ... o.." and tab.is_disabled("Undo")
+  expect tab.count(css(".hint, .inspector")) == 0
+}
+
+test "each level keeps its place and its marks, even after the page is closed" {
+  tab = open_puzzle("lesson-4")
+  place(tab, "north", "B1")
+  place(tab, "south", "A2")
+  place(tab, "blank", "D3")
+  tab.click("Gentle")
+  tab.click("Next puzzle")
+  tab.visit("/")
+  expect tab.texts(css("h2")) == ["Gentle 2"]
+  tab.click("Learn")
+  expect drawn(tab) == "oNo. S... ...x o.o."
+}
+
+test "choosing the level that's already open keeps the moves to undo" {
+  tab = open_puzzle("lesson-4")
+  tab.click("Learn")
+  place(tab, "north", "B1")
+  tab.click("Learn")
+  expect tab.texts(css("h2")) == ["Lesson 4"] and tab.is_enabled("Undo")
+}
+
+test "two tabs share a puzzle's marks, and neither can undo the other's" {
+  (first, second, third) =
+    (open_puzzle("lesson-4"), open_puzzle("lesson-4"), open_puzzle("lesson-1"))
+  place(third, "blank", "B2")
+  place(first, "north", "B1")
+  place(second, "south", "B4")
+  expect drawn(first) == "oNo. .... .... oSo." and drawn(second) == drawn(first)
+  expect first.is_disabled("Undo") and third.is_enabled("Undo")
+}
+
+test "a save that breaks the rules loses just the marks that do" {
+  tab = open_puzzle("lesson-4")
+  tab.store(:local, "needles", `{"marks": {"lesson-4": "SN.?xNNSN"}}`)
+  tab.reload()
+  expect drawn(tab) == "oNo. x.NS .... o.o."
+}
+
+test "the game goes on when nothing can be saved" {
+  tab = open_tab("/")
+  tab.set_storage_full(true)
+  place(tab, "north", "B1")
+  place(tab, "south", "B3")
+  expect tab.is_visible("Every needle agrees")
+}

@@ -1,0 +1,61 @@
+// What the browser remembers between visits. Puzzles are known by their slugs.
+import json { Json }
+import ./catalog { Level, PuzzleId }
+import ./clues { Clues }
+import ./physics { Piece }
+import ./position { Position }
+
+pub data Progress {
+  marks: Map<Text, Text> = Map(),
+  solved: List<Text> = [],
+  // The puzzle that was last open at each level, with the latest of them last.
+  recent: List<Text> = [],
+}
+
+pub Progress is Json
+
+pub fn Progress.visit(edit self, id: PuzzleId) {
+  @recent.retain(slug => PuzzleId.parse(slug)?.level != id.level)
+  @recent.push(id.slug())
+}
+
+pub fn Progress.record(edit self, id: PuzzleId, position: Position) {
+  @marks[id.slug()] =
+    position.layout.cells().map(cell => Text(letter(position.mark(cell)))).join("")
+  if position.is_solved() and not @has_solved(id) { @solved.push(id.slug()) }
+}
+
+// The marks are replayed as moves, so even a damaged save can't break the rules.
+pub fn Progress.position(self, id: PuzzleId, clues: Clues) -> Position {
+  var position = Position(clues)
+  letters = @marks.get(id.slug()) else return position
+  for index, cell in clues.needles.cells() {
+    piece = Piece.all.first_where(it => letters.bytes.get(index) == letter(it)[0]) else continue
+    position.set(cell, piece) catch _ { continue }
+  }
+
+  position
+}
+
+table letter(mark: Piece?) -> Str {
+  none         => "."
+  some(:blank) => "x"
+  some(:north) => "N"
+  some(:south) => "S"
+}
+
+pub fn Progress.has_solved(self, id: PuzzleId) -> Bool { @solved.has(id.slug()) }
+
+pub fn Progress.solved_count(self, level: Level) -> Int {
+  @solved.count(slug => PuzzleId.parse(slug)?.level == level)
+}
+
+pub fn Progress.latest(self) -> PuzzleId {
+  @recent_ids().last() else PuzzleId { level: :lesson, number: 1 }
+}
+
+pub fn Progress.latest_at(self, level: Level) -> PuzzleId {
+  @recent_ids().last_where(id => id.level == level) else PuzzleId { level, number: 1 }
+}
+
+fn Progress.recent_ids(self) -> List<PuzzleId> { @recent.filter_map(slug => PuzzleId.parse(slug)) }
