@@ -6,11 +6,12 @@ import ./chooser { LevelTabs, PuzzleHeading }
 import ./compass { Brass }
 import ./game
 import ./inspector { Inspector }
+import ./keys
 import ./news { News }
 import ./tray { Tray }
 
 view Page() {
-  <div class="page dark">
+  <div class="page dark" on.keydown={keys.run_shortcut(event)}>
     <header class="masthead">
       <h1>"Needles " <em>"and"</em> " Hidden Poles"</h1>
       <LevelTabs/>

@@ -40,6 +40,7 @@
 .cell.inspected { background-color: rgb(236 184 70 / 62%) }
 .cell.cited { background-color: rgb(20 150 150 / 32%) }
 .cell.hinted { background-color: rgb(20 150 150 / 14%); box-shadow: inset 0 0 0 4px var(--hint) }
+.cell:focus-visible { z-index: 1; outline: 3px solid var(--ink); outline-offset: -1px }
 
 .strength {
   position: absolute;

@@ -5,6 +5,7 @@ import ./filings { Filings }
 import ./forces { Force, shared_axis }
 import ./game
 import ./hint_text { needles_of }
+import ./keys
 import ./physics { reading }
 import ./token { Token }
 import ./wording { arrow, describe_needle, noun }
@@ -16,7 +17,13 @@ pub view Board() {
         for index in 0..game.position.clues.size() { <span>{Line { axis, index }.label()}</span> }
       </div>
     }
-    <div class="cells" role="group" aria-label="Tabletop" class.solved={game.is_solved}>
+    <div
+      class="cells"
+      role="group"
+      aria-label="Tabletop"
+      class.solved={game.is_solved}
+      on.keydown={keys.move_cursor(event)}
+    >
       if game.is_solved { <Filings layout={game.position.layout}/> }
       for cell in game.position.layout.cells() key cell.name() {
         <Square cell={cell}/>
@@ -33,6 +40,8 @@ view Square(cell: Cell) {
     class.inspected={game.inspected == cell}
     class.cited={game.hint is some(:step(step)) and needles_of(step).has(cell)}
     class.hinted={game.is_hint_revealed and game.hint?.cell() == cell}
+    tabindex={if keys.cursor == cell { 0 } else { -1 }}
+    on.focus={keys.note_focus(cell)}
     on.click={game.press(cell)}
   >
     if game.position.clues.needles.at(cell) is some(needle) {
