@@ -53,8 +53,11 @@
 
 .strength.acting { background: var(--ink); color: white }
 
+.preview { display: none; opacity: 0.22; pointer-events: none }
+
 @media (hover: hover) {
-  .cell:hover { background-color: rgb(140 105 40 / 14%) }
+  .cell:hover { background-image: linear-gradient(rgb(140 105 40 / 10%) 0 0) }
+  .cell:hover .preview { display: block }
 }
 
 /* On a finished table, everything else makes room for the filings. */

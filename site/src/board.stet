@@ -7,6 +7,7 @@ import ./game
 import ./hint_text { needles_of }
 import ./keys
 import ./physics { reading }
+import ./sweep
 import ./token { Token }
 import ./wording { arrow, describe_needle, noun }
 
@@ -42,12 +43,19 @@ view Square(cell: Cell) {
     class.hinted={game.is_hint_revealed and game.hint?.cell() == cell}
     tabindex={if keys.cursor == cell { 0 } else { -1 }}
     on.focus={keys.note_focus(cell)}
-    on.click={game.press(cell)}
+    on.pointerdown={sweep.begin(cell, event)}
+    on.pointerenter={sweep.enter(cell)}
+    on.click={sweep.click(cell, event)}
+    on.contextmenu.prevent={game.toggle(cell, :blank)}
   >
     if game.position.clues.needles.at(cell) is some(needle) {
       <Compass needle={needle} marked={reading(game.position.layout, cell)}/>
     } else if game.position.mark(cell) is some(piece) {
       <Token piece={piece}/>
+    } else if sweep.swept.has(cell) {
+      <Token piece={:blank}/>
+    } else if not game.is_solved {
+      <span class="preview"><Token piece={game.tool}/></span>
     }
     if game.inspected is some(needle) and shared_axis(cell, needle) is some(axis) {
       <Strength cell={cell} needle={needle} axis={axis}/>

@@ -1,0 +1,44 @@
+import test_tabs { BrowserTab, css }
+import ./player { drawn, open_puzzle, place }
+
+with test_tabs
+
+fn drag_over(tab: BrowserTab, cells: Str) {
+  for index, name in cells.words().list() {
+    tab.hover(css("#cell-{name}"))
+    if index == 0 { tab.pointer_down() }
+  }
+}
+
+test "a drag marks the open cells that it crosses as one move, wherever it's let go" {
+  tab = open_puzzle("lesson-4")
+  place(tab, "north", "B2")
+  place(tab, "blank", "")
+  drag_over(tab, "A2 B2 C2 C1 D1")
+  tab.hover(css(each("h1", "#cell-A2")))
+  tab.pointer_up()
+  tab.hover(css("#cell-B3"))
+  expect drawn(tab) == "o.ox xNx. .... o.o."
+  tab.click("Undo")
+  expect drawn(tab) == "o.o. .N.. .... o.o."
+  tab.click(css("#cell-D3"))
+  expect drawn(tab) == "o.o. .N.. ...x o.o."
+}
+
+test "Escape abandons a drag" {
+  tab = open_puzzle("lesson-4")
+  place(tab, "blank", "")
+  drag_over(tab, "A2 B2")
+  expect drawn(tab) == "o.o. xx.. .... o.o."
+  tab.press("escape")
+  tab.pointer_up()
+  expect drawn(tab) == "o.o. .... .... o.o." and tab.is_disabled("Undo")
+}
+
+test "a drag with a pole in hand marks nothing, but a right click marks a blank" {
+  tab = open_puzzle("lesson-4")
+  drag_over(tab, "A2 B2")
+  tab.pointer_up()
+  tab.right_click(css("#cell-C3"))
+  expect drawn(tab) == "o.o. .... ..x. o.o."
+}
