@@ -5,6 +5,7 @@ import ./board { Board }
 import ./chooser { LevelTabs, PuzzleHeading }
 import ./compass { Brass }
 import ./game
+import ./help { Help }
 import ./inspector { Inspector }
 import ./keys
 import ./news { News }
@@ -14,6 +15,7 @@ view Page() {
   <div class="page dark" on.keydown={keys.run_shortcut(event)}>
     <header class="masthead">
       <h1>"Needles " <em>"and"</em> " Hidden Poles"</h1>
+      <Help/>
       <LevelTabs/>
     </header>
     <main>

@@ -12,3 +12,28 @@ test "a first visit opens the first lesson" {
 test "a puzzle says how many poles it hides" {
   expect open_puzzle("steady-1").texts(css(".goal b")) == ["Find 3 north and 3 south poles."]
 }
+
+test "the rules show how a pole weakens, and keys don't reach the table behind them" {
+  tab = open_tab("/")
+  tab.click("How to play")
+  expect tab.texts(css(".falloff small")).join(", ")
+    == "4 right, 3 right, 2 right, 1 right, 4 left, 3 left, 2 left, 1 left"
+  tab.press("h")
+  tab.click("Back to the table")
+  expect tab.count(css("dialog, .hint")) == 0
+}
+
+test "the largest table and its pieces fit on a phone" {
+  set_time_limit(120s)
+  tab = open_puzzle("fiendish-1")
+  tab.resize(360, 700)
+  tab.click("Hint")
+  expect not tab.overflows_horizontally(css("html"))
+  pieces = tab.bounding_box(css(".tray"))
+  expect pieces.y + pieces.height < 700.0
+}
+
+test "nothing that's done at random breaks the page" {
+  set_time_limit(120s)
+  open_puzzle(each("lesson-1", "steady-3")).run_random_steps(50)
+}
