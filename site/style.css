@@ -31,7 +31,7 @@ body {
 }
 
 .masthead { display: flex; flex-wrap: wrap; align-items: center; gap: 0.25rem 1rem; padding: 1.1rem 0 }
-.masthead h1 { flex: 1; color: var(--cream); font-size: clamp(1.35rem, 3vw, 1.9rem); white-space: nowrap }
+.masthead h1 { flex: 1; margin: 0; color: var(--cream); font-size: clamp(1.35rem, 3vw, 1.9rem); white-space: nowrap }
 .masthead .levels { width: 26rem }
 .masthead em { color: var(--brass); font-weight: 400 }
 
@@ -66,10 +66,16 @@ body {
 .note h3 { font: 700 1.25rem/1.2 var(--font-heading) }
 .hint { border-left: 6px solid var(--hint) }
 .finish { border-left: 6px solid var(--agrees) }
+.news { scroll-margin: 0.75rem; outline: none }
+.toast { border: 0; background: var(--brass); color: var(--ink) }
+.toast button { color: inherit }
+
+/* It stays on the page for screen readers, but takes no room. */
 .news:empty { position: absolute }
 
 @media (max-width: 56rem) {
   .page { max-width: 36rem; padding-inline: 0.6rem }
+  .masthead { padding: 0.5rem 0 0.75rem }
   .masthead .levels { width: 100% }
   .play { grid-template: "brief" "tabletop" "desk" / minmax(0, 1fr) }
 }

@@ -23,14 +23,17 @@ test "the rules show how a pole weakens, and keys don't reach the table behind t
   expect tab.count(css("dialog, .hint")) == 0
 }
 
-test "the largest table and its pieces fit on a phone" {
+test "the largest table fits on a phone, and a hint comes into view" {
   set_time_limit(120s)
   tab = open_puzzle("fiendish-1")
   tab.resize(360, 700)
-  tab.click("Hint")
   expect not tab.overflows_horizontally(css("html"))
   pieces = tab.bounding_box(css(".tray"))
   expect pieces.y + pieces.height < 700.0
+  tab.click("Hint")
+  tab.click("Show me")
+  card = tab.bounding_box(css(".hint"))
+  expect card.y + card.height <= 700.0
 }
 
 test "nothing that's done at random breaks the page" {

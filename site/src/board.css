@@ -40,6 +40,7 @@
 .cell.inspected { background-color: rgb(236 184 70 / 62%) }
 .cell.cited { background-color: rgb(20 150 150 / 32%) }
 .cell.hinted { background-color: rgb(20 150 150 / 14%); box-shadow: inset 0 0 0 4px var(--hint) }
+.cell.refused { background-color: rgb(198 61 47 / 40%) }
 .cell:focus-visible { z-index: 1; outline: 3px solid var(--ink); outline-offset: -1px }
 
 .strength {
@@ -56,7 +57,7 @@
 .preview { display: none; opacity: 0.22; pointer-events: none }
 
 @media (hover: hover) {
-  .cell:hover { background-image: linear-gradient(rgb(140 105 40 / 10%) 0 0) }
+  .cells:not(.solved) .cell:hover { background-image: linear-gradient(rgb(140 105 40 / 10%) 0 0) }
   .cell:hover .preview { display: block }
 }
 
@@ -66,3 +67,7 @@
 .solved .cell > :global(svg) { scale: 0.58 }
 .solved .cell > :global(.token-blank) { opacity: 0 }
 .solved .cell > :global(.token) { filter: drop-shadow(0 0 3cqw currentColor) }
+
+/* Needles settle at slightly different rates, as real ones would. */
+.cell:nth-of-type(3n) { --settle-time: 1.45s }
+.cell:nth-of-type(4n + 1) { --settle-time: 1s }

@@ -4,7 +4,6 @@ import ./grid { Axis, Cell, Line }
 import ./filings { Filings }
 import ./forces { Force, shared_axis }
 import ./game
-import ./hint_text { needles_of }
 import ./keys
 import ./physics { reading }
 import ./sweep
@@ -39,8 +38,9 @@ view Square(cell: Cell) {
     id="cell-{cell.name()}"
     aria-label="{cell.name()}, {describe(cell)}"
     class.inspected={game.inspected == cell}
-    class.cited={game.hint is some(:step(step)) and needles_of(step).has(cell)}
+    class.cited={game.hint is some(:step(step)) and step.needles().has(cell)}
     class.hinted={game.is_hint_revealed and game.hint?.cell() == cell}
+    class.refused={game.refused == cell}
     tabindex={if keys.cursor == cell { 0 } else { -1 }}
     on.focus={keys.note_focus(cell)}
     on.pointerdown={sweep.begin(cell, event)}

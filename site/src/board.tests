@@ -1,4 +1,4 @@
-import test_tabs { css }
+import test_tabs { css, wait }
 import ./player { drawn, label, open_puzzle, place }
 
 with test_tabs
@@ -27,6 +27,9 @@ test "a pole is refused beside its like, or when there are none left" {
   tab = open_puzzle("lesson-4")
   place(tab, "north", "B1 B2")
   expect tab.is_visible("Like poles never share a side, and there's a north pole at B1.")
+  expect tab.attribute(css(".refused"), "id") == "cell-B2"
+  wait(1s)
+  expect tab.count(css(".refused")) == 0
   place(tab, "north", "C2 A3")
   expect tab.is_visible("You've placed every north pole. Take one back first.")
   expect drawn(tab) == "oNo. ..N. .... o.o."

@@ -25,6 +25,9 @@ pub var tool = Piece.north
 // The compass whose forces are showing.
 pub var inspected: Cell? = none
 
+// The cell where a mark has just been refused.
+pub var refused: Cell? = none
+
 pub var hint: Hint? = none
 pub var is_hint_revealed = false
 
@@ -79,12 +82,21 @@ pub fn mark(cells: [Cell], piece: Piece?) {
   var next = copy @position
   for cell in cells {
     next.set(cell, piece) catch refusal {
-      toasts.show(describe_refusal(refusal, piece else :blank))
+      refuse(cell, describe_refusal(refusal, piece else :blank))
       return
     }
   }
 
   move_to(next)
+}
+
+action refuse(cell: Cell, reason: Text) {
+  restart if running
+
+  toasts.show(reason)
+  @refused = cell
+  await sleep(600ms)
+  @refused = none
 }
 
 pub fn start_over() { move_to(Position(@puzzle.clues)) }
@@ -106,6 +118,7 @@ fn move_to(next: Position) {
 
 fn after_move() {
   dismiss_hint()
+  if @is_solved { @inspected = none }
   (played, reached) = (@id, @position)
   @saved.change(it => it.record(played, reached))
 }

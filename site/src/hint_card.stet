@@ -4,7 +4,14 @@ import ./hint_text { describe_dead_end, nudge, supplied_force, verdict }
 import ./hints { Hint, Step }
 
 pub view HintCard(hint: Hint) {
-  <section id="hint" class="hint note light" aria-label="Your hint">
+  // On a phone, the card may be below the bottom of the window.
+  task come_into_view {
+    restart on game.is_hint_revealed
+
+    Window.scroll_into_view("news")
+  }
+
+  <section class="hint note light" aria-label="Your hint">
     match (hint, game.is_hint_revealed) {
       (:mistake(_), false) => <h3>"One of your marks is wrong"</h3>
       (:mistake(cell), true) => <h3>"Your mark at {cell.name()} is wrong"</h3>

@@ -67,3 +67,20 @@ test "a hint goes when it's closed or the marks change, and the next one starts 
   tab.click("Hint")
   expect tab.is_visible("Show me")
 }
+
+test "a hint that takes two needles names them both" {
+  tab = open_puzzle("tricky-2")
+  place(tab, "north", "B3 B6")
+  place(tab, "south", "B2")
+  place(tab, "blank", "A1 D1 F1 D3 D4 E6")
+
+  // Links and saved games rely on a numbered puzzle never changing.
+  expect drawn(tab) == "xooxox .S.o.. .N.x.. oo.x.o .o.o.. .Nooxo"
+  tab.click("Hint")
+  tab.click("Show me")
+  expect tab.is_visible("F5 must be a north pole")
+  expect tab.is_visible(
+    "If it were blank, F4 would need a force of at least 1 upward. Nothing else in column F could supply that and also satisfy the needle at F6."
+  )
+  expect tab.count(css(".cited")) == 2 and tab.count(css("#cell-F4.cited, #cell-F6.cited")) == 2
+}

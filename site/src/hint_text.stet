@@ -5,20 +5,10 @@ import ./hints { Budget, DeadEnd, Step }
 import ./physics { Piece, sign }
 import ./wording { heading, noun }
 
-// The needles that a step is about.
-pub fn needles_of(step: Step) -> List<Cell> {
-  var needles = List<Cell>()
-  for missing in step.missing_forces() {
-    if not needles.has(missing.needle) { needles.push(missing.needle) }
-  }
-
-  needles
-}
-
 // Says where to look, without giving the cell away.
 pub fn nudge(step: Step) -> Text {
   if step.piece == :blank {
-    return "Look at {name_needles(needles_of(step))}. Where would a pole add a force that nothing could make up for?"
+    return "Look at {name_needles(step.needles())}. Where would a pole add a force that nothing could make up for?"
   }
 
   missing = step.missing_forces()[0]

@@ -40,6 +40,18 @@ pub fn Step.missing_forces(self) -> List<Shortfall> {
   @dead_ends.filter_map(((_, dead_end)) => dead_end.missing_force())
 }
 
+// The needles that a step's argument mentions.
+pub fn Step.needles(self) -> List<Cell> {
+  var needles = @missing_forces().map(missing => missing.needle)
+  for (_, dead_end) in @dead_ends {
+    if dead_end is :unsupplied(_, others) { needles.extend(others) }
+  }
+
+  needles.sort_by(cell => (cell.row, cell.column))
+  needles.dedup()
+  needles
+}
+
 // A wrong mark comes first, since nothing that followed from it could be trusted.
 pub fn hint_for(puzzle: Puzzle, position: Position) -> Hint? {
   if first_mistake(puzzle, position) is some(cell) { return :mistake(cell) }

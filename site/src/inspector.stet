@@ -13,7 +13,7 @@ pub view Inspector() {
       <h3>"The needle at {cell.name()} {describe_needle(needle)}"</h3>
       <figure>
         <Diagram layout={game.position.layout} cell={cell} needle={needle}/>
-        <figcaption>"Get the dot into the green."</figcaption>
+        <figcaption>"Land the dot in green."</figcaption>
       </figure>
       <div class="sums">
         for axis in Axis.all {

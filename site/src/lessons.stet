@@ -15,7 +15,7 @@ pub const course = [
   Lesson {
     title: "Rows and columns",
     sketch: "oNo ... o.S",
-    advice: "A pole only reaches along its row and its column. So a slanted needle isn't pointing at anything. It feels one force from its row, and another from its column.",
+    advice: "A pole only reaches along its row and its column. So a slanted needle isn't pointing at anything. It feels one force from its row, and another from its column. An orange pointer shows where your poles would turn it so far.",
   },
   Lesson {
     title: "The nearer pole wins",

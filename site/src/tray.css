@@ -5,7 +5,7 @@
   align-items: center;
   justify-content: center;
   gap: 0.25rem;
-  padding: 0.45rem 0.3rem;
+  padding: 0.45rem 0.55rem 0.45rem 0.2rem;
   border-radius: 12px;
   background: rgb(0 0 0 / 24%);
   color: var(--cream);
