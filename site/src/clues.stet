@@ -1,6 +1,6 @@
 // What a player is told, and what counts as solving it.
 import ./grid { Cell, Grid }
-import ./physics { Layout, Needle, Piece, reading }
+import ./physics { Layout, Needle, Piece, exact_total, has_sign, reading }
 
 // The table hides `pairs` north poles, and as many south poles.
 pub data Clues { needles: Grid<Needle?>, pairs: Size }
@@ -29,9 +29,7 @@ pub spec fn Clues.allows(self, layout: Layout) -> Bool {
 
 pub spec fn like_poles_are_apart(layout: Layout) -> Bool {
   every a: Cell, b: Cell {
-    if layout.has(a)
-        and layout.has(b)
-        and (a.row - b.row).abs() + (a.column - b.column).abs() == 1 {
+    if layout.has(a) and layout.has(b) and a.shares_side(b) {
       layout.at(a) == :blank or layout.at(a) != layout.at(b)
     }
   }
@@ -42,6 +40,9 @@ pub spec fn Clues.is_solved_by(self, layout: Layout) -> Bool {
     and layout.exact_count(:north) == @pairs
     and layout.exact_count(:south) == @pairs
     and every cell: Cell {
-      if layout.has(cell) and @needles.at(cell) is some(needle) { reading(layout, cell) == needle }
+      if layout.has(cell) and @needles.at(cell) is some(needle) {
+        has_sign(exact_total(layout.line_values(:across, cell.row), cell.column), needle.across)
+          and has_sign(exact_total(layout.line_values(:down, cell.column), cell.row), needle.down)
+      }
     }
 }

@@ -1,6 +1,6 @@
 // Takes a needle's total apart, into the force from each pole.
 import ./grid { Axis, Cell }
-import ./physics { Layout, Piece, Sign, exact_total, force, sign, total }
+import ./physics { Layout, Piece, Sign, exact_total, force, has_sign, sign, total }
 
 pub data Force { source: Cell, pole: Piece, axis: Axis, amount: Int }
 
@@ -61,10 +61,6 @@ pub fn shortfall(layout: Layout, needle: Cell, axis: Axis, lean: Sign) -> Shortf
   sum = total(layout, needle, axis)
   if sign(sum) == lean { return none }
   Shortfall { needle, axis, amount: lean - sum, is_exact: lean == 0 }
-}
-
-spec fn has_sign(number: Int, lean: Sign) -> Bool {
-  (number > 0) == (lean > 0) and (number < 0) == (lean < 0)
 }
 
 spec fn Shortfall.is_made_up_by(self, extra: Int) -> Bool {

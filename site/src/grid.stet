@@ -20,6 +20,10 @@ pub fn Cell.place(self, axis: Axis) -> Int {
   if axis == :across { @column } else { @row }
 }
 
+pub spec fn Cell.shares_side(self, other: Cell) -> Bool {
+  (@row - other.row).abs() + (@column - other.column).abs() == 1
+}
+
 // A name such as "B3", for the second column and the third row.
 pub fn Cell.name(self) -> Text { @line(:down).label() + @line(:across).label() }
 
@@ -82,8 +86,15 @@ pub fn Grid.along(self, line: Line) -> List<T> {
   claim never panics
   claim result.size == @size()
   claim every place in 0..@size() { identical(result[place], @at(line.cell(place))) }
+  claim identical(result, @line_values(line.axis, line.index))
 
   List.filled_by(@size(), place => @at(line.cell(place)))
+}
+
+pub spec fn Grid.line_values(self, axis: Axis, index: Int) -> List<T> {
+  require 0 <= index < @size()
+
+  if axis == :across { @rows[index] } else { @rows.map(row => row[index]) }
 }
 
 pub fn Grid.count(self, value: T) -> Int {

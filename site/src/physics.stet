@@ -59,13 +59,17 @@ pub fn total(layout: Layout, cell: Cell, axis: Axis) -> Int {
 
 // What a compass in this cell would show.
 pub fn reading(layout: Layout, cell: Cell) -> Needle {
-  spec across = exact_total(layout.along(cell.line(:across)), cell.column)
-  spec down = exact_total(layout.along(cell.line(:down)), cell.row)
-  claim (result.across > 0) == (across > 0) and (result.across < 0) == (across < 0)
-  claim (result.down > 0) == (down > 0) and (result.down < 0) == (down < 0)
+  require layout.has(cell)
+  spec across = exact_total(layout.line_values(:across, cell.row), cell.column)
+  spec down = exact_total(layout.line_values(:down, cell.column), cell.row)
+  claim has_sign(across, result.across) and has_sign(down, result.down)
   claim result.is_balanced() == (across == 0 and down == 0)
 
   Needle { across: sign(total(layout, cell, :across)), down: sign(total(layout, cell, :down)) }
+}
+
+pub spec fn has_sign(number: Int, lean: Sign) -> Bool {
+  (number > 0) == (lean > 0) and (number < 0) == (lean < 0)
 }
 
 // The same law, stated apart from the code that it checks.

@@ -31,7 +31,20 @@ pub fn Position.is_open(self, cell: Cell) -> Bool { @mark(cell) is none }
 
 pub fn Position.left(self, pole: Piece) -> Int { @clues.pairs - @layout.count(pole) }
 
+pub spec fn Position.accepts(self, cell: Cell, piece: Piece) -> Bool {
+  require @layout.has(cell)
+
+  if @clues.has_compass(cell) { return false }
+  if piece == :blank or piece == @layout.at(cell) { return true }
+  @layout.exact_count(piece) < @clues.pairs and every other: Cell {
+    if @layout.has(other) and cell.shares_side(other) { @layout.at(other) != piece }
+  }
+}
+
 pub fn Position.refusal(self, cell: Cell, piece: Piece) -> Refusal? {
+  require @layout.has(cell)
+  claim (result is none) == @accepts(cell, piece)
+
   if @clues.has_compass(cell) { return :compass }
   if piece == :blank or piece == @layout.at(cell) { return none }
   if @layout.neighbor_with(cell, piece) is some(other) { return :beside(other) }
@@ -41,6 +54,7 @@ pub fn Position.refusal(self, cell: Cell, piece: Piece) -> Refusal? {
 // Marks a cell, or opens it again if the mark is none.
 pub fn Position.set(edit self, cell: Cell, mark: Piece?) {
   require @layout.has(cell)
+  claim succeeds == (old self).accepts(cell, mark else :blank)
   claim @clues == old @clues
   claim if fails { identical(self, old self) } else { @mark(cell) == mark }
   claim every other: Cell {
@@ -65,4 +79,11 @@ pub fn Position.is_solved(self) -> Bool {
   @left(:north) == 0
     and @left(:south) == 0
     and @layout.cells().all(cell => not @clues.has_compass(cell) or @explains(cell))
+}
+
+// Whether a layout solves the puzzle and keeps every mark that has been made.
+pub spec fn Position.leads_to(self, solution: Layout) -> Bool {
+  @clues.is_solved_by(solution) and every cell: Cell {
+    if solution.has(cell) and @mark(cell) is some(piece) { solution.at(cell) == piece }
+  }
 }

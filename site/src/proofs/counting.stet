@@ -1,0 +1,58 @@
+// Lemmas about counting the poles in a layout, line by line.
+import ../grid { Axis }
+import ../physics { Layout, Piece }
+
+pub spec fn line_counts(layout: Layout, axis: Axis, pole: Piece) -> List<Int> {
+  claim result.size == layout.size()
+  claim every index in 0..layout.size() {
+    result[index] == layout.line_values(axis, index).count(piece => piece == pole)
+  }
+
+  if axis == :across {
+    layout.rows.map(row => row.count(piece => piece == pole))
+  } else {
+    range_list(0, layout.size()).map(index => layout.rows.count(row => row[index] == pole))
+  }
+}
+
+pub proof fn lines_add_up(layout: Layout, axis: Axis, pole: Piece) {
+  claim line_counts(layout, axis, pole).sum() == layout.exact_count(pole)
+
+  if axis == :down {
+    sum_by_rows_or_columns(
+      layout.rows,
+      range_list(0, layout.size()),
+      (row, index) => Int(row.get(index) == pole),
+      row => row.count(piece => piece == pole),
+      index => layout.rows.count(row => row.get(index) == pole),
+    )
+    prove line_counts(layout, axis, pole)
+      == range_list(0, layout.size()).map(index => layout.rows.count(row => row.get(index) == pole))
+  }
+}
+
+// If no number goes down, then none goes up by more than their sum does.
+pub proof fn gains_add_up(before: [Int], after: [Int]) {
+  require before.size == after.size, every i in 0..before.size { before[i] <= after[i] }
+  claim before.sum() <= after.sum()
+  claim every i in 0..before.size { after[i] - before[i] <= after.sum() - before.sum() }
+
+  if before.size > 0 {
+    gains_add_up(before[..before.size - 1], after[..after.size - 1])
+  }
+}
+
+pub proof fn added_poles_count(before: [Piece], after: [Piece], pole: Piece) {
+  require before.size == after.size,
+    every i in 0..before.size { before[i] != pole or after[i] == pole }
+
+  spec gain = after.count(piece => piece == pole) - before.count(piece => piece == pole)
+  claim gain >= 0
+  claim every i in 0..before.size {
+    if before[i] != pole and after[i] == pole { gain > 0 }
+  }
+
+  if before.size > 0 {
+    added_poles_count(before[..before.size - 1], after[..after.size - 1], pole)
+  }
+}
