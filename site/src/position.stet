@@ -87,3 +87,15 @@ pub spec fn Position.leads_to(self, solution: Layout) -> Bool {
     if solution.has(cell) and @mark(cell) is some(piece) { solution.at(cell) == piece }
   }
 }
+
+pub spec fn Position.rules_out(self, cell: Cell, piece: Piece) -> Bool {
+  @layout.has(cell) and every solution: Layout {
+    if @leads_to(solution) { solution.at(cell) != piece }
+  }
+}
+
+pub spec fn Position.forces(self, cell: Cell, piece: Piece) -> Bool {
+  @layout.has(cell) and every solution: Layout {
+    if @leads_to(solution) { solution.at(cell) == piece }
+  }
+}

@@ -27,6 +27,8 @@ pub fn Survey.new(position: Position, line: Line) -> Survey {
 // Finds demands that can't all be met with this piece in this place, and that would be if any one
 // of them were dropped. It prefers one that does so alone.
 pub fn Survey.conflict(self, place: Int, piece: Piece) -> List<Demand>? {
+  claim result is none or every way in @fits { way.get(place) != piece }
+
   if @fits.any(way => way[place] == piece) { return none }
   for demand in @demands {
     if not @can_meet([demand], place, piece) { return [demand] }

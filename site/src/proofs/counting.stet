@@ -56,3 +56,11 @@ pub proof fn added_poles_count(before: [Piece], after: [Piece], pole: Piece) {
     added_poles_count(before[..before.size - 1], after[..after.size - 1], pole)
   }
 }
+
+pub proof fn within_both(needs: [Int], a: [Int], b: [Int]) {
+  require needs.size == a.size == b.size, every i in 0..needs.size { needs[i] <= a[i] + b[i] }
+  claim needs.sum() <= a.sum() + b.sum()
+
+  last = needs.size - 1
+  if last >= 0 { within_both(needs[..last], a[..last], b[..last]) }
+}
