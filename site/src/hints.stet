@@ -54,6 +54,17 @@ pub fn Step.needles(self) -> List<Cell> {
 
 // A wrong mark comes first, since nothing that followed from it could be trusted.
 pub fn hint_for(puzzle: Puzzle, position: Position) -> Hint? {
+  require position.clues == puzzle.clues
+  claim if result is some(:mistake(cell)) {
+    position.layout.has(cell)
+      and position.mark(cell) is some(piece)
+      and piece != puzzle.solution.at(cell)
+  }
+
+  claim if result is some(:step(step)) {
+    position.forces(step.cell, step.piece) and step.piece == puzzle.solution.at(step.cell)
+  }
+
   if first_mistake(puzzle, position) is some(cell) { return :mistake(cell) }
   reasoner = Reasoner(position)
   deduction = try easiest_deduction(reasoner)
@@ -64,11 +75,22 @@ pub fn hint_for(puzzle: Puzzle, position: Position) -> Hint? {
 }
 
 fn first_mistake(puzzle: Puzzle, position: Position) -> Cell? {
+  require position.clues == puzzle.clues
+  claim if result is some(cell) {
+    position.layout.has(cell)
+      and position.mark(cell) is some(piece)
+      and piece != puzzle.solution.at(cell)
+  } else {
+    position.leads_to(puzzle.solution)
+  }
+
   position.layout.cells()
     .first_where(cell => position.mark(cell) is some(piece) and piece != puzzle.solution.at(cell))
 }
 
 fn easiest_deduction(reasoner: Reasoner) -> Deduction? {
+  claim if result is some(it) { reasoner.position.forces(it.cell, it.piece) }
+
   for skill in Skill.all {
     useful = reasoner.deductions(skill).filter(rests_on_a_force)
     if useful.min_by(it => (it.piece == :blank, effort(reasoner.position, it))) is some(best) {

@@ -12,7 +12,7 @@ pub type Position { pub readonly clues: Clues, pub readonly layout: Layout, blan
 pub type Refusal = compass | beside(Cell) | none_left
 
 pub fn Position.new(clues: Clues) -> Position {
-  claim result.clues == clues
+  claim identical(result.clues, clues)
   claim every cell: Cell {
     if result.layout.has(cell) { result.is_open(cell) != clues.has_compass(cell) }
   }
@@ -55,7 +55,7 @@ pub fn Position.refusal(self, cell: Cell, piece: Piece) -> Refusal? {
 pub fn Position.set(edit self, cell: Cell, mark: Piece?) {
   require @layout.has(cell)
   claim succeeds == (old self).accepts(cell, mark else :blank)
-  claim @clues == old @clues
+  claim identical(@clues, old @clues)
   claim if fails { identical(self, old self) } else { @mark(cell) == mark }
   claim every other: Cell {
     if @layout.has(other) and other != cell { @mark(other) == (old self).mark(other) }
