@@ -1,5 +1,6 @@
 import random
 import ./catalog { Level, PuzzleId }
+import ./physics { total }
 import ./sketches { cell }
 
 test "a wrong mark is pointed out before any step, whether it's a pole or a blank" {
@@ -35,4 +36,42 @@ test "hints finish a puzzle from any right marks, and each of them names a force
       position.set(step.cell, step.piece)
     }
   }
+}
+
+// Every total that legal moves in the open cells of a needle's line could give it.
+fn reachable_totals(position: Position, needle: Cell, axis: Axis) -> List<Int> {
+  line = position.layout.cells().filter(at => at.line(axis) == needle.line(axis))
+  open =
+    line.first_where(at => position.is_open(at)) else return [total(position.layout, needle, axis)]
+  var totals = List<Int>()
+  for piece in Piece.all {
+    var next = copy position
+    next.set(open, piece) catch _ { continue }
+    totals += reachable_totals(next, needle, axis)
+  }
+
+  totals
+}
+
+test "when a hint says that nothing else could supply a force, no legal moves do" {
+  set_time_limit(120s)
+  hidden = PuzzleId { level: :steady, number: each(1..=10) }.puzzle()
+  var position = Position(hidden.clues), checked = 0
+  while hint_for(hidden, position) is some(:step(step)) {
+    for (piece, dead_end) in step.dead_ends {
+      :unsupplied(missing, []) = dead_end else continue
+      var supposed = copy position
+      supposed.set(step.cell, piece)
+      so_far = total(supposed.layout, missing.needle, missing.axis)
+      for reached in reachable_totals(supposed, missing.needle, missing.axis) {
+        excess = reached - so_far - missing.amount
+        expect if missing.is_exact { excess != 0 } else { excess * missing.amount < 0 }
+        checked += 1
+      }
+    }
+
+    position.set(step.cell, step.piece)
+  }
+
+  expect checked > 0
 }
