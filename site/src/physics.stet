@@ -97,6 +97,7 @@ pub proof fn only_row_and_column_matter(a: Layout, b: Layout, cell: Cell) {
 
   claim if reading(a, cell) returns first and reading(b, cell) returns second { first == second }
 
+  // A reading depends on just these two lines.
   prove a.along(cell.line(:across)) == b.along(cell.line(:across))
   prove a.along(cell.line(:down)) == b.along(cell.line(:down))
 }

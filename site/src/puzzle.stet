@@ -46,8 +46,6 @@ fn with_marks(start: Position, deductions: [Deduction]) -> Position? {
 
   var position = copy start
   for deduction in deductions {
-    invariant identical(position.clues, start.clues) and loses_no_solution(position)
-
     position.set(deduction.cell, deduction.piece) catch _ { return none }
   }
 

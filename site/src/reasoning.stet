@@ -211,7 +211,7 @@ proof fn needs_are_affordable(
 
   (norths, souths) = (line_counts(solution, axis, :north), line_counts(solution, axis, :south))
   lines_add_up(solution, axis, :north)
-  lines_add_up(solution, axis, :south)
+  lines_add_up(solution, axis, :south)  // So each of those lists adds up to `pairs`.
   if stock == :norths { gains_add_up(needs, norths) }
   if stock == :souths { gains_add_up(needs, souths) }
   if stock == :both { within_both(needs, norths, souths) }

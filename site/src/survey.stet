@@ -67,12 +67,6 @@ pub fn demands_on(position: Position, line: Line) -> List<Demand> {
 
   var demands = List<Demand>()
   for place in 0..position.clues.size() {
-    invariant every solution: Layout {
-      if position.leads_to(solution) {
-        satisfies(solution.line_values(line.axis, line.index), demands)
-      }
-    }
-
     needle = position.clues.needles.at(line.cell(place)) else continue
     demands.push(Demand { place, lean: needle.lean(line.axis) })
   }

@@ -35,8 +35,9 @@ pub proof fn gain_is_limited(position: Position, solution: Layout, line: Line, p
   claim hidden[line.index] - marked[line.index]
     <= position.clues.pairs - position.layout.exact_count(pole)
 
-  lines_add_up(solution, line.axis, pole)
+  // The poles that are left to place are the difference between these two sums.
   lines_add_up(position.layout, line.axis, pole)
+  lines_add_up(solution, line.axis, pole)
   prove every index in 0..solution.size() { marked[index] <= hidden[index] } by {
     line_keeps_poles(position, solution, Line { ..line, index }, pole)
   }
@@ -53,12 +54,6 @@ pub proof fn is_never_refused(position: Position, solution: Layout, cell: Cell) 
     gain_is_limited(position, solution, cell.line(:across), pole)
     line_keeps_poles(position, solution, cell.line(:across), pole)
     added_poles_count(position.layout.rows[cell.row], solution.rows[cell.row], pole)
-    prove position.layout.exact_count(pole) < position.clues.pairs
-    prove every other: Cell {
-      if solution.has(other) and position.layout.at(other) == pole { solution.at(other) == pole }
-    } by {
-      pole_is_kept(position, solution, other)
-    }
   }
 }
 
@@ -77,7 +72,6 @@ pub proof fn fits_after_prefix(position: Position, solution: Layout, line: Line,
 
   if pole != :blank {
     gain_is_limited(position, solution, line, pole)
-    prove hidden[..place].count(piece => piece == pole) < hidden.count(piece => piece == pole)
     if place > 0 {
       neighbors_differ(solution, line.cell(place), line.cell(place - 1))
     }
