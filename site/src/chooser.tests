@@ -74,3 +74,12 @@ test "the game goes on when nothing can be saved" {
   place(tab, "south", "B3")
   expect tab.is_visible("Every needle agrees")
 }
+
+test "undoing and redoing are saved like any other move" {
+  (tab, watcher) = (open_puzzle("lesson-1"), open_puzzle("lesson-1"))
+  place(tab, "north", "B1")
+  tab.click("Undo")
+  expect drawn(watcher) == "o.o ... o.o"
+  tab.click("Redo")
+  expect drawn(watcher) == "oNo ... o.o"
+}

@@ -18,3 +18,11 @@ test "filings lie along the row between two unlike poles, and are sparse where t
   expect between.all(it => (it.end.x - it.start.x).abs() > 2.0 * (it.end.y - it.start.y).abs())
   expect between.size > 4 * far_away.size > 0
 }
+
+test "close to a pole, the field runs out of a north and into a south" {
+  smooth = Field(layout("..... .N.S. ..... ..... ....."))
+  expect smooth.at(Vector { x: 1.5, y: 1.2 }).y < 0.0
+    and smooth.at(Vector { x: 1.2, y: 1.5 }).x < 0.0
+  expect smooth.at(Vector { x: 3.5, y: 1.2 }).y > 0.0
+    and smooth.at(Vector { x: 3.8, y: 1.5 }).x < 0.0
+}

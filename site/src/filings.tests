@@ -19,3 +19,10 @@ test "filings are scattered only when the last pole is right, and then the marks
   tab.click("Undo")
   expect tab.count(css(".filings")) == 0 and drawn(tab) == "oNo ... o.o"
 }
+
+test "a near miss counts the needles that disagree" {
+  tab = open_puzzle("lesson-2")
+  place(tab, "north", "B1")
+  place(tab, "south", "B3")
+  expect tab.texts(css(".news")) == ["Every pole is placed, but 1 needle doesn't agree."]
+}

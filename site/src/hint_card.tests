@@ -25,6 +25,8 @@ test "a hint for a blank names the exact force that would have to cancel a pole"
   tab = open_puzzle("lesson-2")
   place(tab, "north", "B1")
   tab.click("Hint")
+  expect tab.texts(css(".hint p"))
+    == ["Look at the needle at A1. Where would a pole add a force that nothing could make up for?"]
   tab.click("Show me")
   expect tab.texts(css(".hint h3, .hint p")) == [
     "A2 must be blank",
@@ -83,4 +85,12 @@ test "a hint that takes two needles names them both" {
     "If it were blank, F4 would need a force of at least 1 upward. Nothing else in column F could supply that and also satisfy the needle at F6."
   )
   expect tab.count(css(".cited")) == 2 and tab.count(css("#cell-F4.cited, #cell-F6.cited")) == 2
+}
+
+test "a south pole's force is called a pull" {
+  tab = open_puzzle("lesson-1")
+  place(tab, "north", "B1")
+  tab.click("Hint")
+  tab.click("Show me")
+  expect tab.is_visible("It gives the needle at A3 a pull of 2 to the right.")
 }

@@ -38,3 +38,10 @@ test "the diagram draws each force, their total, and where that has to land" {
   expect tab.count(css(".arrow.north[transform='rotate(270)'][d^='M30']")) == 1
   expect tab.count(css(".target[x='3'][y='-5'][height='10']")) == 1
 }
+
+test "the green is on the side that the needle points to" {
+  tab = open_puzzle("lesson-3")
+  tab.click(css("#cell-B2"))
+  expect tab.texts(css(".sum h4")) == ["Row 2 must come to 0", "Column B must turn it up"]
+  expect tab.count(css(".target[x='-5'][width='10'][y='-73'][height='70']")) == 1
+}
