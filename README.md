@@ -19,7 +19,8 @@ It's written in Stet, whose pages are experimental. It has only been tried in Ch
 - Hint gives a nudge, then the whole argument, and then makes the move if you want it to.
 - By keyboard, the arrows move, N, S and X mark, Backspace erases, H hints and Ctrl+Z undoes.
 
-The browser keeps your marks and your wins, and the address is always a link to the puzzle.
+A finished table takes no more marks until you undo or clear it. The browser keeps your marks and
+your wins, and the address is always a link to the puzzle.
 
 ## The rules
 
