@@ -94,3 +94,49 @@ test "a south pole's force is called a pull" {
   tab.click("Show me")
   expect tab.is_visible("It gives the needle at A3 a pull of 2 to the right.")
 }
+
+// Follows the hints before this one, and then reads its nudge and the start of its answer.
+fn read_hint(slug: Str, number: Int) -> List<Text> {
+  tab = open_puzzle(slug)
+  for _ in 1..number {
+    for button in ["Hint", "Show me", "Mark it"] { tab.click(button) }
+  }
+
+  tab.click("Hint")
+  asked = tab.texts(css(".hint p"))
+  tab.click("Show me")
+  asked + tab.texts(css(".hint h3, .hint b"))
+}
+
+test "of two needles, a nudge names the one that its pole puts right" {
+  expect read_hint("tricky-413", 1) == [
+    "The needle at C4 needs a force of at least 1 to the left. What could supply it?",
+    "D4 must be a north pole",
+    "It gives the needle at C4 a push of 5 to the left.",
+  ]
+}
+
+test "if a pole offsets another, its nudge asks for the force that it really gives" {
+  expect read_hint("fiendish-103", 1) == [
+    "Column G takes at least two more poles. From one of them, the needle at G1 needs a force of exactly 2 downward. What could supply it?",
+    "G6 must be a south pole",
+    "It gives the needle at G1 a pull of 2 downward. That needle is waiting for another pole too.",
+  ]
+  expect read_hint("steady-77", 4) == [
+    "Row 4 takes at least two more poles. From one of them, the needle at E4 needs a force of exactly 3 to the left. What could supply it?",
+    "C4 must be a south pole",
+    "It gives the needle at E4 a pull of 3 to the left. That needle is waiting for another pole too.",
+  ]
+}
+
+test "if a pole is too weak or too strong alone, its nudge asks for just its share" {
+  // C2 lacks at least 4, and B1 lacks exactly 3.
+  expect read_hint("gentle-83", 2)[..2] == [
+    "Row 2 takes at least two more poles. From one of them, the needle at C2 needs a force of exactly 2 to the left. What could supply it?",
+    "A2 must be a south pole",
+  ]
+  expect read_hint("steady-13", 8)[..2] == [
+    "Column B takes at least two more poles. From one of them, the needle at B1 needs a force of exactly 4 upward. What could supply it?",
+    "B2 must be a north pole",
+  ]
+}

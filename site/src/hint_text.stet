@@ -1,30 +1,32 @@
 // Puts a hint into words.
-import ./forces { Force, Shortfall, shared_axis }
+import ./forces { Force, Shortfall }
 import ./grid { Axis, Cell }
 import ./hints { Budget, DeadEnd, Step }
-import ./physics { Piece, sign }
-import ./wording { heading, noun }
+import ./physics { Piece }
+import ./wording { capitalized, heading, noun }
 
 // Says where to look, without giving the cell away.
 pub fn nudge(step: Step) -> Text {
-  if step.piece == :blank {
-    return "Look at {name_needles(step.needles())}. Where would a pole add a force that nothing could make up for?"
-  }
+  request = step.request
+    else return "Look at {name_needles(step.needles())}. Where would a pole add a force that nothing could make up for?"
 
-  missing = step.missing_forces()[0]
-  "The needle at {missing.needle.name()} needs {describe_shortfall(missing)}. What could supply it?"
+  Shortfall { needle, axis, .. } = request.force
+  need = "needle at {needle.name()} needs {describe_shortfall(request.force)}"
+  if not request.is_share { return "The {need}. What could supply it?" }
+  line = capitalized(needle.line(axis).name())
+  "{line} takes at least two more poles. From one of them, the {need}. What could supply it?"
 }
 
 pub fn verdict(step: Step) -> Text { "{step.cell.name()} must be {with_article(step.piece)}" }
 
-// Names the force that a pole supplies, if it's the one that its needle was missing.
+// Names the force with which a pole answers its nudge.
 pub fn supplied_force(step: Step, size: Int) -> Text? {
-  missing = try step.missing_forces().first()
-  if shared_axis(step.cell, missing.needle) != missing.axis { return none }
-  amount = Force(size, step.piece, step.cell, missing.needle, missing.axis).amount
-  if sign(amount) != sign(missing.amount) { return none }
+  request = try step.request
+  Shortfall { needle, axis, .. } = request.force
+  amount = Force(size, step.piece, step.cell, needle, axis).amount
   kind = if step.piece == :north { "push" } else { "pull" }
-  "It gives the needle at {missing.needle.name()} a {kind} of {toward(missing.axis, amount)}."
+  rest = if request.is_share { " That needle is waiting for another pole too." } else { "" }
+  "It gives the needle at {needle.name()} a {kind} of {toward(axis, amount)}.{rest}"
 }
 
 pub fn describe_dead_end(piece: Piece, dead_end: DeadEnd) -> Text {

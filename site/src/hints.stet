@@ -1,5 +1,5 @@
 // Chooses a hint, and works out the force that it's about.
-import ./forces { Shortfall, shortfall }
+import ./forces { Force, Shortfall, shortfall }
 import ./grid { Axis, Cell, Line }
 import ./physics { Layout, Piece }
 import ./position { Position, Refusal }
@@ -9,8 +9,12 @@ import ./survey { Demand, demands_on }
 
 pub type Hint = mistake(Cell) | step(Step)
 
-// A cell's piece, and what would go wrong with each of the other two.
-pub data Step { cell: Cell, piece: Piece, dead_ends: List<(Piece, DeadEnd)> }
+// A cell's piece, and what would go wrong with each of the other two. A blank has no request.
+pub data Step { cell: Cell, piece: Piece, request: Request?, dead_ends: List<(Piece, DeadEnd)> }
+
+// The force that a nudge asks for, and that the step's pole supplies. If it's only a share, the
+// needle won't be right until its line has another pole too.
+pub data Request { force: Shortfall, is_share: Bool }
 
 pub type DeadEnd =
   | refused(Refusal)
@@ -69,9 +73,21 @@ pub fn hint_for(puzzle: Puzzle, position: Position) -> Hint? {
   reasoner = Reasoner(position)
   deduction = try easiest_deduction(reasoner)
   dead_ends = deduction.objections.map(
-    ((piece, objection)) => (piece, follow(reasoner, deduction.cell, piece, objection))
+    ((piece, objection)) => (piece, follow(reasoner, deduction, piece, objection))
   )
-  :step(Step { cell: deduction.cell, piece: deduction.piece, dead_ends })
+  Deduction { cell, piece, .. } = deduction
+  request = request_for(position.clues.size(), cell, piece, dead_ends[0].1)
+  :step(Step { cell, piece, request, dead_ends })
+}
+
+// A pole may give less than a needle lacks, or more, or even act the other way to offset a second
+// pole. Then the nudge asks for just what this one gives.
+fn request_for(size: Size, cell: Cell, piece: Piece, if_blank: DeadEnd) -> Request? {
+  if piece == :blank { return none }
+  missing = if_blank.missing_force() else panic("an open cell can always be marked blank")
+  amount = Force(size, piece, cell, missing.needle, missing.axis).amount
+  if missing.is_made_up_by(amount) { return Request { force: missing, is_share: false } }
+  Request { force: Shortfall { ..missing, amount, is_exact: true }, is_share: true }
 }
 
 fn first_mistake(puzzle: Puzzle, position: Position) -> Cell? {
@@ -118,28 +134,40 @@ fn effort(position: Position, deduction: Deduction) -> Int {
 }
 
 // Supposes that the piece were in the cell, to see where the objection to it leads.
-fn follow(reasoner: Reasoner, cell: Cell, piece: Piece, objection: Objection) -> DeadEnd {
-  var supposed = copy reasoner.position.layout
+fn follow(reasoner: Reasoner, deduction: Deduction, piece: Piece, objection: Objection) -> DeadEnd {
+  cell = deduction.cell
+  var supposed = copy reasoner.position.layout, answered = copy reasoner.position.layout
   supposed.set(cell, piece)
+  answered.set(cell, deduction.piece)
   match objection {
     :refused(refusal) => :refused(refusal)
     :conflict(axis, demands) => {
       line = cell.line(axis)
-      missing = first_shortfall(supposed, line, demands)
+      missing = choose_shortfall(supposed, answered, line, demands)
       needles = demands.map(demand => line.cell(demand.place))
       :unsupplied(missing, needles.filter(needle => needle != missing.needle))
     }
     :shortage(axis, stock) => {
       budget = budget_for(reasoner, supposed, cell, axis, stock)
       (line, _) = budget.needs.first_where(it => it.0 == cell.line(axis)) else budget.needs[0]
-      :overspent(first_shortfall(supposed, line, demands_on(reasoner.position, line)), budget)
+      demands = demands_on(reasoner.position, line)
+      :overspent(choose_shortfall(supposed, answered, line, demands), budget)
     }
   }
 }
 
-fn first_shortfall(layout: Layout, line: Line, demands: [Demand]) -> Shortfall {
-  unmet = demands.filter_map(it => shortfall(layout, line.cell(it.place), line.axis, it.lean))
-  unmet.first() else panic("a line whose demands are met could be finished with blanks")
+// Of the needles that the supposed piece leaves wrong, this prefers one that the answer puts right.
+fn choose_shortfall(
+  supposed: Layout,
+  answered: Layout,
+  line: Line,
+  demands: [Demand],
+) -> Shortfall {
+  unmet = demands.filter(it => not it.is_met_by(supposed.along(line)))
+  demand = unmet.min_by(it => not it.is_met_by(answered.along(line)))
+    else panic("a line whose demands are met could be finished with blanks")
+  shortfall(supposed, line.cell(demand.place), line.axis, demand.lean)
+    else panic("an unmet demand lacks a force")
 }
 
 fn budget_for(
