@@ -40,6 +40,9 @@ test "a counting hint says where the poles are needed" {
   place(tab, "north", "A1")
   place(tab, "blank", "B1 C1 A2 A3")
   tab.click("Hint")
+  expect tab.texts(css(".hint p")) == [
+    "Look at the needle at A4. Where would a pole leave too few to supply the forces that are missing?",
+  ]
   tab.click("Show me")
   expect tab.texts(css(".hint h3, .hint p")) == [
     "B2 must be blank",

@@ -7,14 +7,23 @@ import ./wording { capitalized, heading, noun }
 
 // Says where to look, without giving the cell away.
 pub fn nudge(step: Step) -> Text {
-  request = step.request
-    else return "Look at {name_needles(step.needles())}. Where would a pole add a force that nothing could make up for?"
-
+  request = step.request else return nudge_for_blank(step)
   Shortfall { needle, axis, .. } = request.force
   need = "needle at {needle.name()} needs {describe_shortfall(request.force)}"
   if not request.is_share { return "The {need}. What could supply it?" }
   line = capitalized(needle.line(axis).name())
   "{line} takes at least two more poles. From one of them, the {need}. What could supply it?"
+}
+
+// A pole that's ruled out only by counting may not act on the needles at all.
+fn nudge_for_blank(step: Step) -> Text {
+  question = if step.dead_ends.any(((_, dead_end)) => dead_end is :unsupplied(_, _)) {
+    "Where would a pole add a force that nothing could make up for?"
+  } else {
+    "Where would a pole leave too few to supply the forces that are missing?"
+  }
+
+  "Look at {name_needles(step.needles())}. {question}"
 }
 
 pub fn verdict(step: Step) -> Text { "{step.cell.name()} must be {with_article(step.piece)}" }
