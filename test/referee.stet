@@ -1,0 +1,183 @@
+// Reads a hint's sentences as a player would, and checks each against every legal way to finish the
+// lines that it names. A sentence that it can't read counts as false.
+import /site/src/grid { Axis, Cell, Line }
+import /site/src/hint_text { describe_dead_end, nudge, supplied_force, verdict }
+import /site/src/hints { Step }
+import /site/src/physics { Piece }
+import /site/src/position { Position }
+import ./plain_table { Table, charge_of, total }
+
+type Unreadable {}
+
+// Such as "a force of at least 3 to the left".
+data Need { needle: Cell, axis: Axis, amount: Int, is_exact: Bool }
+
+fn Need.line(self) -> Line { @needle.line(@axis) }
+
+fn Need.is_met_by(self, force: Int) -> Bool {
+  force == @amount or (not @is_exact and (force - @amount) * @amount > 0)
+}
+
+pub fn false_sentences(position: Position, step: Step) -> List<Text> {
+  table = Table(position)
+  (asked, answer) = (nudge(step), supplied_force(step, position.clues.size()) else "")
+  var found = List<Text>()
+  if verdict(step) != "{step.cell.name()} must be {phrase(step.piece)}" {
+    found.push(verdict(step))
+  }
+
+  if step.piece != :blank and not (is_answered(table, step, asked, answer) catch _ { false }) {
+    found.push("{asked} {verdict(step)}. {answer}")
+  }
+
+  for (piece, dead_end) in step.dead_ends {
+    sentence = describe_dead_end(piece, dead_end)
+    if not (rules_out(table, step.cell, piece, sentence) catch _ { false }) { found.push(sentence) }
+  }
+
+  found
+}
+
+fn is_answered(table: Table, step: Step, asked: Str, answer: Str) -> Bool {
+  some([opening, name, force]) = gaps(asked, "_ needle at _ needs _. What could supply it?")
+    else fail Unreadable {}
+  kind = if step.piece == :north { "push" } else { "pull" }
+  some([stated, rest]) = gaps(answer, "It gives the needle at {name} a {kind} of _._")
+    else fail Unreadable {}
+  need = read_need(name, force)
+  after = table.supposing(step.cell, charge_of(step.piece)).marked(need.line())
+  given = added_force(table, after, need)
+  if not need.is_met_by(given) or read_force(stated) != (need.axis, given) { return false }
+  if table.satisfies(after, need.needle, need.axis) {
+    return is_lacking(table, need) and opening == "The" and rest == ""
+  }
+
+  warning = "{need.line().name()} takes at least two more poles. From one of them, the"
+  table.needles.at(need.needle) is not none and opening.equals_no_case_ascii(warning) and rest != ""
+}
+
+fn rules_out(table: Table, cell: Cell, piece: Piece, sentence: Str) -> Bool {
+  charge = charge_of(piece)
+  if sentence == "Every {piece.name} pole has been placed." { return table.left(charge) == 0 }
+  if gaps(sentence, "A {piece.name} pole would share a side with the one at _.") is some([name]) {
+    other = read_cell(name)
+    distance = (other.row - cell.row).abs() + (other.column - cell.column).abs()
+    return distance == 1 and table.charges.at(other) == charge
+  }
+
+  some([name, force, reason]) = gaps(
+    sentence,
+    "If it were {phrase(piece)}, _ would need _. Nothing _.",
+  ) else fail Unreadable {}
+  (supposed, need) = (table.supposing(cell, charge), read_need(name, force))
+  if not is_lacking(supposed, need) { return false }
+  if gaps(reason, "else in {need.line().name()} could supply that_") is some([proviso]) {
+    return is_unsupplied(supposed, need, proviso)
+  }
+
+  some([left, kind, needs]) = gaps(
+    reason,
+    "could be spared for that: you'd have _ _ to place, and need at least _",
+  ) else fail Unreadable {}
+  is_overspent(supposed, need, read_number(left), kind, needs)
+}
+
+// Whether the need is the least that would put its needle right.
+fn is_lacking(table: Table, need: Need) -> Bool {
+  lean = table.needles.at(need.needle)?.lean(need.axis) else return false
+  marked = table.marked(need.line())
+  not table.satisfies(marked, need.needle, need.axis)
+    and total(marked, need.needle.place(need.axis)) + need.amount == lean
+    and need.is_exact == (lean == 0)
+}
+
+fn added_force(table: Table, charges: [Int], need: Need) -> Int {
+  place = need.needle.place(need.axis)
+  total(charges, place) - total(table.marked(need.line()), place)
+}
+
+fn is_unsupplied(table: Table, need: Need, proviso: Str) -> Bool {
+  others = table.needles_in(need.line()).filter(needle => proviso.contains(needle.name()))
+  not table.endings(need.line()).any(ending => {
+    need.is_met_by(added_force(table, ending, need))
+      and others.all(needle => table.satisfies(ending, needle, need.axis))
+  })
+}
+
+// `needs` is a list such as "1 for row 2, 2 for row 3 and 1 for row 5".
+fn is_overspent(table: Table, need: Need, left: Int, kind: Str, needs: Str) -> Bool {
+  counted = charges_called(kind) else fail Unreadable {}
+  var lines = List<Line>(), sum = 0
+  for item in needs.replace(" and ", ", ").split_text(", ") {
+    some([number, label]) = gaps(item, "_ for {need.axis.line_noun} _") else fail Unreadable {}
+    (least, line) = (read_number(number), read_line(need.axis, label))
+    if lines.has(line) or not takes_at_least(table, line, counted, least) { return false }
+    lines.push(line)
+    sum += least
+  }
+
+  lines.has(need.line()) and left == counted.sum(charge => table.left(charge)) and sum > left
+}
+
+fn takes_at_least(table: Table, line: Line, counted: [Int], least: Int) -> Bool {
+  needles = table.needles_in(line)
+  placed = table.marked(line).count(charge => counted.has(charge))
+  not table.endings(line).any(ending => {
+    ending.count(charge => counted.has(charge)) < placed + least
+      and needles.all(needle => table.satisfies(ending, needle, line.axis))
+  })
+}
+
+table phrase(piece: Piece) -> Str {
+  :blank => "blank"
+  :north => "a north pole"
+  :south => "a south pole"
+}
+
+table charges_called(kind: Str) -> List<Int>? {
+  "north pole" or "north poles" => [1]
+  "south pole" or "south poles" => [-1]
+  "pole" or "poles"             => [1, -1]
+  else                          => none
+}
+
+fn read_need(name: Str, words: Str) -> Need {
+  exact = words.strip_prefix("a force of exactly ")
+  force = exact else (words.strip_prefix("a force of at least ") else fail Unreadable {})
+  (axis, amount) = read_force(force)
+  Need { needle: read_cell(name), axis, amount, is_exact: exact is not none }
+}
+
+fn read_force(words: Str) -> (Axis, Int) {
+  (number, some(way)) = words.cut(' ') else fail Unreadable {}
+  amount = read_number(number)
+  match way {
+    "to the right" => (:across, amount)
+    "to the left" => (:across, -amount)
+    "downward" => (:down, amount)
+    "upward" => (:down, -amount)
+    else => fail Unreadable {}
+  }
+}
+
+fn read_number(digits: Str) -> Int { digits.parse_digits(10) else fail Unreadable {} }
+
+fn read_cell(name: Str) -> Cell { Cell { row: Int(name[1] - '1'), column: Int(name[0] - 'A') } }
+
+fn read_line(axis: Axis, label: Str) -> Line {
+  Line { axis, index: Int(label[0] - if axis == :across { '1' } else { 'A' }) }
+}
+
+// What a sentence has in place of each "_" in a pattern.
+fn gaps(sentence: Str, pattern: Str) -> List<Text>? {
+  parts = pattern.split('_').list()
+  var rest = try sentence.strip_prefix(parts[0]), found = List<Text>()
+  for part in parts[1..parts.size - 1] {
+    (gap, after) = rest.cut_text(part)
+    found.push(gap)
+    rest = try after
+  }
+
+  found.push(try rest.strip_suffix(parts[parts.size - 1]))
+  found
+}
