@@ -41,6 +41,12 @@ pub spec fn Position.accepts(self, cell: Cell, piece: Piece) -> Bool {
   }
 }
 
+// Whether the cell has this mark already, or is open and would take it.
+pub spec fn Position.may_hold(self, cell: Cell, piece: Piece) -> Bool {
+  if not @layout.has(cell) { return false }
+  if @mark(cell) is some(marked) { marked == piece } else { @accepts(cell, piece) }
+}
+
 pub fn Position.refusal(self, cell: Cell, piece: Piece) -> Refusal? {
   require @layout.has(cell)
   claim (result is none) == @accepts(cell, piece)

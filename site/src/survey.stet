@@ -2,7 +2,8 @@
 import ./grid { Cell, Line }
 import ./physics { Layout, Piece, Sign, exact_total, has_sign, line_total, sign }
 import ./position { Position }
-import ./proofs/solutions { fits_after_prefix, is_never_refused }
+import ./proofs/solutions { solution_fits }
+import ./ways { is_fit, is_legal, is_legal_so_far, most_possible }
 
 // What a needle demands of the line that it's in.
 pub data Demand { place: Int, lean: Sign }
@@ -12,11 +13,32 @@ pub fn Demand.is_met_by(self, way: [Piece]) -> Bool { sign(line_total(way, @plac
 // `ways` keep to the marks and to the rules about poles. `fits` also meet every demand.
 pub data Survey { demands: List<Demand>, ways: List<List<Piece>>, fits: List<List<Piece>> }
 
+pub spec fn Survey.describes(self, position: Position, line: Line) -> Bool {
+  are_made_on(position, line, @demands)
+    and (every way: List<Piece> { @ways.has(way) == is_legal(position, line, way) })
+    and (every way: List<Piece> { @fits.has(way) == is_fit(position, line, way) })
+    and every way in @ways {
+      if satisfies(way, @demands) { @fits.has(way) }
+    }
+}
+
+// Whether each of the demands comes from a needle in the line.
+pub spec fn are_made_on(position: Position, line: Line, demands: [Demand]) -> Bool {
+  every demand in demands {
+    position.layout.has(line.cell(demand.place))
+      and position.clues.needles.at(line.cell(demand.place))?.lean(line.axis) == demand.lean
+  }
+}
+
 pub fn Survey.new(position: Position, line: Line) -> Survey {
   require 0 <= line.index < position.clues.size()
   claim every solution: Layout {
     if position.leads_to(solution) { result.fits.has(solution.line_values(line.axis, line.index)) }
+  } by {
+    solution_fits(position, solution, line)
   }
+
+  claim result.describes(position, line)
 
   demands = demands_on(position, line)
   ways = ways_to_finish(position, line)
@@ -65,6 +87,13 @@ pub fn demands_on(position: Position, line: Line) -> List<Demand> {
     }
   }
 
+  claim are_made_on(position, line, result)
+  claim every place in 0..position.clues.size() {
+    if position.clues.needles.at(line.cell(place)) is some(needle) {
+      result.has(Demand { place, lean: needle.lean(line.axis) })
+    }
+  }
+
   var demands = List<Demand>()
   for place in 0..position.clues.size() {
     needle = position.clues.needles.at(line.cell(place)) else continue
@@ -76,44 +105,58 @@ pub fn demands_on(position: Position, line: Line) -> List<Demand> {
 
 fn ways_to_finish(position: Position, line: Line) -> List<List<Piece>> {
   require 0 <= line.index < position.clues.size()
-  claim every solution: Layout {
-    if position.leads_to(solution) { result.has(solution.line_values(line.axis, line.index)) }
-  }
+  claim every way: List<Piece> { result.has(way) == is_legal(position, line, way) }
 
   (most_norths, most_souths) = (most(position, line, :north), most(position, line, :south))
   var ways: List<List<Piece>> = [[]]
   for place in 0..position.clues.size() {
-    invariant every solution: Layout {
-      if position.leads_to(solution) {
-        ways.has(solution.line_values(line.axis, line.index)[..place])
-      }
+    invariant every way in ways { way.size == place and is_legal_so_far(position, line, way) }
+    invariant every way: List<Piece> {
+      if way.size == place and is_legal_so_far(position, line, way) { ways.has(way) }
     }
 
     ways = lengthened(ways, choices(position, line.cell(place)), most_norths, most_souths)
-    prove every solution: Layout {
-      if position.leads_to(solution) {
-        ways.has(solution.line_values(line.axis, line.index)[..place + 1])
-      }
+    prove every way in ways {
+      way.size == place + 1 and is_legal_so_far(position, line, way)
     } by {
-      fits_after_prefix(position, solution, line, place)
+      last_piece_follows(position, line, way)
+    }
+
+    prove every way: List<Piece> {
+      if way.size == place + 1 and is_legal_so_far(position, line, way) { ways.has(way) }
+    } by {
+      last_piece_follows(position, line, way)
     }
   }
 
   ways
 }
 
+proof fn last_piece_follows(position: Position, line: Line, way: List<Piece>) {
+  require way.size > 0, 0 <= line.index < position.clues.size()
+
+  spec last = way.size - 1
+  spec piece = way[last]
+  claim way == way[..last] + [piece]
+  claim is_legal_so_far(position, line, way)
+    == (is_legal_so_far(position, line, way[..last])
+      and position.may_hold(line.cell(last), piece)
+      and (piece == :blank
+        or (way[..last].last() != piece
+          and way[..last].count(it => it == piece) < most_possible(position, line, piece))))
+}
+
 // How many of a pole the line would have if it took all that are left.
 fn most(position: Position, line: Line, pole: Piece) -> Int {
+  require 0 <= line.index < position.clues.size()
+  claim result == most_possible(position, line, pole)
+
   count(position.layout.along(line), pole) + position.left(pole)
 }
 
 fn choices(position: Position, cell: Cell) -> List<Piece> {
   require position.layout.has(cell)
-  claim every solution: Layout {
-    if position.leads_to(solution) { result.has(solution.at(cell)) }
-  } by {
-    if position.is_open(cell) { is_never_refused(position, solution, cell) }
-  }
+  claim every piece: Piece { result.has(piece) == position.may_hold(cell, piece) }
 
   if position.mark(cell) is some(piece) { return [piece] }
   Piece.all.filter(piece => position.refusal(cell, piece) is none)
@@ -131,6 +174,17 @@ fn lengthened(
         result.has(way + [piece])
       }
     }
+  }
+
+  claim every long in result {
+    long.size > 0
+      and ways.has(long[..long.size - 1])
+      and pieces.has(long[long.size - 1])
+      and can_follow(
+        long[..long.size - 1],
+        long[long.size - 1],
+        if long[long.size - 1] == :north { most_norths } else { most_souths },
+      )
   }
 
   var longer = List<List<Piece>>()

@@ -3,6 +3,7 @@ import ../clues { like_poles_are_apart }
 import ../grid { Axis, Cell, Line }
 import ../physics { Layout, Piece }
 import ../position { Position }
+import ../ways { is_fit, is_legal }
 import ./counting { added_poles_count, gains_add_up, line_counts, lines_add_up }
 
 proof fn pole_is_kept(position: Position, solution: Layout, cell: Cell) {
@@ -57,35 +58,26 @@ pub proof fn is_never_refused(position: Position, solution: Layout, cell: Cell) 
   }
 }
 
-// Each piece in a solution's line passes the tests that are made as a way is lengthened.
-pub proof fn fits_after_prefix(position: Position, solution: Layout, line: Line, place: Int) {
-  require position.leads_to(solution),
-    0 <= line.index < solution.size(),
-    0 <= place < solution.size()
+pub proof fn solution_fits(position: Position, solution: Layout, line: Line) {
+  require position.leads_to(solution), 0 <= line.index < solution.size()
 
   spec hidden = solution.line_values(line.axis, line.index)
-  spec pole = hidden[place]
-  claim hidden[..place + 1] == hidden[..place] + [pole]
-  claim pole == :blank or hidden[..place].last() != pole
-  claim pole == :blank
-    or hidden[..place].count(piece => piece == pole) < most_possible(position, line, pole)
+  claim is_legal(position, line, hidden) and is_fit(position, line, hidden)
 
-  if pole != :blank {
-    gain_is_limited(position, solution, line, pole)
-    if place > 0 {
-      neighbors_differ(solution, line.cell(place), line.cell(place - 1))
-    }
+  gain_is_limited(position, solution, line, :north)
+  gain_is_limited(position, solution, line, :south)
+  prove every place in 0..hidden.size { position.may_hold(line.cell(place), hidden[place]) } by {
+    if position.is_open(line.cell(place)) { is_never_refused(position, solution, line.cell(place)) }
+  }
+
+  prove every place in 1..hidden.size {
+    hidden[place] == :blank or hidden[place] != hidden[place - 1]
+  } by {
+    neighbors_differ(solution, line.cell(place), line.cell(place - 1))
   }
 }
 
 proof fn neighbors_differ(layout: Layout, a: Cell, b: Cell) {
   require like_poles_are_apart(layout), layout.has(a), layout.has(b), a.shares_side(b)
   claim layout.at(a) == :blank or layout.at(a) != layout.at(b)
-}
-
-spec fn most_possible(position: Position, line: Line, pole: Piece) -> Int {
-  require 0 <= line.index < position.layout.size()
-
-  marked = position.layout.line_values(line.axis, line.index).count(piece => piece == pole)
-  marked + position.clues.pairs - position.layout.exact_count(pole)
 }
