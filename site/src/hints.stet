@@ -73,7 +73,7 @@ pub fn hint_for(puzzle: Puzzle, position: Position) -> Hint? {
   reasoner = Reasoner(position)
   deduction = try easiest_deduction(reasoner)
   dead_ends = deduction.objections.map(
-    ((piece, objection)) => (piece, follow(reasoner, deduction, piece, objection))
+    ((piece, objection)) => (piece, follow(position, deduction, piece, objection))
   )
   Deduction { cell, piece, .. } = deduction
   request = request_for(position.clues.size(), cell, piece, dead_ends[0].1)
@@ -129,14 +129,14 @@ fn effort(position: Position, deduction: Deduction) -> Int {
     :refused(_) => 0
     :conflict(axis, demands) =>
       demands.size * open.count(cell => cell.line(axis) == deduction.cell.line(axis))
-    :shortage(_, _) => open.size
+    :shortage(_, _, _) => open.size
   })
 }
 
 // Supposes that the piece were in the cell, to see where the objection to it leads.
-fn follow(reasoner: Reasoner, deduction: Deduction, piece: Piece, objection: Objection) -> DeadEnd {
+fn follow(position: Position, deduction: Deduction, piece: Piece, objection: Objection) -> DeadEnd {
   cell = deduction.cell
-  var supposed = copy reasoner.position.layout, answered = copy reasoner.position.layout
+  var supposed = copy position.layout, answered = copy position.layout
   supposed.set(cell, piece)
   answered.set(cell, deduction.piece)
   match objection {
@@ -147,10 +147,10 @@ fn follow(reasoner: Reasoner, deduction: Deduction, piece: Piece, objection: Obj
       needles = demands.map(demand => line.cell(demand.place))
       :unsupplied(missing, needles.filter(needle => needle != missing.needle))
     }
-    :shortage(axis, stock) => {
-      budget = budget_for(reasoner, supposed, cell, axis, stock)
+    :shortage(axis, stock, needs) => {
+      budget = budget_for(supposed, position.clues.pairs, axis, stock, needs)
       (line, _) = budget.needs.first_where(it => it.0 == cell.line(axis)) else budget.needs[0]
-      demands = demands_on(reasoner.position, line)
+      demands = demands_on(position, line)
       :overspent(choose_shortfall(supposed, answered, line, demands), budget)
     }
   }
@@ -170,22 +170,11 @@ fn choose_shortfall(
     else panic("an unmet demand lacks a force")
 }
 
-fn budget_for(
-  reasoner: Reasoner,
-  supposed: Layout,
-  cell: Cell,
-  axis: Axis,
-  stock: Stock,
-) -> Budget {
-  var budget = Budget { stock, left: stock.supply(reasoner.position.clues.pairs), needs: [] }
-  for index, usual in reasoner.needs(axis, stock) {
+// Takes the poles that are on the table out of both the supply and the lines' needs.
+fn budget_for(supposed: Layout, pairs: Size, axis: Axis, stock: Stock, needs: [Int]) -> Budget {
+  var budget = Budget { stock, left: stock.supply(pairs), needs: [] }
+  for index, fewest in needs {
     line = Line { axis, index }
-    fewest = if line == cell.line(axis) {
-      reasoner.need_with(cell, supposed.at(cell), axis, stock)
-    } else {
-      usual
-    }
-
     placed = stock.used_by(supposed.along(line))
     budget.left -= placed
     if fewest > placed { budget.needs.push((line, fewest - placed)) }

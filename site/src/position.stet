@@ -47,9 +47,21 @@ pub spec fn Position.may_hold(self, cell: Cell, piece: Piece) -> Bool {
   if @mark(cell) is some(marked) { marked == piece } else { @accepts(cell, piece) }
 }
 
+pub spec fn Refusal.is_true(self, position: Position, cell: Cell, piece: Piece) -> Bool {
+  require position.layout.has(cell)
+
+  layout = position.layout
+  not position.accepts(cell, piece) and match self {
+    :compass => position.clues.has_compass(cell)
+    :beside(other) => layout.has(other) and cell.shares_side(other) and layout.at(other) == piece
+    :none_left => layout.exact_count(piece) == position.clues.pairs
+  }
+}
+
 pub fn Position.refusal(self, cell: Cell, piece: Piece) -> Refusal? {
   require @layout.has(cell)
   claim (result is none) == @accepts(cell, piece)
+  claim if result is some(refusal) { refusal.is_true(self, cell, piece) }
 
   if @clues.has_compass(cell) { return :compass }
   if piece == :blank or piece == @layout.at(cell) { return none }

@@ -4,8 +4,9 @@ import ./grid { Axis, Cell, Line }
 import ./physics { Layout, Piece }
 import ./position { Position, Refusal }
 import ./proofs/counting { gains_add_up, line_counts, lines_add_up, within_both }
-import ./proofs/solutions { is_never_refused }
-import ./survey { Demand, Survey, count }
+import ./proofs/solutions { is_never_refused, solution_fits }
+import ./survey { Demand, Survey, are_made_on, count, satisfies }
+import ./ways { is_fit, is_legal }
 
 // The kinds of argument, from the easiest to the hardest.
 pub type Skill = one_needle | whole_line | counting
@@ -31,26 +32,79 @@ pub type Objection =
   // These needles, in the cell's row or column, couldn't all point as they do.
   | conflict(Axis, List<Demand>)
   // The rows, or the columns, would need more poles between them than there are.
-  | shortage(Axis, Stock)
+  | shortage(Axis, Stock, needs: List<Int>)
 
 pub fn Objection.skill(self) -> Skill {
   match self {
     :refused(_) => :one_needle
     :conflict(_, demands) => if demands.size == 1 { :one_needle } else { :whole_line }
-    :shortage(_, _) => :counting
+    :shortage(_, _, _) => :counting
+  }
+}
+
+pub spec fn Objection.is_true(self, position: Position, cell: Cell, piece: Piece) -> Bool {
+  require position.layout.has(cell)
+
+  match self {
+    :refused(refusal) => refusal.is_true(position, cell, piece)
+    :conflict(axis, demands) => position.accepts(cell, piece)
+      and are_made_on(position, cell.line(axis), demands)
+      and every way: List<Piece> {
+        if is_legal(position, cell.line(axis), way) and way.get(cell.place(axis)) == piece {
+          not satisfies(way, demands)
+        }
+      }
+    :shortage(axis, stock, needs) => position.accepts(cell, piece)
+      and are_needed(needs, position, cell, piece, axis, stock)
+      and needs.sum() > stock.supply(position.clues.pairs)
+  }
+}
+
+// Whether each row, or each column, takes at least this many poles if the cell holds the piece.
+pub spec fn are_needed(
+  needs: [Int],
+  position: Position,
+  cell: Cell,
+  piece: Piece,
+  axis: Axis,
+  stock: Stock,
+) -> Bool {
+  needs.size == position.clues.size() and every index, need in needs {
+    every way: List<Piece> {
+      if is_fit(position, Line { axis, index }, way)
+          and (index != cell.line(axis).index or way.get(cell.place(axis)) == piece) {
+        need <= stock.used_by(way)
+      }
+    }
   }
 }
 
 // A cell has to hold a piece, since there's an objection to each of the other two.
 pub data Deduction { cell: Cell, piece: Piece, objections: List<(Piece, Objection)> }
 
+pub spec fn Deduction.is_true(self, position: Position) -> Bool {
+  position.layout.has(@cell)
+    and position.is_open(@cell)
+    and @objections.size == 2
+    and (@objections[0].0, @objections[1].0) == other_pieces(@piece)
+    and every (piece, objection) in @objections { objection.is_true(position, @cell, piece) }
+}
+
+pub spec fn other_pieces(piece: Piece) -> (Piece, Piece) {
+  match piece {
+    :blank => (:north, :south)
+    :north => (:blank, :south)
+    :south => (:blank, :north)
+  }
+}
+
 pub type Reasoner { pub readonly position: Position, rows: List<Survey>, columns: List<Survey> }
   claim covers(@rows, @position, :across) and covers(@columns, @position, :down)
 
-// Whether every solution's lines are among those that the surveys found.
+// Whether there's a survey of each line, which found that line of every solution.
 spec fn covers(surveys: [Survey], position: Position, axis: Axis) -> Bool {
   surveys.size == position.clues.size() and every index, survey in surveys {
-    every solution: Layout {
+    survey.describes(position, Line { axis, index }) and every solution: Layout {
       if position.leads_to(solution) { survey.fits.has(solution.line_values(axis, index)) }
     }
   }
@@ -72,7 +126,9 @@ fn Reasoner.surveys(self, axis: Axis) -> [Survey] {
 
 // Every open cell that one step of this skill, or of an easier one, can settle.
 pub fn Reasoner.deductions(self, skill: Skill) -> List<Deduction> {
-  claim every it in result { @position.forces(it.cell, it.piece) }
+  claim every it in result {
+    @position.forces(it.cell, it.piece) and it.is_true(@position)
+  }
 
   var found = List<Deduction>()
   for cell in @position.layout.cells() {
@@ -84,7 +140,9 @@ pub fn Reasoner.deductions(self, skill: Skill) -> List<Deduction> {
 
 fn Reasoner.deduce(self, cell: Cell, skill: Skill) -> Deduction? {
   require @position.layout.has(cell), @position.is_open(cell)
-  claim if result is some(it) { @position.forces(it.cell, it.piece) }
+  claim if result is some(it) {
+    @position.forces(it.cell, it.piece) and it.is_true(@position)
+  }
 
   to_blank = @objection(cell, :blank, skill)
   to_north = @objection(cell, :north, skill)
@@ -113,6 +171,7 @@ fn Reasoner.deduce(self, cell: Cell, skill: Skill) -> Deduction? {
 fn Reasoner.objection(self, cell: Cell, piece: Piece, skill: Skill) -> Objection? {
   require @position.layout.has(cell), @position.is_open(cell)
   claim result is none or @position.rules_out(cell, piece)
+  claim if result is some(objection) { objection.is_true(@position, cell, piece) }
 
   prove every solution: Layout {
     if @position.leads_to(solution) { @position.accepts(cell, solution.at(cell)) }
@@ -128,7 +187,7 @@ fn Reasoner.objection(self, cell: Cell, piece: Piece, skill: Skill) -> Objection
   if skill != :counting { return none }
   for stock in Stock.all {
     for axis in Axis.all {
-      if @runs_short(cell, piece, axis, stock) { return :shortage(axis, stock) }
+      if @shortage(cell, piece, axis, stock) is some(shortage) { return shortage }
     }
   }
 
@@ -138,6 +197,9 @@ fn Reasoner.objection(self, cell: Cell, piece: Piece, skill: Skill) -> Objection
 fn Reasoner.smallest_conflict(self, cell: Cell, piece: Piece) -> Objection? {
   require @position.layout.has(cell)
   claim result is none or @position.rules_out(cell, piece)
+  claim if result is some(conflict) and @position.accepts(cell, piece) {
+    conflict.is_true(@position, cell, piece)
+  }
 
   in_row = @rows[cell.row].conflict(cell.column, piece)
   in_column = @columns[cell.column].conflict(cell.row, piece)
@@ -149,9 +211,12 @@ fn Reasoner.smallest_conflict(self, cell: Cell, piece: Piece) -> Objection? {
   }
 }
 
-fn Reasoner.runs_short(self, cell: Cell, piece: Piece, axis: Axis, stock: Stock) -> Bool {
+fn Reasoner.shortage(self, cell: Cell, piece: Piece, axis: Axis, stock: Stock) -> Objection? {
   require @position.layout.has(cell)
-  claim if result { @position.rules_out(cell, piece) }
+  claim result is none or @position.rules_out(cell, piece)
+  claim if result is some(shortage) and @position.accepts(cell, piece) {
+    shortage.is_true(@position, cell, piece)
+  }
 
   var needs = @needs(axis, stock)
   needs[cell.line(axis).index] = @need_with(cell, piece, axis, stock)
@@ -163,11 +228,15 @@ fn Reasoner.runs_short(self, cell: Cell, piece: Piece, axis: Axis, stock: Stock)
     needs_are_affordable(needs, solution, axis, stock, @position.clues.pairs)
   }
 
-  needs.sum() > stock.supply(@position.clues.pairs)
+  if needs.sum() > stock.supply(@position.clues.pairs) {
+    :shortage(axis, stock, needs)
+  } else {
+    none
+  }
 }
 
 // The fewest poles that each row, or each column, could be finished with, counting those marked.
-pub fn Reasoner.needs(self, axis: Axis, stock: Stock) -> List<Int> {
+fn Reasoner.needs(self, axis: Axis, stock: Stock) -> List<Int> {
   claim result.size == @position.clues.size()
   claim every index, need in result {
     every solution: Layout {
@@ -175,15 +244,27 @@ pub fn Reasoner.needs(self, axis: Axis, stock: Stock) -> List<Int> {
     }
   }
 
+  claim every index, need in result {
+    every way: List<Piece> {
+      if is_fit(@position, Line { axis, index }, way) { need <= stock.used_by(way) }
+    }
+  }
+
   @surveys(axis).map(survey => fewest(survey.fits, stock))
 }
 
 // The same for the cell's own line, if the cell held this piece.
-pub fn Reasoner.need_with(self, cell: Cell, piece: Piece, axis: Axis, stock: Stock) -> Int {
+fn Reasoner.need_with(self, cell: Cell, piece: Piece, axis: Axis, stock: Stock) -> Int {
   require @position.layout.has(cell)
   claim every solution: Layout {
     if @position.leads_to(solution) and solution.at(cell) == piece {
       result <= stock.used_by(solution.line_values(axis, cell.line(axis).index))
+    }
+  }
+
+  claim every way: List<Piece> {
+    if is_fit(@position, cell.line(axis), way) and way.get(cell.place(axis)) == piece {
+      result <= stock.used_by(way)
     }
   }
 

@@ -27,13 +27,14 @@ test "two needles that point apart need a north pole between them, though neithe
 test "when two rows need the only two poles, a row with no needles is blank" {
   sketch = "oN. o.S ..."
   expect objection_to(sketch, "B3", :north, :whole_line) is none
-  expect objection_to(sketch, "B3", :north, :counting) == :shortage(:across, :norths)
-  expect objection_to(sketch, "B3", :south, :counting) == :shortage(:across, :souths)
+  expect objection_to(sketch, "B3", :north, :counting) == :shortage(:across, :norths, [1, 0, 1])
+  expect objection_to(sketch, "B3", :south, :counting) == :shortage(:across, :souths, [0, 1, 1])
   expect objection_to(sketch, "B3", :blank, :counting) is none
 }
 
 test "rows that could each use either pole still use up both" {
-  expect objection_to("No. .oS ...", "A3", :north, :counting) == :shortage(:across, :both)
+  expect objection_to("No. .oS ...", "A3", :north, :counting)
+    == :shortage(:across, :both, [1, 1, 1])
 }
 
 test "even where clues have many solutions, none of them has a piece that was objected to" {

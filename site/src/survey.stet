@@ -49,7 +49,15 @@ pub fn Survey.new(position: Position, line: Line) -> Survey {
 // Finds demands that can't all be met with this piece in this place, and that would be if any one
 // of them were dropped. It prefers one that does so alone.
 pub fn Survey.conflict(self, place: Int, piece: Piece) -> List<Demand>? {
+  proved require every way in @ways {
+    if satisfies(way, @demands) { @fits.has(way) }
+  }
+
   claim result is none or every way in @fits { way.get(place) != piece }
+  claim if result is some(group) {
+    (every demand in group { @demands.has(demand) })
+      and every way in @ways { way.get(place) != piece or not satisfies(way, group) }
+  }
 
   if @fits.any(way => way[place] == piece) { return none }
   for demand in @demands {
@@ -75,7 +83,7 @@ fn meets_all(way: [Piece], demands: [Demand]) -> Bool {
   demands.all(demand => demand.is_met_by(way))
 }
 
-spec fn satisfies(way: [Piece], demands: [Demand]) -> Bool {
+pub spec fn satisfies(way: [Piece], demands: [Demand]) -> Bool {
   every demand in demands { has_sign(exact_total(way, demand.place), demand.lean) }
 }
 

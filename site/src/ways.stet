@@ -10,6 +10,7 @@ pub spec fn is_legal(position: Position, line: Line, way: [Piece]) -> Bool {
 }
 
 pub spec fn is_legal_so_far(position: Position, line: Line, way: [Piece]) -> Bool {
+  opaque
   0 <= line.index < position.clues.size()
     and way.count(piece => piece == :north) <= most_possible(position, line, :north)
     and way.count(piece => piece == :south) <= most_possible(position, line, :south)
@@ -27,6 +28,7 @@ pub spec fn most_possible(position: Position, line: Line, pole: Piece) -> Int {
 
 // A fit is a legal way that also satisfies every needle in the line.
 pub spec fn is_fit(position: Position, line: Line, way: [Piece]) -> Bool {
+  opaque
   is_legal(position, line, way) and every place in 0..way.size {
     if position.clues.needles.at(line.cell(place)) is some(needle) {
       has_sign(exact_total(way, place), needle.lean(line.axis))
