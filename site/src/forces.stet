@@ -63,7 +63,7 @@ pub fn shortfall(layout: Layout, needle: Cell, axis: Axis, lean: Sign) -> Shortf
   Shortfall { needle, axis, amount: lean - sum, is_exact: lean == 0 }
 }
 
-pub fn Shortfall.is_made_up_by(self, extra: Int) -> Bool {
+pub spec fn Shortfall.is_made_up_by(self, extra: Int) -> Bool {
   if @is_exact {
     extra == @amount
   } else if @amount > 0 {

@@ -81,6 +81,14 @@ pub fn Grid.set(edit self, cell: Cell, value: T) {
   @rows[cell.row][cell.column] = value
 }
 
+pub fn Grid.replacing(self, cell: Cell, value: T) -> Grid<T> {
+  require @has(cell)
+
+  var changed = copy self
+  changed.set(cell, value)
+  changed
+}
+
 pub fn Grid.along(self, line: Line) -> List<T> {
   require 0 <= line.index < @size()
   claim never panics

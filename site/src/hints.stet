@@ -1,11 +1,16 @@
 // Chooses a hint, and works out the force that it's about.
+import ./argument {
+  is_argued, is_dead_end, is_lacking, is_overspent, is_unsupplied, placed_on, takes_more,
+}
+import ./clues { Clues }
+import ./proofs/counting { line_counts, lines_add_up, sum_of_both }
 import ./forces { Force, Shortfall, shortfall }
 import ./grid { Axis, Cell, Line }
-import ./physics { Layout, Piece }
+import ./physics { Layout, Piece, sign }
 import ./position { Position, Refusal }
 import ./puzzle { Puzzle }
-import ./reasoning { Deduction, Objection, Reasoner, Skill, Stock }
-import ./survey { Demand, demands_on }
+import ./reasoning { Deduction, Objection, Reasoner, Skill, Stock, are_needed }
+import ./survey { Demand, are_made_on, demands_on }
 
 pub type Hint = mistake(Cell) | step(Step)
 
@@ -69,6 +74,8 @@ pub fn hint_for(puzzle: Puzzle, position: Position) -> Hint? {
     position.forces(step.cell, step.piece) and step.piece == puzzle.solution.at(step.cell)
   }
 
+  claim if result is some(:step(step)) { is_argued(position, step) }
+
   if first_mistake(puzzle, position) is some(cell) { return :mistake(cell) }
   reasoner = Reasoner(position)
   deduction = try easiest_deduction(reasoner)
@@ -86,7 +93,11 @@ fn request_for(size: Size, cell: Cell, piece: Piece, if_blank: DeadEnd) -> Reque
   if piece == :blank { return none }
   missing = if_blank.missing_force() else panic("an open cell can always be marked blank")
   amount = Force(size, piece, cell, missing.needle, missing.axis).amount
-  if missing.is_made_up_by(amount) { return Request { force: missing, is_share: false } }
+  excess = sign(amount - missing.amount) * sign(missing.amount)
+  if excess == 0 or (excess > 0 and not missing.is_exact) {
+    return Request { force: missing, is_share: false }
+  }
+
   Request { force: Shortfall { ..missing, amount, is_exact: true }, is_share: true }
 }
 
@@ -105,7 +116,9 @@ fn first_mistake(puzzle: Puzzle, position: Position) -> Cell? {
 }
 
 fn easiest_deduction(reasoner: Reasoner) -> Deduction? {
-  claim if result is some(it) { reasoner.position.forces(it.cell, it.piece) }
+  claim if result is some(it) {
+    reasoner.position.forces(it.cell, it.piece) and it.is_true(reasoner.position)
+  }
 
   for skill in Skill.all {
     useful = reasoner.deductions(skill).filter(rests_on_a_force)
@@ -135,34 +148,42 @@ fn effort(position: Position, deduction: Deduction) -> Int {
 
 // Supposes that the piece were in the cell, to see where the objection to it leads.
 fn follow(position: Position, deduction: Deduction, piece: Piece, objection: Objection) -> DeadEnd {
+  require position.layout.has(deduction.cell)
+  proved require objection.is_true(position, deduction.cell, piece)
+  claim is_dead_end(position, deduction.cell, piece, result)
+
   cell = deduction.cell
-  var supposed = copy position.layout, answered = copy position.layout
-  supposed.set(cell, piece)
-  answered.set(cell, deduction.piece)
+  supposed = position.layout.replacing(cell, piece)
+  answered = position.layout.replacing(cell, deduction.piece)
   match objection {
     :refused(refusal) => :refused(refusal)
     :conflict(axis, demands) => {
       line = cell.line(axis)
-      missing = choose_shortfall(supposed, answered, line, demands)
+      missing = choose_shortfall(position, supposed, answered, line, demands)
       needles = demands.map(demand => line.cell(demand.place))
       :unsupplied(missing, needles.filter(needle => needle != missing.needle))
     }
     :shortage(axis, stock, needs) => {
-      budget = budget_for(supposed, position.clues.pairs, axis, stock, needs)
+      budget = budget_for(position, cell, piece, axis, stock, needs)
       (line, _) = budget.needs.first_where(it => it.0 == cell.line(axis)) else budget.needs[0]
       demands = demands_on(position, line)
-      :overspent(choose_shortfall(supposed, answered, line, demands), budget)
+      :overspent(choose_shortfall(position, supposed, answered, line, demands), budget)
     }
   }
 }
 
 // Of the needles that the supposed piece leaves wrong, this prefers one that the answer puts right.
 fn choose_shortfall(
+  position: Position,
   supposed: Layout,
   answered: Layout,
   line: Line,
   demands: [Demand],
 ) -> Shortfall {
+  proved require are_made_on(position, line, demands), supposed.size() == position.layout.size()
+  claim is_lacking(position.clues, supposed, result)
+  claim result.axis == line.axis and result.needle.line(line.axis) == line
+
   unmet = demands.filter(it => not it.is_met_by(supposed.along(line)))
   demand = unmet.min_by(it => not it.is_met_by(answered.along(line)))
     else panic("a line whose demands are met could be finished with blanks")
@@ -170,15 +191,57 @@ fn choose_shortfall(
     else panic("an unmet demand lacks a force")
 }
 
-// Takes the poles that are on the table out of both the supply and the lines' needs.
-fn budget_for(supposed: Layout, pairs: Size, axis: Axis, stock: Stock, needs: [Int]) -> Budget {
-  var budget = Budget { stock, left: stock.supply(pairs), needs: [] }
-  for index, fewest in needs {
-    line = Line { axis, index }
-    placed = stock.used_by(supposed.along(line))
-    budget.left -= placed
-    if fewest > placed { budget.needs.push((line, fewest - placed)) }
+// Takes the poles that would be on the table out of both the supply and the lines' needs.
+fn budget_for(
+  position: Position,
+  cell: Cell,
+  piece: Piece,
+  axis: Axis,
+  stock: Stock,
+  needs: [Int],
+) -> Budget {
+  require position.layout.has(cell)
+  proved require position.accepts(cell, piece),
+    are_needed(needs, position, cell, piece, axis, stock)
+  proved require needs.sum() > stock.supply(position.clues.pairs)
+  claim is_overspent(position, cell, piece, axis, result)
+
+  supposed = position.layout.replacing(cell, piece)
+  placed = placed_by_line(supposed, axis, stock)
+  var more = List<(Line, Int)>()
+  for index, need in needs {
+    invariant more.sum(it => it.1) >= needs[..index].sum() - placed[..index].sum()
+    invariant every (line, extra) in more {
+      line.axis == axis
+        and line.index < index
+        and extra > 0
+        and takes_more(position, cell, piece, line, stock, extra)
+    }
+
+    invariant every at in 1..more.size { more[at - 1].0.index < more[at].0.index }
+
+    if need > placed[index] { more.push((Line { axis, index }, need - placed[index])) }
   }
 
-  budget
+  Budget { stock, left: stock.supply(position.clues.pairs) - placed.sum(), needs: more }
+}
+
+fn placed_by_line(layout: Layout, axis: Axis, stock: Stock) -> List<Int> {
+  claim result.size == layout.size() and result.sum() == placed_on(layout, stock)
+  claim every index, placed in result {
+    placed == stock.used_by(layout.along(Line { axis, index }))
+  }
+
+  placed = List.filled_by(layout.size(), index => stock.used_by(layout.along(Line { axis, index })))
+  spec norths = line_counts(layout, axis, :north)
+  spec souths = line_counts(layout, axis, :south)
+  proof lines_add_up(layout, axis, :north)
+  proof lines_add_up(layout, axis, :south)
+  prove if stock == :norths { placed == norths }
+  prove if stock == :souths { placed == souths }
+  prove if stock == :both { placed.sum() == norths.sum() + souths.sum() } by {
+    sum_of_both(placed, norths, souths)
+  }
+
+  placed
 }

@@ -64,3 +64,11 @@ pub proof fn within_both(needs: [Int], a: [Int], b: [Int]) {
   last = needs.size - 1
   if last >= 0 { within_both(needs[..last], a[..last], b[..last]) }
 }
+
+pub proof fn sum_of_both(both: [Int], a: [Int], b: [Int]) {
+  require both.size == a.size == b.size, every i in 0..both.size { both[i] == a[i] + b[i] }
+  claim both.sum() == a.sum() + b.sum()
+
+  last = both.size - 1
+  if last >= 0 { sum_of_both(both[..last], a[..last], b[..last]) }
+}

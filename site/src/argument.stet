@@ -1,0 +1,120 @@
+// What a hint tells the player, stated apart from the code that works it out.
+import ./clues { Clues }
+import ./forces { Shortfall }
+import ./grid { Axis, Cell, Line }
+import ./hints { Budget, DeadEnd, Step }
+import ./physics { Layout, Piece, exact_total, has_sign }
+import ./position { Position }
+import ./reasoning { Stock, other_pieces }
+import ./ways { is_fit, is_legal }
+
+// The step argues against both of the other pieces, and truly.
+pub spec fn is_argued(position: Position, step: Step) -> Bool {
+  position.layout.has(step.cell)
+    and step.dead_ends.size == 2
+    and (step.dead_ends[0].0, step.dead_ends[1].0) == other_pieces(step.piece)
+    and every (piece, dead_end) in step.dead_ends {
+      is_dead_end(position, step.cell, piece, dead_end)
+    }
+}
+
+pub spec fn is_dead_end(position: Position, cell: Cell, piece: Piece, dead_end: DeadEnd) -> Bool {
+  opaque
+
+  require position.layout.has(cell)
+
+  supposed = position.layout.replacing(cell, piece)
+  match dead_end {
+    :refused(refusal) => refusal.is_true(position, cell, piece)
+    :unsupplied(missing, others) => is_lacking(position.clues, supposed, missing)
+      and is_unsupplied(position, cell, piece, missing, others)
+    :overspent(missing, budget) => is_lacking(position.clues, supposed, missing)
+      and is_overspent(position, cell, piece, missing.axis, budget)
+      and any (line, _) in budget.needs { line == missing.needle.line(missing.axis) }
+  }
+}
+
+// "B4 would need a force of at least 1": just those forces would put the needle right.
+pub spec fn is_lacking(clues: Clues, layout: Layout, missing: Shortfall) -> Bool {
+  Shortfall { needle, axis, .. } = missing
+  if not (layout.has(needle) and clues.needles.has(needle)) { return false }
+  shown = clues.needles.at(needle) else return false
+  so_far = exact_total(layout.along(needle.line(axis)), needle.place(axis))
+  not has_sign(so_far, shown.lean(axis)) and every extra: Int {
+    has_sign(so_far + extra, shown.lean(axis)) == missing.is_made_up_by(extra)
+  }
+}
+
+// "Nothing else in row 4 could supply that and also satisfy the needle at C4."
+pub spec fn is_unsupplied(
+  position: Position,
+  cell: Cell,
+  piece: Piece,
+  missing: Shortfall,
+  others: [Cell],
+) -> Bool {
+  (axis, line) = (missing.axis, cell.line(missing.axis))
+  missing.needle.line(axis) == line
+    and (every other in others {
+      other.line(axis) == line and position.layout.has(other) and position.clues.has_compass(other)
+    })
+    and every way: List<Piece> {
+      if is_legal(position, line, way) and way.get(cell.place(axis)) == piece {
+        upsets(position.clues, way, missing.needle, axis)
+          or any other in others { upsets(position.clues, way, other, axis) }
+      }
+    }
+}
+
+spec fn upsets(clues: Clues, way: [Piece], needle: Cell, axis: Axis) -> Bool {
+  clues.needles.has(needle)
+    and clues.needles.at(needle) is some(shown)
+    and not has_sign(exact_total(way, needle.place(axis)), shown.lean(axis))
+}
+
+// "You'd have 1 north pole to place, and need at least 1 for row 2 and 1 for row 5."
+pub spec fn is_overspent(
+  position: Position,
+  cell: Cell,
+  piece: Piece,
+  axis: Axis,
+  budget: Budget,
+) -> Bool {
+  require position.layout.has(cell)
+
+  supposed = position.layout.replacing(cell, piece)
+  Budget { stock, left, needs } = budget
+  left == stock.supply(position.clues.pairs) - placed_on(supposed, stock)
+    and needs.sum(it => it.1) > left >= 0
+    and (every at in 1..needs.size { needs[at - 1].0.index < needs[at].0.index })
+    and every (line, need) in needs {
+      line.axis == axis and need > 0 and takes_more(position, cell, piece, line, stock, need)
+    }
+}
+
+pub spec fn takes_more(
+  position: Position,
+  cell: Cell,
+  piece: Piece,
+  line: Line,
+  stock: Stock,
+  need: Int,
+) -> Bool {
+  require position.layout.has(cell)
+
+  supposed = position.layout.replacing(cell, piece)
+  0 <= line.index < supposed.size() and every way: List<Piece> {
+    if is_fit(position, line, way)
+        and (line != cell.line(line.axis) or way.get(cell.place(line.axis)) == piece) {
+      stock.used_by(way) >= stock.used_by(supposed.along(line)) + need
+    }
+  }
+}
+
+pub spec fn placed_on(layout: Layout, stock: Stock) -> Int {
+  match stock {
+    :norths => layout.exact_count(:north)
+    :souths => layout.exact_count(:south)
+    :both => layout.exact_count(:north) + layout.exact_count(:south)
+  }
+}
