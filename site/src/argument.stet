@@ -2,11 +2,50 @@
 import ./clues { Clues }
 import ./forces { Shortfall }
 import ./grid { Axis, Cell, Line }
-import ./hints { Budget, DeadEnd, Step }
-import ./physics { Layout, Piece, exact_total, has_sign }
+import ./hints { Budget, DeadEnd, Request, Step }
+import ./physics { Layout, Piece, exact_force, exact_total, has_sign }
 import ./position { Position }
 import ./reasoning { Stock, other_pieces }
 import ./ways { is_fit, is_legal }
+
+// A pole has a nudge that asks for a force on a needle in line with it, and it supplies all of
+// that.
+pub spec fn answers_nudge(position: Position, cell: Cell, piece: Piece, request: Request?) -> Bool {
+  opaque
+
+  some(Request { force, is_share }) = request else return piece == :blank
+  Shortfall { needle, axis, .. } = force
+  given = exact_force(position.clues.size(), piece, needle.place(axis) - cell.place(axis))
+  position.layout.has(needle)
+    and position.clues.has_compass(needle)
+    and needle.line(axis) == cell.line(axis)
+    and given != 0
+    and force.is_made_up_by(given)
+    and if is_share {
+      every solution: Layout {
+        if position.leads_to(solution) { adds_another_pole(position, solution, cell, axis) }
+      }
+    } else {
+      is_lacking(position.clues, position.layout, force)
+    }
+}
+
+// "Row 4 takes at least two more poles."
+pub spec fn adds_another_pole(
+  position: Position,
+  solution: Layout,
+  cell: Cell,
+  axis: Axis,
+) -> Bool {
+  any other: Cell {
+    solution.has(other)
+      and position.layout.has(other)
+      and other != cell
+      and other.line(axis) == cell.line(axis)
+      and position.is_open(other)
+      and solution.at(other) != :blank
+  }
+}
 
 // The step argues against both of the other pieces, and truly.
 pub spec fn is_argued(position: Position, step: Step) -> Bool {

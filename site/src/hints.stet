@@ -1,6 +1,7 @@
 // Chooses a hint, and works out the force that it's about.
 import ./argument {
-  is_argued, is_dead_end, is_lacking, is_overspent, is_unsupplied, placed_on, takes_more,
+  adds_another_pole, answers_nudge, is_argued, is_dead_end, is_lacking, is_overspent, is_unsupplied,
+  placed_on, takes_more,
 }
 import ./clues { Clues }
 import ./proofs/counting { line_counts, lines_add_up, sum_of_both }
@@ -8,8 +9,10 @@ import ./forces { Force, Shortfall, shortfall }
 import ./grid { Axis, Cell, Line }
 import ./physics { Layout, Piece, sign }
 import ./position { Position, Refusal }
+import ./proofs/solutions { is_never_refused }
 import ./puzzle { Puzzle }
-import ./reasoning { Deduction, Objection, Reasoner, Skill, Stock, are_needed }
+import ./reasoning { Deduction, Objection, Reasoner, Skill, Stock, are_needed, own_line_is_short }
+import ./proofs/supposing { blank_changes_nothing, rest_is_supplied }
 import ./survey { Demand, are_made_on, demands_on }
 
 pub type Hint = mistake(Cell) | step(Step)
@@ -74,7 +77,19 @@ pub fn hint_for(puzzle: Puzzle, position: Position) -> Hint? {
     position.forces(step.cell, step.piece) and step.piece == puzzle.solution.at(step.cell)
   }
 
+  claim (result is some(:mistake(_))) == not position.leads_to(puzzle.solution)
+  claim if result is some(:step(step)) {
+    position.is_open(step.cell) and position.accepts(step.cell, step.piece)
+  }
+
+  claim if result is some(:step(step)) {
+    any (_, dead_end) in step.dead_ends { dead_end is not :refused(_) }
+  }
+
   claim if result is some(:step(step)) { is_argued(position, step) }
+  claim if result is some(:step(step)) {
+    answers_nudge(position, step.cell, step.piece, step.request)
+  }
 
   if first_mistake(puzzle, position) is some(cell) { return :mistake(cell) }
   reasoner = Reasoner(position)
@@ -83,22 +98,40 @@ pub fn hint_for(puzzle: Puzzle, position: Position) -> Hint? {
     ((piece, objection)) => (piece, follow(position, deduction, piece, objection))
   )
   Deduction { cell, piece, .. } = deduction
-  request = request_for(position.clues.size(), cell, piece, dead_ends[0].1)
+  proof is_never_refused(position, puzzle.solution, cell)
+  request = request_for(position, cell, piece, dead_ends[0].1)
   :step(Step { cell, piece, request, dead_ends })
 }
 
 // A pole may give less than a needle lacks, or more, or even act the other way to offset a second
 // pole. Then the nudge asks for just what this one gives.
-fn request_for(size: Size, cell: Cell, piece: Piece, if_blank: DeadEnd) -> Request? {
+fn request_for(position: Position, cell: Cell, piece: Piece, if_blank: DeadEnd) -> Request? {
+  proved require position.forces(cell, piece), position.is_open(cell)
+  proved require piece == :blank or is_about_own_line(position, cell, if_blank)
+  claim answers_nudge(position, cell, piece, result)
+
   if piece == :blank { return none }
   missing = if_blank.missing_force() else panic("an open cell can always be marked blank")
-  amount = Force(size, piece, cell, missing.needle, missing.axis).amount
+  amount = Force(position.clues.size(), piece, cell, missing.needle, missing.axis).amount
   excess = sign(amount - missing.amount) * sign(missing.amount)
   if excess == 0 or (excess > 0 and not missing.is_exact) {
     return Request { force: missing, is_share: false }
   }
 
+  prove every solution: Layout {
+    if position.leads_to(solution) { adds_another_pole(position, solution, cell, missing.axis) }
+  } by {
+    rest_is_supplied(position, solution, cell, missing)
+  }
+
   Request { force: Shortfall { ..missing, amount, is_exact: true }, is_share: true }
+}
+
+// Whether the dead end names a force that's lacking already, along one of the cell's lines.
+spec fn is_about_own_line(position: Position, cell: Cell, dead_end: DeadEnd) -> Bool {
+  dead_end.missing_force() is some(missing)
+    and missing.needle.line(missing.axis) == cell.line(missing.axis)
+    and is_lacking(position.clues, position.layout, missing)
 }
 
 fn first_mistake(puzzle: Puzzle, position: Position) -> Cell? {
@@ -117,7 +150,9 @@ fn first_mistake(puzzle: Puzzle, position: Position) -> Cell? {
 
 fn easiest_deduction(reasoner: Reasoner) -> Deduction? {
   claim if result is some(it) {
-    reasoner.position.forces(it.cell, it.piece) and it.is_true(reasoner.position)
+    reasoner.position.forces(it.cell, it.piece)
+      and it.is_true(reasoner.position)
+      and rests_on_a_force(it)
   }
 
   for skill in Skill.all {
@@ -149,10 +184,19 @@ fn effort(position: Position, deduction: Deduction) -> Int {
 // Supposes that the piece were in the cell, to see where the objection to it leads.
 fn follow(position: Position, deduction: Deduction, piece: Piece, objection: Objection) -> DeadEnd {
   require position.layout.has(deduction.cell)
-  proved require objection.is_true(position, deduction.cell, piece)
+  proved require position.is_open(deduction.cell),
+    objection.is_true(position, deduction.cell, piece)
   claim is_dead_end(position, deduction.cell, piece, result)
+  claim (result is :refused(_)) == (objection is :refused(_))
+  claim every solution: Layout {
+    if position.leads_to(solution) and piece == :blank {
+      is_about_own_line(position, deduction.cell, result)
+    }
+  }
 
   cell = deduction.cell
+  proof blank_changes_nothing(position, cell, :across)
+  proof blank_changes_nothing(position, cell, :down)
   supposed = position.layout.replacing(cell, piece)
   answered = position.layout.replacing(cell, deduction.piece)
   match objection {
@@ -165,6 +209,14 @@ fn follow(position: Position, deduction: Deduction, piece: Piece, objection: Obj
     }
     :shortage(axis, stock, needs) => {
       budget = budget_for(position, cell, piece, axis, stock, needs)
+      prove every solution: Layout {
+        if position.leads_to(solution) {
+          needs[cell.line(axis).index] > stock.used_by(position.layout.along(cell.line(axis)))
+        }
+      } by {
+        own_line_is_short(position, solution, cell, piece, axis, stock, needs)
+      }
+
       (line, _) = budget.needs.first_where(it => it.0 == cell.line(axis)) else budget.needs[0]
       demands = demands_on(position, line)
       :overspent(choose_shortfall(position, supposed, answered, line, demands), budget)
@@ -205,6 +257,10 @@ fn budget_for(
     are_needed(needs, position, cell, piece, axis, stock)
   proved require needs.sum() > stock.supply(position.clues.pairs)
   claim is_overspent(position, cell, piece, axis, result)
+  spec own = cell.line(axis)
+  claim if needs[own.index] > stock.used_by(position.layout.replacing(cell, piece).along(own)) {
+    any (line, _) in result.needs { line == own }
+  }
 
   supposed = position.layout.replacing(cell, piece)
   placed = placed_by_line(supposed, axis, stock)

@@ -4,7 +4,7 @@ import ./grid { Axis, Cell, Line }
 import ./physics { Layout, Piece }
 import ./position { Position, Refusal }
 import ./proofs/counting { gains_add_up, line_counts, lines_add_up, within_both }
-import ./proofs/solutions { is_never_refused, solution_fits }
+import ./proofs/solutions { is_never_refused, line_keeps_poles, solution_fits }
 import ./survey { Demand, Survey, are_made_on, count, satisfies }
 import ./ways { is_fit, is_legal }
 
@@ -296,4 +296,34 @@ proof fn needs_are_affordable(
   if stock == :norths { gains_add_up(needs, norths) }
   if stock == :souths { gains_add_up(needs, souths) }
   if stock == :both { within_both(needs, norths, souths) }
+}
+
+// A solution can afford what the other lines need, so it's the cell's own line that needs too many.
+pub proof fn own_line_is_short(
+  position: Position,
+  solution: Layout,
+  cell: Cell,
+  piece: Piece,
+  axis: Axis,
+  stock: Stock,
+  needs: [Int],
+) {
+  require position.leads_to(solution), position.layout.has(cell)
+  require are_needed(needs, position, cell, piece, axis, stock)
+  require needs.sum() > stock.supply(position.clues.pairs)
+
+  spec own = cell.line(axis)
+  claim needs[own.index] > stock.used_by(position.layout.along(own))
+
+  line_keeps_poles(position, solution, own, :north)
+  line_keeps_poles(position, solution, own, :south)
+  if needs[own.index] <= stock.used_by(solution.along(own)) {
+    prove every index, need in needs {
+      need <= stock.used_by(solution.line_values(axis, index))
+    } by {
+      solution_fits(position, solution, Line { axis, index })
+    }
+
+    needs_are_affordable(needs, solution, axis, stock, position.clues.pairs)
+  }
 }

@@ -11,7 +11,7 @@ proof fn pole_is_kept(position: Position, solution: Layout, cell: Cell) {
   claim position.layout.at(cell) == :blank or solution.at(cell) == position.layout.at(cell)
 }
 
-proof fn line_keeps_poles(position: Position, solution: Layout, line: Line, pole: Piece) {
+pub proof fn line_keeps_poles(position: Position, solution: Layout, line: Line, pole: Piece) {
   require position.leads_to(solution), 0 <= line.index < solution.size(), pole != :blank
 
   spec marked = position.layout.line_values(line.axis, line.index)
