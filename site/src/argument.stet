@@ -47,11 +47,12 @@ pub spec fn adds_another_pole(
   }
 }
 
-// The step argues against both of the other pieces, and truly.
+// The step argues truly against both of the other pieces, and names a force for at least one.
 pub spec fn is_argued(position: Position, step: Step) -> Bool {
   position.layout.has(step.cell)
     and step.dead_ends.size == 2
     and (step.dead_ends[0].0, step.dead_ends[1].0) == other_pieces(step.piece)
+    and (any (_, dead_end) in step.dead_ends { dead_end is not :refused(_) })
     and every (piece, dead_end) in step.dead_ends {
       is_dead_end(position, step.cell, piece, dead_end)
     }

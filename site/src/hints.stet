@@ -10,8 +10,10 @@ import ./grid { Axis, Cell, Line }
 import ./physics { Layout, Piece, sign }
 import ./position { Position, Refusal }
 import ./proofs/solutions { is_never_refused }
-import ./puzzle { Puzzle }
-import ./reasoning { Deduction, Objection, Reasoner, Skill, Stock, are_needed, own_line_is_short }
+import ./puzzle { Puzzle, stuck_only_at_the_end }
+import ./reasoning {
+  Deduction, Objection, Reasoner, Skill, Stock, are_needed, is_stuck, own_line_is_short,
+}
 import ./proofs/supposing { blank_changes_nothing, rest_is_supplied }
 import ./survey { Demand, are_made_on, demands_on }
 
@@ -67,6 +69,7 @@ pub fn Step.needles(self) -> List<Cell> {
 // A wrong mark comes first, since nothing that followed from it could be trusted.
 pub fn hint_for(puzzle: Puzzle, position: Position) -> Hint? {
   require position.clues == puzzle.clues
+  claim if result is none { position.clues.is_solved_by(position.layout) }
   claim if result is some(:mistake(cell)) {
     position.layout.has(cell)
       and position.mark(cell) is some(piece)
@@ -82,25 +85,32 @@ pub fn hint_for(puzzle: Puzzle, position: Position) -> Hint? {
     position.is_open(step.cell) and position.accepts(step.cell, step.piece)
   }
 
-  claim if result is some(:step(step)) {
-    any (_, dead_end) in step.dead_ends { dead_end is not :refused(_) }
-  }
-
   claim if result is some(:step(step)) { is_argued(position, step) }
   claim if result is some(:step(step)) {
     answers_nudge(position, step.cell, step.piece, step.request)
   }
 
   if first_mistake(puzzle, position) is some(cell) { return :mistake(cell) }
-  reasoner = Reasoner(position)
-  deduction = try easiest_deduction(reasoner)
-  dead_ends = deduction.objections.map(
-    ((piece, objection)) => (piece, follow(position, deduction, piece, objection))
-  )
-  Deduction { cell, piece, .. } = deduction
-  proof is_never_refused(position, puzzle.solution, cell)
-  request = request_for(position, cell, piece, dead_ends[0].1)
-  :step(Step { cell, piece, request, dead_ends })
+  deduction = easiest_deduction(Reasoner(position)) else {
+    proof stuck_only_at_the_end(puzzle, position)
+    return none
+  }
+
+  proof is_never_refused(position, puzzle.solution, deduction.cell)
+  :step(explain(position, deduction))
+}
+
+fn explain(position: Position, deduction: Deduction) -> Step {
+  proved require position.is_solvable(), position.forces(deduction.cell, deduction.piece)
+  proved require deduction.is_true(position), rests_on_a_force(deduction)
+  claim result.cell == deduction.cell and result.piece == deduction.piece
+  claim is_argued(position, result)
+    and answers_nudge(position, result.cell, result.piece, result.request)
+
+  Deduction { cell, piece, objections } = deduction
+  dead_ends =
+    objections.map(((other, objection)) => (other, follow(position, deduction, other, objection)))
+  Step { cell, piece, request: request_for(position, cell, piece, dead_ends[0].1), dead_ends }
 }
 
 // A pole may give less than a needle lacks, or more, or even act the other way to offset a second
@@ -154,6 +164,8 @@ fn easiest_deduction(reasoner: Reasoner) -> Deduction? {
       and it.is_true(reasoner.position)
       and rests_on_a_force(it)
   }
+
+  claim if result is none and reasoner.position.is_solvable() { is_stuck(reasoner.position) }
 
   for skill in Skill.all {
     useful = reasoner.deductions(skill).filter(rests_on_a_force)

@@ -106,6 +106,10 @@ pub spec fn Position.leads_to(self, solution: Layout) -> Bool {
   }
 }
 
+pub spec fn Position.is_solvable(self) -> Bool {
+  any solution: Layout { @leads_to(solution) }
+}
+
 pub spec fn Position.rules_out(self, cell: Cell, piece: Piece) -> Bool {
   @layout.has(cell) and every solution: Layout {
     if @leads_to(solution) { solution.at(cell) != piece }

@@ -1,9 +1,10 @@
 // A puzzle is a set of clues that reasoning alone has been seen to solve.
 import ./clues { Clues }
 import ./grid { Cell }
-import ./physics { Layout }
+import ./physics { Layout, Piece }
 import ./position { Position }
-import ./reasoning { Deduction, Reasoner, Skill }
+import ./reasoning { Deduction, Reasoner, Skill, is_stuck }
+import ./proofs/headway { has_caught_up, step_was_made }
 
 pub type Puzzle { pub readonly clues: Clues, pub readonly solution: Layout }
   // There's exactly one solution.
@@ -11,6 +12,38 @@ pub type Puzzle { pub readonly clues: Clues, pub readonly solution: Layout }
   claim every other: Layout {
     if @clues.is_solved_by(other) { has_same_pieces(other, @solution) }
   }
+  // It needs no guessing: whichever right marks are made, reasoning only runs out at the end.
+  claim every player: Position {
+    if identical(player.clues, @clues) and player.is_solvable() and is_stuck(player) {
+      has_same_pieces(player.layout, @solution)
+    }
+  }
+
+pub proof fn stuck_only_at_the_end(puzzle: Puzzle, player: Position) {
+  require player.clues == puzzle.clues, player.is_solvable(), is_stuck(player)
+  claim identical(player.layout, puzzle.solution)
+
+  prove has_same_pieces(player.layout, puzzle.solution)
+  prove every row in 0..player.layout.size() {
+    player.layout.rows[row] == puzzle.solution.rows[row]
+  } by {
+    has_same_row(player.layout, puzzle.solution, row)
+  }
+}
+
+proof fn has_same_row(a: Layout, b: Layout, row: Int) {
+  require has_same_pieces(a, b), 0 <= row < a.size()
+  claim a.rows[row] == b.rows[row]
+
+  prove every column in 0..a.size() { a.rows[row][column] == b.rows[row][column] } by {
+    has_same_piece(a, b, Cell { row, column })
+  }
+}
+
+proof fn has_same_piece(a: Layout, b: Layout, cell: Cell) {
+  require has_same_pieces(a, b), a.has(cell)
+  claim a.at(cell) == b.at(cell)
+}
 
 spec fn has_same_pieces(a: Layout, b: Layout) -> Bool {
   a.size() == b.size() and every cell: Cell {
@@ -24,15 +57,34 @@ spec fn loses_no_solution(position: Position) -> Bool {
   }
 }
 
+spec fn passes_no_stuck_player(position: Position) -> Bool {
+  opaque
+
+  every player: Position {
+    if identical(player.clues, position.clues) and player.is_solvable() and is_stuck(player) {
+      has_caught_up(player, position)
+    }
+  }
+}
+
 // Returns none unless steps of this skill settle every cell.
 pub fn Puzzle.solve(clues: Clues, skill: Skill) -> Puzzle? {
   var position = Position(clues)
   while position.layout.cells().any(cell => position.is_open(cell)) {
     invariant identical(position.clues, clues) and loses_no_solution(position)
+    invariant passes_no_stuck_player(position)
 
     deductions = Reasoner(position).deductions(skill)
     if deductions.is_empty() { return none }
     position = try with_marks(position, deductions)
+  }
+
+  prove every player: Position {
+    if has_caught_up(player, position) { has_same_pieces(player.layout, position.layout) }
+  } by {
+    prove every cell: Cell {
+      if player.layout.has(cell) { player.may_hold(cell, player.layout.at(cell)) }
+    }
   }
 
   if position.is_solved() { Puzzle { clues, solution: position.layout } } else { none }
@@ -40,12 +92,26 @@ pub fn Puzzle.solve(clues: Clues, skill: Skill) -> Puzzle? {
 
 // A forced mark is only refused if the clues have no solution.
 fn with_marks(start: Position, deductions: [Deduction]) -> Position? {
-  proved require loses_no_solution(start)
-  proved require every it in deductions { start.forces(it.cell, it.piece) }
+  proved require loses_no_solution(start), passes_no_stuck_player(start)
+  proved require every it in deductions { start.forces(it.cell, it.piece) and it.is_true(start) }
   claim if result is some(end) { identical(end.clues, start.clues) and loses_no_solution(end) }
+  claim if result is some(end) { passes_no_stuck_player(end) }
 
   var position = copy start
   for deduction in deductions {
+    invariant identical(position.clues, start.clues) and passes_no_stuck_player(position)
+
+    prove every player: Position, piece: Piece {
+      if has_caught_up(player, start)
+          and player.is_solvable()
+          and is_stuck(player)
+          and player.may_hold(deduction.cell, piece) {
+        piece == deduction.piece
+      }
+    } by {
+      if player.is_open(deduction.cell) { step_was_made(start, player, deduction, piece) }
+    }
+
     position.set(deduction.cell, deduction.piece) catch _ { return none }
   }
 

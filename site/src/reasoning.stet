@@ -98,6 +98,32 @@ pub spec fn other_pieces(piece: Piece) -> (Piece, Piece) {
   }
 }
 
+pub spec fn can_object(position: Position, cell: Cell, piece: Piece) -> Bool {
+  opaque
+
+  not position.may_hold(cell, piece)
+    or any objection: Objection { objection.is_true(position, cell, piece) }
+}
+
+pub spec fn is_settled(position: Position, cell: Cell, piece: Piece) -> Bool {
+  opaque
+
+  (first, second) = other_pieces(piece)
+  position.layout.has(cell)
+    and position.is_open(cell)
+    and can_object(position, cell, first)
+    and can_object(position, cell, second)
+}
+
+// Whether no argument settles any cell, apart from those that would take just one mark anyway.
+pub spec fn is_stuck(position: Position) -> Bool {
+  opaque
+
+  every cell: Cell, piece: Piece, other: Piece {
+    if is_settled(position, cell, piece) and position.may_hold(cell, other) { other == piece }
+  }
+}
+
 pub type Reasoner { pub readonly position: Position, rows: List<Survey>, columns: List<Survey> }
   claim covers(@rows, @position, :across) and covers(@columns, @position, :down)
 
@@ -130,8 +156,23 @@ pub fn Reasoner.deductions(self, skill: Skill) -> List<Deduction> {
     @position.forces(it.cell, it.piece) and it.is_true(@position)
   }
 
+  claim every cell: Cell, piece: Piece {
+    if skill == :counting and @position.is_solvable() and is_settled(@position, cell, piece) {
+      any it in result { it.cell == cell and it.piece == piece }
+    }
+  }
+
   var found = List<Deduction>()
-  for cell in @position.layout.cells() {
+  cells = @position.layout.cells()
+  for at, cell in cells {
+    invariant every done in cells[..at] {
+      every piece: Piece {
+        if skill == :counting and @position.is_solvable() and is_settled(@position, done, piece) {
+          any it in found { it.cell == done and it.piece == piece }
+        }
+      }
+    }
+
     if @position.is_open(cell) and @deduce(cell, skill) is some(deduction) { found.push(deduction) }
   }
 
@@ -142,6 +183,12 @@ fn Reasoner.deduce(self, cell: Cell, skill: Skill) -> Deduction? {
   require @position.layout.has(cell), @position.is_open(cell)
   claim if result is some(it) {
     @position.forces(it.cell, it.piece) and it.is_true(@position)
+  }
+
+  claim every piece: Piece {
+    if skill == :counting and @position.is_solvable() and is_settled(@position, cell, piece) {
+      result is some(it) and it.cell == cell and it.piece == piece
+    }
   }
 
   to_blank = @objection(cell, :blank, skill)
@@ -172,6 +219,9 @@ fn Reasoner.objection(self, cell: Cell, piece: Piece, skill: Skill) -> Objection
   require @position.layout.has(cell), @position.is_open(cell)
   claim result is none or @position.rules_out(cell, piece)
   claim if result is some(objection) { objection.is_true(@position, cell, piece) }
+  claim if result is none and skill == :counting and @position.is_solvable() {
+    not can_object(@position, cell, piece)
+  }
 
   prove every solution: Layout {
     if @position.leads_to(solution) { @position.accepts(cell, solution.at(cell)) }
@@ -185,13 +235,37 @@ fn Reasoner.objection(self, cell: Cell, piece: Piece, skill: Skill) -> Objection
   }
 
   if skill != :counting { return none }
-  for stock in Stock.all {
-    for axis in Axis.all {
-      if @shortage(cell, piece, axis, stock) is some(shortage) { return shortage }
-    }
+  if @first_shortage(cell, piece) is some(shortage) { return shortage }
+  proof no_objection_is_left(@position, cell, piece)
+  none
+}
+
+proof fn no_objection_is_left(position: Position, cell: Cell, piece: Piece) {
+  require position.layout.has(cell), position.is_open(cell), position.accepts(cell, piece)
+  require every axis: Axis { has_fit_with(position, cell, piece, axis) }
+  require every axis: Axis, stock: Stock {
+    if position.is_solvable() { has_enough(position, cell, piece, axis, stock) }
   }
 
-  none
+  claim if position.is_solvable() { not can_object(position, cell, piece) }
+
+  prove every objection: Objection {
+    if position.is_solvable() { not objection.is_true(position, cell, piece) }
+  } by {
+    match objection {
+      :refused(_) => {}
+      :conflict(axis, _) => { prove has_fit_with(position, cell, piece, axis) }
+      :shortage(axis, stock, _) => { prove has_enough(position, cell, piece, axis, stock) }
+    }
+  }
+}
+
+spec fn has_fit_with(position: Position, cell: Cell, piece: Piece, axis: Axis) -> Bool {
+  opaque
+
+  any way: List<Piece> {
+    is_fit(position, cell.line(axis), way) and way.get(cell.place(axis)) == piece
+  }
 }
 
 fn Reasoner.smallest_conflict(self, cell: Cell, piece: Piece) -> Objection? {
@@ -199,6 +273,10 @@ fn Reasoner.smallest_conflict(self, cell: Cell, piece: Piece) -> Objection? {
   claim result is none or @position.rules_out(cell, piece)
   claim if result is some(conflict) and @position.accepts(cell, piece) {
     conflict.is_true(@position, cell, piece)
+  }
+
+  claim every axis: Axis {
+    if result is none { has_fit_with(@position, cell, piece, axis) }
   }
 
   in_row = @rows[cell.row].conflict(cell.column, piece)
@@ -211,11 +289,50 @@ fn Reasoner.smallest_conflict(self, cell: Cell, piece: Piece) -> Objection? {
   }
 }
 
+spec fn has_enough(position: Position, cell: Cell, piece: Piece, axis: Axis, stock: Stock) -> Bool {
+  opaque
+
+  every needs: List<Int> {
+    if are_needed(needs, position, cell, piece, axis, stock) {
+      needs.sum() <= stock.supply(position.clues.pairs)
+    }
+  }
+}
+
+fn Reasoner.first_shortage(self, cell: Cell, piece: Piece) -> Objection? {
+  require @position.layout.has(cell)
+  proved require @position.accepts(cell, piece)
+  proved require every axis: Axis { has_fit_with(@position, cell, piece, axis) }
+  claim if result is some(shortage) {
+    @position.rules_out(cell, piece) and shortage.is_true(@position, cell, piece)
+  }
+
+  claim every axis: Axis, stock: Stock {
+    if result is none and @position.is_solvable() {
+      has_enough(@position, cell, piece, axis, stock)
+    }
+  }
+
+  for stock in Stock.all {
+    for axis in Axis.all {
+      if @shortage(cell, piece, axis, stock) is some(shortage) { return shortage }
+    }
+  }
+
+  none
+}
+
 fn Reasoner.shortage(self, cell: Cell, piece: Piece, axis: Axis, stock: Stock) -> Objection? {
   require @position.layout.has(cell)
   claim result is none or @position.rules_out(cell, piece)
   claim if result is some(shortage) and @position.accepts(cell, piece) {
     shortage.is_true(@position, cell, piece)
+  }
+
+  claim if result is none
+      and @position.is_solvable()
+      and has_fit_with(@position, cell, piece, axis) {
+    has_enough(@position, cell, piece, axis, stock)
   }
 
   var needs = @needs(axis, stock)
@@ -226,6 +343,16 @@ fn Reasoner.shortage(self, cell: Cell, piece: Piece, axis: Axis, stock: Stock) -
     }
   } by {
     needs_are_affordable(needs, solution, axis, stock, @position.clues.pairs)
+  }
+
+  prove every others: List<Int> {
+    if @position.is_solvable()
+        and has_fit_with(@position, cell, piece, axis)
+        and are_needed(others, @position, cell, piece, axis, stock) {
+      others.sum() <= needs.sum()
+    }
+  } by {
+    gains_add_up(others, needs)
   }
 
   if needs.sum() > stock.supply(@position.clues.pairs) {
@@ -250,6 +377,14 @@ fn Reasoner.needs(self, axis: Axis, stock: Stock) -> List<Int> {
     }
   }
 
+  claim every index, need in result {
+    if @position.is_solvable() {
+      any way: List<Piece> {
+        is_fit(@position, Line { axis, index }, way) and need == stock.used_by(way)
+      }
+    }
+  }
+
   @surveys(axis).map(survey => fewest(survey.fits, stock))
 }
 
@@ -268,12 +403,21 @@ fn Reasoner.need_with(self, cell: Cell, piece: Piece, axis: Axis, stock: Stock) 
     }
   }
 
+  claim if has_fit_with(@position, cell, piece, axis) {
+    any way: List<Piece> {
+      is_fit(@position, cell.line(axis), way)
+        and way.get(cell.place(axis)) == piece
+        and result == stock.used_by(way)
+    }
+  }
+
   fits = @surveys(axis)[cell.line(axis).index].fits
   fewest(fits.filter(way => way[cell.place(axis)] == piece), stock)
 }
 
 fn fewest(ways: [List<Piece>], stock: Stock) -> Int {
   claim every way in ways { result <= stock.used_by(way) }
+  claim ways.is_empty() or any way in ways { result == stock.used_by(way) }
 
   ways.map(way => stock.used_by(way)).min() else 0
 }

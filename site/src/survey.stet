@@ -53,7 +53,7 @@ pub fn Survey.conflict(self, place: Int, piece: Piece) -> List<Demand>? {
     if satisfies(way, @demands) { @fits.has(way) }
   }
 
-  claim result is none or every way in @fits { way.get(place) != piece }
+  claim (result is none) == any way in @fits { way.get(place) == piece }
   claim if result is some(group) {
     (every demand in group { @demands.has(demand) })
       and every way in @ways { way.get(place) != piece or not satisfies(way, group) }

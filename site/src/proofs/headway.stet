@@ -1,0 +1,90 @@
+// Why there's always a hint. More marks never spoil an objection, so a player who's stuck must have
+// made every step that the solver made from an empty table, and those steps find every pole.
+import ../grid { Cell, Line }
+import ../physics { Piece }
+import ../position { Position }
+import ../reasoning { Deduction, Objection, can_object, is_settled, is_stuck }
+import ../ways { is_fit, is_legal }
+import ./solutions { builds_on, gain_is_limited, is_never_refused, line_keeps_poles }
+
+// Whether each earlier mark is on the later table too, or is the only one that its cell would take.
+pub spec fn has_caught_up(later: Position, earlier: Position) -> Bool {
+  identical(later.clues, earlier.clues) and every cell: Cell, piece: Piece {
+    if later.may_hold(cell, piece) and earlier.mark(cell) is some(marked) { piece == marked }
+  }
+}
+
+proof fn poles_are_kept(earlier: Position, later: Position) {
+  require has_caught_up(later, earlier)
+  claim builds_on(later.layout, earlier)
+
+  prove every cell: Cell {
+    if later.layout.has(cell) { later.may_hold(cell, later.layout.at(cell)) }
+  }
+}
+
+proof fn choices_shrink(earlier: Position, later: Position, cell: Cell, piece: Piece) {
+  require has_caught_up(later, earlier), later.may_hold(cell, piece)
+  claim earlier.may_hold(cell, piece)
+
+  poles_are_kept(earlier, later)
+  if earlier.is_open(cell) and piece != :blank {
+    is_never_refused(earlier, later.layout, cell)
+    gain_is_limited(earlier, later.layout, cell.line(:across), piece)
+    line_keeps_poles(earlier, later.layout, cell.line(:across), piece)
+  }
+}
+
+proof fn ways_shrink(earlier: Position, later: Position, line: Line, way: List<Piece>) {
+  require has_caught_up(later, earlier)
+  claim if is_legal(later, line, way) { is_legal(earlier, line, way) }
+  claim if is_fit(later, line, way) { is_fit(earlier, line, way) }
+
+  if is_legal(later, line, way) {
+    poles_are_kept(earlier, later)
+    gain_is_limited(earlier, later.layout, line, :north)
+    gain_is_limited(earlier, later.layout, line, :south)
+    prove every place in 0..way.size { earlier.may_hold(line.cell(place), way[place]) } by {
+      choices_shrink(earlier, later, line.cell(place), way[place])
+    }
+  }
+}
+
+proof fn objection_lasts(
+  earlier: Position,
+  later: Position,
+  cell: Cell,
+  piece: Piece,
+  objection: Objection,
+) {
+  require has_caught_up(later, earlier), later.may_hold(cell, piece), later.is_open(cell)
+  require earlier.is_open(cell), objection.is_true(earlier, cell, piece)
+  claim can_object(later, cell, piece)
+
+  choices_shrink(earlier, later, cell, piece)
+  prove every line: Line, way: List<Piece> {
+    if is_legal(later, line, way) { is_legal(earlier, line, way) }
+  } by {
+    ways_shrink(earlier, later, line, way)
+  }
+
+  prove every line: Line, way: List<Piece> {
+    if is_fit(later, line, way) { is_fit(earlier, line, way) }
+  } by {
+    ways_shrink(earlier, later, line, way)
+  }
+
+  prove objection.is_true(later, cell, piece)
+}
+
+pub proof fn step_was_made(earlier: Position, later: Position, deduction: Deduction, piece: Piece) {
+  require has_caught_up(later, earlier), is_stuck(later), deduction.is_true(earlier)
+  require later.is_open(deduction.cell), later.may_hold(deduction.cell, piece)
+  claim piece == deduction.piece
+
+  cell = deduction.cell
+  (first, second) = (deduction.objections[0], deduction.objections[1])
+  if later.may_hold(cell, first.0) { objection_lasts(earlier, later, cell, first.0, first.1) }
+  if later.may_hold(cell, second.0) { objection_lasts(earlier, later, cell, second.0, second.1) }
+  prove is_settled(later, cell, deduction.piece)
+}
