@@ -18,7 +18,11 @@ pub fn Clues.new(layout: Layout, compasses: [Cell]) -> Clues {
 
 pub fn Clues.size(self) -> Size { @needles.size() }
 
-pub fn Clues.has_compass(self, cell: Cell) -> Bool { @needles.at(cell) is not none }
+pub fn Clues.has_compass(self, cell: Cell) -> Bool {
+  require @needles.has(cell)
+
+  @needles.at(cell) is not none
+}
 
 // The rules about where poles may stand, which hold all through a game.
 pub spec fn Clues.allows(self, layout: Layout) -> Bool {

@@ -5,6 +5,8 @@ import ./physics { Layout, Piece, Sign, exact_total, force, has_sign, sign, tota
 pub data Force { source: Cell, pole: Piece, axis: Axis, amount: Int }
 
 pub fn Force.new(size: Int, pole: Piece, source: Cell, needle: Cell, axis: Axis) -> Force {
+  require 0 <= source.place(axis) < size, 0 <= needle.place(axis) < size
+
   Force { source, pole, axis, amount: force(size, pole, source.place(axis), needle.place(axis)) }
 }
 
@@ -48,6 +50,8 @@ pub fn end_to_end(forces: [Force]) -> List<Span> {
 pub data Shortfall { needle: Cell, axis: Axis, amount: Int, is_exact: Bool }
 
 pub fn shortfall(layout: Layout, needle: Cell, axis: Axis, lean: Sign) -> Shortfall? {
+  require layout.has(needle)
+  claim never panics
   spec so_far = exact_total(layout.along(needle.line(axis)), needle.place(axis))
   claim (result is none) == has_sign(so_far, lean)
 

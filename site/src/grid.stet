@@ -1,5 +1,8 @@
 // Square grids, and the cells and lines that they're made of.
 
+// A column is named by one letter.
+pub const max_width = 26
+
 pub table Axis | line_noun: Str {
   across       | "row"
   down         | "column"
@@ -45,8 +48,11 @@ pub fn Line.name(self) -> Text { "{@axis.line_noun} {@label()}" }
 
 pub type Grid<T: Copy + Equal + Owned> { pub readonly rows: List<List<T>> }
   claim every row in @rows { row.size == @rows.size }
+  claim @rows.size <= max_width
 
 pub fn Grid.new<T: Copy + Equal + Owned>(size: Size, value_at: fn(Cell) -> T) -> Grid<T> {
+  require size <= max_width
+
   Grid {
     rows: List.filled_by(size, row => List.filled_by(size, column => value_at(Cell {
       row,
@@ -56,6 +62,8 @@ pub fn Grid.new<T: Copy + Equal + Owned>(size: Size, value_at: fn(Cell) -> T) ->
 }
 
 pub fn Grid.filled<T: Copy + Equal + Owned>(size: Size, value: T) -> Grid<T> {
+  require size <= max_width
+
   Grid { rows: List.filled(size, List.filled(size, value)) }
 }
 
@@ -63,7 +71,11 @@ pub fn Grid.size(self) -> Size { @rows.size }
 
 pub fn Grid.has(self, cell: Cell) -> Bool { 0 <= cell.row < @size() and 0 <= cell.column < @size() }
 
-pub fn Grid.at(self, cell: Cell) -> read T { @rows[cell.row][cell.column] }
+pub fn Grid.at(self, cell: Cell) -> read T {
+  require @has(cell)
+
+  @rows[cell.row][cell.column]
+}
 
 pub fn Grid.set(edit self, cell: Cell, value: T) {
   from value
@@ -138,6 +150,8 @@ pub fn Grid.cells(self) -> List<Cell> {
 
 // Finds a cell that shares a side with this one and holds the value.
 pub fn Grid.neighbor_with(self, cell: Cell, value: T) -> Cell? {
+  require @has(cell)
+
   Cell { row, column } = cell
   sides = [
     Cell { row: row - 1, column },

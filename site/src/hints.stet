@@ -7,15 +7,16 @@ import ./clues { Clues }
 import ./proofs/counting { line_counts, lines_add_up, sum_of_both }
 import ./forces { Force, Shortfall, shortfall }
 import ./grid { Axis, Cell, Line }
-import ./physics { Layout, Piece, sign }
+import ./physics { Layout, Piece }
 import ./position { Position, Refusal }
 import ./proofs/solutions { is_never_refused }
 import ./puzzle { Puzzle, stuck_only_at_the_end }
 import ./reasoning {
   Deduction, Objection, Reasoner, Skill, Stock, are_needed, is_stuck, own_line_is_short,
 }
-import ./proofs/supposing { blank_changes_nothing, rest_is_supplied }
-import ./survey { Demand, are_made_on, demands_on }
+import ./proofs/supposing { blank_changes_nothing, rest_is_supplied, blanks_finish_a_line }
+import ./survey { Demand, are_made_on, demands_on, satisfies }
+import ./ways { is_fit }
 
 pub type Hint = mistake(Cell) | step(Step)
 
@@ -69,6 +70,8 @@ pub fn Step.needles(self) -> List<Cell> {
 // A wrong mark comes first, since nothing that followed from it could be trusted.
 pub fn hint_for(puzzle: Puzzle, position: Position) -> Hint? {
   require position.clues == puzzle.clues
+  claim never panics
+  claim terminates
   claim if result is none { position.clues.is_solved_by(position.layout) }
   claim if result is some(:mistake(cell)) {
     position.layout.has(cell)
@@ -118,13 +121,14 @@ fn explain(position: Position, deduction: Deduction) -> Step {
 fn request_for(position: Position, cell: Cell, piece: Piece, if_blank: DeadEnd) -> Request? {
   proved require position.forces(cell, piece), position.is_open(cell)
   proved require piece == :blank or is_about_own_line(position, cell, if_blank)
+  claim never panics
   claim answers_nudge(position, cell, piece, result)
 
   if piece == :blank { return none }
   missing = if_blank.missing_force() else panic("an open cell can always be marked blank")
   amount = Force(position.clues.size(), piece, cell, missing.needle, missing.axis).amount
-  excess = sign(amount - missing.amount) * sign(missing.amount)
-  if excess == 0 or (excess > 0 and not missing.is_exact) {
+  is_more = if missing.amount > 0 { amount > missing.amount } else { amount < missing.amount }
+  if amount == missing.amount or (is_more and not missing.is_exact) {
     return Request { force: missing, is_share: false }
   }
 
@@ -159,6 +163,7 @@ fn first_mistake(puzzle: Puzzle, position: Position) -> Cell? {
 }
 
 fn easiest_deduction(reasoner: Reasoner) -> Deduction? {
+  claim never panics
   claim if result is some(it) {
     reasoner.position.forces(it.cell, it.piece)
       and it.is_true(reasoner.position)
@@ -183,13 +188,16 @@ fn rests_on_a_force(deduction: Deduction) -> Bool {
 }
 
 // Roughly how many open cells someone has to think about to check the step.
-fn effort(position: Position, deduction: Deduction) -> Int {
+fn effort(position: Position, deduction: Deduction) -> i128 {
+  require deduction.objections.size == 2
+  claim never panics
+
   open = position.layout.cells().filter(cell => position.is_open(cell))
   deduction.objections.sum(((_, objection)) => match objection {
-    :refused(_) => 0
+    :refused(_) => i128(0)
     :conflict(axis, demands) =>
-      demands.size * open.count(cell => cell.line(axis) == deduction.cell.line(axis))
-    :shortage(_, _, _) => open.size
+      i128(demands.size) * open.count(cell => cell.line(axis) == deduction.cell.line(axis))
+    :shortage(_, _, _) => i128(open.size)
   })
 }
 
@@ -198,6 +206,7 @@ fn follow(position: Position, deduction: Deduction, piece: Piece, objection: Obj
   require position.layout.has(deduction.cell)
   proved require position.is_open(deduction.cell),
     objection.is_true(position, deduction.cell, piece)
+  claim never panics
   claim is_dead_end(position, deduction.cell, piece, result)
   claim (result is :refused(_)) == (objection is :refused(_))
   claim every solution: Layout {
@@ -215,6 +224,7 @@ fn follow(position: Position, deduction: Deduction, piece: Piece, objection: Obj
     :refused(refusal) => :refused(refusal)
     :conflict(axis, demands) => {
       line = cell.line(axis)
+      proof blanks_finish_a_line(position, cell, piece, line)
       missing = choose_shortfall(position, supposed, answered, line, demands)
       needles = demands.map(demand => line.cell(demand.place))
       :unsupplied(missing, needles.filter(needle => needle != missing.needle))
@@ -231,6 +241,8 @@ fn follow(position: Position, deduction: Deduction, piece: Piece, objection: Obj
 
       (line, _) = budget.needs.first_where(it => it.0 == cell.line(axis)) else budget.needs[0]
       demands = demands_on(position, line)
+      proof blanks_finish_a_line(position, cell, piece, line)
+      prove not is_fit(position, line, supposed.along(line))
       :overspent(choose_shortfall(position, supposed, answered, line, demands), budget)
     }
   }
@@ -245,6 +257,9 @@ fn choose_shortfall(
   demands: [Demand],
 ) -> Shortfall {
   proved require are_made_on(position, line, demands), supposed.size() == position.layout.size()
+  proved require answered.size() == supposed.size(), 0 <= line.index < supposed.size()
+  proved require not satisfies(supposed.along(line), demands)
+  claim never panics
   claim is_lacking(position.clues, supposed, result)
   claim result.axis == line.axis and result.needle.line(line.axis) == line
 

@@ -1,5 +1,5 @@
 // The toy's physics. A force is a whole number, and is positive to the right or downward.
-import ./grid { Axis, Cell, Grid }
+import ./grid { Axis, Cell, Grid, max_width }
 
 // What a cell holds. A north pole pushes a needle's tip away, and a south pole pulls it closer.
 pub type Piece = blank | north | south
@@ -24,10 +24,16 @@ pub fn sign(total: Int) -> Sign {
 }
 
 // A pole reaches the whole of its row and column, so it's down to 1 at the far edge of the table.
-pub fn strength(size: Int, distance: Int) -> Int { size - distance }
+pub fn strength(size: Int, distance: Int) -> Int {
+  require 0 < distance < size
+
+  size - distance
+}
 
 // The force that a piece at one place in a line puts on a needle at another.
 pub fn force(size: Int, piece: Piece, from: Int, to: Int) -> Int {
+  require 0 <= from < size, 0 <= to < size
+
   push = if from < to {
     strength(size, to - from)
   } else if from > to {
@@ -45,15 +51,24 @@ pub fn force(size: Int, piece: Piece, from: Int, to: Int) -> Int {
 
 // The force that a whole line puts on one of its places. Nothing blocks a pole.
 pub fn line_total(pieces: [Piece], place: Int) -> Int {
+  require 0 <= place < pieces.size <= max_width
+  claim never panics
   claim result == exact_total(pieces, place)
+  claim result.abs() <= max_width * max_width
 
   var sum = 0
-  for from, piece in pieces { sum += force(pieces.size, piece, from, place) }
+  for from, piece in pieces {
+    invariant -from * max_width <= sum <= from * max_width
+
+    sum += force(pieces.size, piece, from, place)
+  }
 
   sum
 }
 
 pub fn total(layout: Layout, cell: Cell, axis: Axis) -> Int {
+  require layout.has(cell)
+
   line_total(layout.along(cell.line(axis)), cell.place(axis))
 }
 

@@ -23,11 +23,17 @@ pub fn Position.new(clues: Clues) -> Position {
 
 // Returns none for a cell that's still open. A compass's cell counts as a blank.
 pub fn Position.mark(self, cell: Cell) -> Piece? {
+  require @layout.has(cell)
+
   piece = @layout.at(cell)
   if piece != :blank or @blanks.at(cell) or @clues.has_compass(cell) { piece } else { none }
 }
 
-pub fn Position.is_open(self, cell: Cell) -> Bool { @mark(cell) is none }
+pub fn Position.is_open(self, cell: Cell) -> Bool {
+  require @layout.has(cell)
+
+  @mark(cell) is none
+}
 
 pub fn Position.left(self, pole: Piece) -> Int { @clues.pairs - @layout.count(pole) }
 

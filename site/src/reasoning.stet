@@ -1,6 +1,6 @@
 // Works out which cells are forced, in steps that a person could follow. It never sees the answer,
 // and never guesses.
-import ./grid { Axis, Cell, Line }
+import ./grid { Axis, Cell, Line, max_width }
 import ./physics { Layout, Piece }
 import ./position { Position, Refusal }
 import ./proofs/counting { gains_add_up, line_counts, lines_add_up, within_both }
@@ -324,6 +324,7 @@ fn Reasoner.first_shortage(self, cell: Cell, piece: Piece) -> Objection? {
 
 fn Reasoner.shortage(self, cell: Cell, piece: Piece, axis: Axis, stock: Stock) -> Objection? {
   require @position.layout.has(cell)
+  claim never panics
   claim result is none or @position.rules_out(cell, piece)
   claim if result is some(shortage) and @position.accepts(cell, piece) {
     shortage.is_true(@position, cell, piece)
@@ -364,7 +365,9 @@ fn Reasoner.shortage(self, cell: Cell, piece: Piece, axis: Axis, stock: Stock) -
 
 // The fewest poles that each row, or each column, could be finished with, counting those marked.
 fn Reasoner.needs(self, axis: Axis, stock: Stock) -> List<Int> {
+  claim never panics
   claim result.size == @position.clues.size()
+  claim every need in result { 0 <= need <= 2 * max_width }
   claim every index, need in result {
     every solution: Layout {
       if @position.leads_to(solution) { need <= stock.used_by(solution.line_values(axis, index)) }
@@ -391,6 +394,8 @@ fn Reasoner.needs(self, axis: Axis, stock: Stock) -> List<Int> {
 // The same for the cell's own line, if the cell held this piece.
 fn Reasoner.need_with(self, cell: Cell, piece: Piece, axis: Axis, stock: Stock) -> Int {
   require @position.layout.has(cell)
+  claim never panics
+  claim 0 <= result <= 2 * max_width
   claim every solution: Layout {
     if @position.leads_to(solution) and solution.at(cell) == piece {
       result <= stock.used_by(solution.line_values(axis, cell.line(axis).index))

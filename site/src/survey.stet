@@ -1,5 +1,5 @@
 // Lists the ways to finish one row or column.
-import ./grid { Cell, Line }
+import ./grid { Cell, Line, max_width }
 import ./physics { Layout, Piece, Sign, exact_total, has_sign, line_total, sign }
 import ./position { Position }
 import ./proofs/solutions { solution_fits }
@@ -8,7 +8,11 @@ import ./ways { is_fit, is_legal, is_legal_so_far, most_possible }
 // What a needle demands of the line that it's in.
 pub data Demand { place: Int, lean: Sign }
 
-pub fn Demand.is_met_by(self, way: [Piece]) -> Bool { sign(line_total(way, @place)) == @lean }
+pub fn Demand.is_met_by(self, way: [Piece]) -> Bool {
+  require 0 <= @place < way.size <= max_width
+
+  sign(line_total(way, @place)) == @lean
+}
 
 // `ways` keep to the marks and to the rules about poles. `fits` also meet every demand.
 pub data Survey { demands: List<Demand>, ways: List<List<Piece>>, fits: List<List<Piece>> }
@@ -32,6 +36,7 @@ pub spec fn are_made_on(position: Position, line: Line, demands: [Demand]) -> Bo
 
 pub fn Survey.new(position: Position, line: Line) -> Survey {
   require 0 <= line.index < position.clues.size()
+  claim never panics
   claim every solution: Layout {
     if position.leads_to(solution) { result.fits.has(solution.line_values(line.axis, line.index)) }
   } by {
@@ -42,8 +47,31 @@ pub fn Survey.new(position: Position, line: Line) -> Survey {
 
   demands = demands_on(position, line)
   ways = ways_to_finish(position, line)
-  fits = ways.filter(way => meets_all(way, demands))
+  prove every way: List<Piece> {
+    is_fit(position, line, way) == (is_legal(position, line, way) and satisfies(way, demands))
+  }
+
+  fits = that_meet(ways, demands)
   Survey { demands, ways, fits }
+}
+
+fn that_meet(ways: [List<Piece>], demands: [Demand]) -> List<List<Piece>> {
+  proved require every way in ways { can_judge(way, demands) }
+  claim never panics
+  claim every way: List<Piece> {
+    result.has(way) == (ways.has(way) and satisfies(way, demands))
+  }
+
+  var fits = List<List<Piece>>()
+  for at, way in ways {
+    invariant every other: List<Piece> {
+      fits.has(other) == (ways[..at].has(other) and satisfies(other, demands))
+    }
+
+    if meets_all(way, demands) { fits.push(way) }
+  }
+
+  fits
 }
 
 // Finds demands that can't all be met with this piece in this place, and that would be if any one
@@ -53,6 +81,9 @@ pub fn Survey.conflict(self, place: Int, piece: Piece) -> List<Demand>? {
     if satisfies(way, @demands) { @fits.has(way) }
   }
 
+  proved require every way in @ways { 0 <= place < way.size and can_judge(way, @demands) }
+  proved require every way in @fits { 0 <= place < way.size }
+  claim never panics
   claim (result is none) == any way in @fits { way.get(place) == piece }
   claim if result is some(group) {
     (every demand in group { @demands.has(demand) })
@@ -74,13 +105,22 @@ pub fn Survey.conflict(self, place: Int, piece: Piece) -> List<Demand>? {
 }
 
 fn Survey.can_meet(self, demands: [Demand], place: Int, piece: Piece) -> Bool {
+  proved require every way in @ways { 0 <= place < way.size and can_judge(way, demands) }
+  claim never panics
+
   @ways.any(way => way[place] == piece and meets_all(way, demands))
 }
 
 fn meets_all(way: [Piece], demands: [Demand]) -> Bool {
+  proved require can_judge(way, demands)
+  claim never panics
   claim result == satisfies(way, demands)
 
   demands.all(demand => demand.is_met_by(way))
+}
+
+spec fn can_judge(way: [Piece], demands: [Demand]) -> Bool {
+  way.size <= max_width and every demand in demands { 0 <= demand.place < way.size }
 }
 
 pub spec fn satisfies(way: [Piece], demands: [Demand]) -> Bool {

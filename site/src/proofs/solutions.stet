@@ -72,20 +72,28 @@ pub proof fn is_never_refused(position: Position, later: Layout, cell: Cell) {
 
 pub proof fn solution_fits(position: Position, solution: Layout, line: Line) {
   require position.leads_to(solution), 0 <= line.index < solution.size()
+  claim is_fit(position, line, solution.line_values(line.axis, line.index))
 
-  spec hidden = solution.line_values(line.axis, line.index)
-  claim is_legal(position, line, hidden) and is_fit(position, line, hidden)
+  line_is_legal(position, solution, line)
+}
 
-  gain_is_limited(position, solution, line, :north)
-  gain_is_limited(position, solution, line, :south)
-  prove every place in 0..hidden.size { position.may_hold(line.cell(place), hidden[place]) } by {
-    if position.is_open(line.cell(place)) { is_never_refused(position, solution, line.cell(place)) }
+pub proof fn line_is_legal(position: Position, later: Layout, line: Line) {
+  require builds_on(later, position), 0 <= line.index < later.size()
+  require every cell: Cell {
+    if later.has(cell) and position.mark(cell) is some(piece) { later.at(cell) == piece }
   }
 
-  prove every place in 1..hidden.size {
-    hidden[place] == :blank or hidden[place] != hidden[place - 1]
-  } by {
-    neighbors_differ(solution, line.cell(place), line.cell(place - 1))
+  spec way = later.line_values(line.axis, line.index)
+  claim is_legal(position, line, way)
+
+  gain_is_limited(position, later, line, :north)
+  gain_is_limited(position, later, line, :south)
+  prove every place in 0..way.size { position.may_hold(line.cell(place), way[place]) } by {
+    if position.is_open(line.cell(place)) { is_never_refused(position, later, line.cell(place)) }
+  }
+
+  prove every place in 1..way.size { way[place] == :blank or way[place] != way[place - 1] } by {
+    neighbors_differ(later, line.cell(place), line.cell(place - 1))
   }
 }
 

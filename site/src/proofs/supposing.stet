@@ -1,9 +1,11 @@
 // Lemmas about a table with one more piece on it.
 import ../argument { adds_another_pole, is_lacking }
 import ../forces { Shortfall }
-import ../grid { Axis, Cell }
+import ../grid { Axis, Cell, Line }
 import ../physics { Layout, Piece, exact_force, exact_total }
 import ../position { Position }
+import ../ways { is_legal }
+import ./solutions { line_is_legal }
 
 // If a solution's pole doesn't make up what a needle lacks, the line has another that's unmarked.
 pub proof fn rest_is_supplied(
@@ -53,4 +55,13 @@ pub proof fn blank_changes_nothing(position: Position, cell: Cell, axis: Axis) {
     position.layout.replacing(cell, :blank).along(cell.line(axis)),
     position.layout.along(cell.line(axis)),
   )
+}
+
+// After a legal mark, it's legal to leave the rest of any line blank.
+pub proof fn blanks_finish_a_line(position: Position, cell: Cell, piece: Piece, line: Line) {
+  require position.layout.has(cell), position.is_open(cell), position.accepts(cell, piece)
+  require 0 <= line.index < position.layout.size()
+  claim is_legal(position, line, position.layout.replacing(cell, piece).along(line))
+
+  line_is_legal(position, position.layout.replacing(cell, piece), line)
 }
