@@ -1,11 +1,12 @@
 // What a hint tells the player, stated apart from the code that works it out.
 import ./clues { Clues }
+import ./dead_ends { Budget, DeadEnd }
 import ./forces { Shortfall }
 import ./grid { Axis, Cell, Line }
-import ./hints { Budget, DeadEnd, Request, Step }
+import ./hints { Request, Step }
+import ./objections { Stock, other_pieces }
 import ./physics { Layout, Piece, exact_force, exact_total, has_sign }
 import ./position { Position }
-import ./reasoning { Stock, other_pieces }
 import ./ways { is_fit, is_legal }
 
 // A pole has a nudge that asks for a force on a needle in line with it, and it supplies all of

@@ -3,10 +3,10 @@
 import random { Rng }
 import ./clues { Clues }
 import ./grid { Grid }
+import ./objections { Skill }
 import ./physics { Layout, Needle, poles }
 import ./position { Position }
 import ./puzzle { Puzzle }
-import ./reasoning { Skill }
 
 pub data Recipe { size: Size, pairs: Size, skill: Skill, fewest_compasses: Int }
 

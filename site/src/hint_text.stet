@@ -1,7 +1,8 @@
 // Puts a hint into words.
+import ./dead_ends { Budget, DeadEnd }
 import ./forces { Force, Shortfall }
 import ./grid { Axis, Cell }
-import ./hints { Budget, DeadEnd, Step }
+import ./hints { Step }
 import ./physics { Piece }
 import ./wording { capitalized, heading, noun }
 

@@ -1,5 +1,6 @@
 import random
 import ./catalog { Level, PuzzleId }
+import ./grid { Axis }
 import ./physics { total }
 import ./sketches { cell }
 

@@ -1,10 +1,11 @@
 // A puzzle is a set of clues that reasoning alone has been seen to solve.
 import ./clues { Clues }
 import ./grid { Cell }
+import ./objections { Deduction, Skill, is_stuck }
 import ./physics { Layout, Piece }
 import ./position { Position }
-import ./reasoning { Deduction, Reasoner, Skill, is_stuck }
 import ./proofs/headway { has_caught_up, step_was_made }
+import ./reasoning { Reasoner }
 
 pub type Puzzle { pub readonly clues: Clues, pub readonly solution: Layout }
   // There's exactly one solution.
@@ -19,33 +20,7 @@ pub type Puzzle { pub readonly clues: Clues, pub readonly solution: Layout }
     }
   }
 
-pub proof fn stuck_only_at_the_end(puzzle: Puzzle, player: Position) {
-  require player.clues == puzzle.clues, player.is_solvable(), is_stuck(player)
-  claim identical(player.layout, puzzle.solution)
-
-  prove has_same_pieces(player.layout, puzzle.solution)
-  prove every row in 0..player.layout.size() {
-    player.layout.rows[row] == puzzle.solution.rows[row]
-  } by {
-    has_same_row(player.layout, puzzle.solution, row)
-  }
-}
-
-proof fn has_same_row(a: Layout, b: Layout, row: Int) {
-  require has_same_pieces(a, b), 0 <= row < a.size()
-  claim a.rows[row] == b.rows[row]
-
-  prove every column in 0..a.size() { a.rows[row][column] == b.rows[row][column] } by {
-    has_same_piece(a, b, Cell { row, column })
-  }
-}
-
-proof fn has_same_piece(a: Layout, b: Layout, cell: Cell) {
-  require has_same_pieces(a, b), a.has(cell)
-  claim a.at(cell) == b.at(cell)
-}
-
-spec fn has_same_pieces(a: Layout, b: Layout) -> Bool {
+pub spec fn has_same_pieces(a: Layout, b: Layout) -> Bool {
   a.size() == b.size() and every cell: Cell {
     if a.has(cell) { a.at(cell) == b.at(cell) }
   }

@@ -1,128 +1,14 @@
 // Works out which cells are forced, in steps that a person could follow. It never sees the answer,
 // and never guesses.
 import ./grid { Axis, Cell, Line, max_width }
+import ./objections { Deduction, Objection, Skill, Stock, are_needed, can_object, is_settled }
 import ./physics { Layout, Piece }
-import ./position { Position, Refusal }
-import ./proofs/counting { gains_add_up, line_counts, lines_add_up, within_both }
-import ./proofs/solutions { is_never_refused, line_keeps_poles, solution_fits }
-import ./survey { Demand, Survey, are_made_on, count, satisfies }
-import ./ways { is_fit, is_legal }
-
-// The kinds of argument, from the easiest to the hardest.
-pub type Skill = one_needle | whole_line | counting
-
-// The poles that a counting argument is about.
-pub type Stock = norths | souths | both
-
-pub fn Stock.supply(self, pairs: Size) -> Int {
-  if self == :both { 2 * pairs } else { pairs }
-}
-
-pub fn Stock.used_by(self, way: [Piece]) -> Int {
-  match self {
-    :norths => count(way, :north)
-    :souths => count(way, :south)
-    :both => count(way, :north) + count(way, :south)
-  }
-}
-
-// Why a piece can't be in a cell.
-pub type Objection =
-  | refused(Refusal)
-  // These needles, in the cell's row or column, couldn't all point as they do.
-  | conflict(Axis, List<Demand>)
-  // The rows, or the columns, would need more poles between them than there are.
-  | shortage(Axis, Stock, needs: List<Int>)
-
-pub fn Objection.skill(self) -> Skill {
-  match self {
-    :refused(_) => :one_needle
-    :conflict(_, demands) => if demands.size == 1 { :one_needle } else { :whole_line }
-    :shortage(_, _, _) => :counting
-  }
-}
-
-pub spec fn Objection.is_true(self, position: Position, cell: Cell, piece: Piece) -> Bool {
-  require position.layout.has(cell)
-
-  match self {
-    :refused(refusal) => refusal.is_true(position, cell, piece)
-    :conflict(axis, demands) => position.accepts(cell, piece)
-      and are_made_on(position, cell.line(axis), demands)
-      and every way: List<Piece> {
-        if is_legal(position, cell.line(axis), way) and way.get(cell.place(axis)) == piece {
-          not satisfies(way, demands)
-        }
-      }
-    :shortage(axis, stock, needs) => position.accepts(cell, piece)
-      and are_needed(needs, position, cell, piece, axis, stock)
-      and needs.sum() > stock.supply(position.clues.pairs)
-  }
-}
-
-// Whether each row, or each column, takes at least this many poles if the cell holds the piece.
-pub spec fn are_needed(
-  needs: [Int],
-  position: Position,
-  cell: Cell,
-  piece: Piece,
-  axis: Axis,
-  stock: Stock,
-) -> Bool {
-  needs.size == position.clues.size() and every index, need in needs {
-    every way: List<Piece> {
-      if is_fit(position, Line { axis, index }, way)
-          and (index != cell.line(axis).index or way.get(cell.place(axis)) == piece) {
-        need <= stock.used_by(way)
-      }
-    }
-  }
-}
-
-// A cell has to hold a piece, since there's an objection to each of the other two.
-pub data Deduction { cell: Cell, piece: Piece, objections: List<(Piece, Objection)> }
-
-pub spec fn Deduction.is_true(self, position: Position) -> Bool {
-  position.layout.has(@cell)
-    and position.is_open(@cell)
-    and @objections.size == 2
-    and (@objections[0].0, @objections[1].0) == other_pieces(@piece)
-    and every (piece, objection) in @objections { objection.is_true(position, @cell, piece) }
-}
-
-pub spec fn other_pieces(piece: Piece) -> (Piece, Piece) {
-  match piece {
-    :blank => (:north, :south)
-    :north => (:blank, :south)
-    :south => (:blank, :north)
-  }
-}
-
-pub spec fn can_object(position: Position, cell: Cell, piece: Piece) -> Bool {
-  opaque
-
-  not position.may_hold(cell, piece)
-    or any objection: Objection { objection.is_true(position, cell, piece) }
-}
-
-pub spec fn is_settled(position: Position, cell: Cell, piece: Piece) -> Bool {
-  opaque
-
-  (first, second) = other_pieces(piece)
-  position.layout.has(cell)
-    and position.is_open(cell)
-    and can_object(position, cell, first)
-    and can_object(position, cell, second)
-}
-
-// Whether no argument settles any cell, apart from those that would take just one mark anyway.
-pub spec fn is_stuck(position: Position) -> Bool {
-  opaque
-
-  every cell: Cell, piece: Piece, other: Piece {
-    if is_settled(position, cell, piece) and position.may_hold(cell, other) { other == piece }
-  }
-}
+import ./position { Position }
+import ./proofs/counting { gains_add_up }
+import ./proofs/shortages { has_enough, has_fit_with, needs_are_affordable, no_objection_is_left }
+import ./proofs/solutions { is_never_refused }
+import ./survey { Survey }
+import ./ways { is_fit }
 
 pub type Reasoner { pub readonly position: Position, rows: List<Survey>, columns: List<Survey> }
   claim covers(@rows, @position, :across) and covers(@columns, @position, :down)
@@ -240,34 +126,6 @@ fn Reasoner.objection(self, cell: Cell, piece: Piece, skill: Skill) -> Objection
   none
 }
 
-proof fn no_objection_is_left(position: Position, cell: Cell, piece: Piece) {
-  require position.layout.has(cell), position.is_open(cell), position.accepts(cell, piece)
-  require every axis: Axis { has_fit_with(position, cell, piece, axis) }
-  require every axis: Axis, stock: Stock {
-    if position.is_solvable() { has_enough(position, cell, piece, axis, stock) }
-  }
-
-  claim if position.is_solvable() { not can_object(position, cell, piece) }
-
-  prove every objection: Objection {
-    if position.is_solvable() { not objection.is_true(position, cell, piece) }
-  } by {
-    match objection {
-      :refused(_) => {}
-      :conflict(axis, _) => { prove has_fit_with(position, cell, piece, axis) }
-      :shortage(axis, stock, _) => { prove has_enough(position, cell, piece, axis, stock) }
-    }
-  }
-}
-
-spec fn has_fit_with(position: Position, cell: Cell, piece: Piece, axis: Axis) -> Bool {
-  opaque
-
-  any way: List<Piece> {
-    is_fit(position, cell.line(axis), way) and way.get(cell.place(axis)) == piece
-  }
-}
-
 fn Reasoner.smallest_conflict(self, cell: Cell, piece: Piece) -> Objection? {
   require @position.layout.has(cell)
   claim result is none or @position.rules_out(cell, piece)
@@ -286,16 +144,6 @@ fn Reasoner.smallest_conflict(self, cell: Cell, piece: Piece) -> Objection? {
     (some(across), _) => :conflict(:across, across)
     (none, some(down)) => :conflict(:down, down)
     (none, none) => none
-  }
-}
-
-spec fn has_enough(position: Position, cell: Cell, piece: Piece, axis: Axis, stock: Stock) -> Bool {
-  opaque
-
-  every needs: List<Int> {
-    if are_needed(needs, position, cell, piece, axis, stock) {
-      needs.sum() <= stock.supply(position.clues.pairs)
-    }
   }
 }
 
@@ -425,54 +273,4 @@ fn fewest(ways: [List<Piece>], stock: Stock) -> Int {
   claim ways.is_empty() or any way in ways { result == stock.used_by(way) }
 
   ways.map(way => stock.used_by(way)).min() else 0
-}
-
-proof fn needs_are_affordable(
-  needs: [Int],
-  solution: Layout,
-  axis: Axis,
-  stock: Stock,
-  pairs: Size,
-) {
-  require solution.exact_count(:north) == pairs, solution.exact_count(:south) == pairs
-  require needs.size == solution.size()
-  require every index, need in needs { need <= stock.used_by(solution.line_values(axis, index)) }
-  claim needs.sum() <= stock.supply(pairs)
-
-  (norths, souths) = (line_counts(solution, axis, :north), line_counts(solution, axis, :south))
-  lines_add_up(solution, axis, :north)
-  lines_add_up(solution, axis, :south)  // So each of those lists adds up to `pairs`.
-  if stock == :norths { gains_add_up(needs, norths) }
-  if stock == :souths { gains_add_up(needs, souths) }
-  if stock == :both { within_both(needs, norths, souths) }
-}
-
-// A solution can afford what the other lines need, so it's the cell's own line that needs too many.
-pub proof fn own_line_is_short(
-  position: Position,
-  solution: Layout,
-  cell: Cell,
-  piece: Piece,
-  axis: Axis,
-  stock: Stock,
-  needs: [Int],
-) {
-  require position.leads_to(solution), position.layout.has(cell)
-  require are_needed(needs, position, cell, piece, axis, stock)
-  require needs.sum() > stock.supply(position.clues.pairs)
-
-  spec own = cell.line(axis)
-  claim needs[own.index] > stock.used_by(position.layout.along(own))
-
-  line_keeps_poles(position, solution, own, :north)
-  line_keeps_poles(position, solution, own, :south)
-  if needs[own.index] <= stock.used_by(solution.along(own)) {
-    prove every index, need in needs {
-      need <= stock.used_by(solution.line_values(axis, index))
-    } by {
-      solution_fits(position, solution, Line { axis, index })
-    }
-
-    needs_are_affordable(needs, solution, axis, stock, position.clues.pairs)
-  }
 }

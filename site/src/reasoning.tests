@@ -2,6 +2,7 @@ import ./brute_force { solutions }
 import ./clues { Clues }
 import ./generator { Recipe, generate }
 import ./sketches { cell, clues_of }
+import ./survey { Demand }
 
 fn objection_to(sketch: Str, name: Str, piece: Piece, skill: Skill) -> Objection? {
   Reasoner(Position(clues_of(sketch))).objection(cell(name), piece, skill)

@@ -1,9 +1,10 @@
 // Why there's always a hint. More marks never spoil an objection, so a player who's stuck must have
 // made every step that the solver made from an empty table, and those steps find every pole.
 import ../grid { Cell, Line }
-import ../physics { Piece }
+import ../objections { Deduction, Objection, can_object, is_settled, is_stuck }
+import ../physics { Layout, Piece }
 import ../position { Position }
-import ../reasoning { Deduction, Objection, can_object, is_settled, is_stuck }
+import ../puzzle { Puzzle, has_same_pieces }
 import ../ways { is_fit, is_legal }
 import ./solutions { builds_on, gain_is_limited, is_never_refused, line_keeps_poles }
 
@@ -87,4 +88,30 @@ pub proof fn step_was_made(earlier: Position, later: Position, deduction: Deduct
   if later.may_hold(cell, first.0) { objection_lasts(earlier, later, cell, first.0, first.1) }
   if later.may_hold(cell, second.0) { objection_lasts(earlier, later, cell, second.0, second.1) }
   prove is_settled(later, cell, deduction.piece)
+}
+
+pub proof fn stuck_only_at_the_end(puzzle: Puzzle, player: Position) {
+  require player.clues == puzzle.clues, player.is_solvable(), is_stuck(player)
+  claim identical(player.layout, puzzle.solution)
+
+  prove has_same_pieces(player.layout, puzzle.solution)
+  prove every row in 0..player.layout.size() {
+    player.layout.rows[row] == puzzle.solution.rows[row]
+  } by {
+    has_same_row(player.layout, puzzle.solution, row)
+  }
+}
+
+proof fn has_same_row(a: Layout, b: Layout, row: Int) {
+  require has_same_pieces(a, b), 0 <= row < a.size()
+  claim a.rows[row] == b.rows[row]
+
+  prove every column in 0..a.size() { a.rows[row][column] == b.rows[row][column] } by {
+    has_same_piece(a, b, Cell { row, column })
+  }
+}
+
+proof fn has_same_piece(a: Layout, b: Layout, cell: Cell) {
+  require has_same_pieces(a, b), a.has(cell)
+  claim a.at(cell) == b.at(cell)
 }

@@ -1,6 +1,6 @@
 // Lemmas about a solution, or any other layout, that keeps the marks made so far.
 import ../clues { like_poles_are_apart }
-import ../grid { Axis, Cell, Line }
+import ../grid { Cell, Line }
 import ../physics { Layout, Piece }
 import ../position { Position }
 import ../ways { is_fit, is_legal }
