@@ -1,4 +1,6 @@
 import test_tabs { css, wait }
+import ./catalog { PuzzleId }
+import ./physics { Needle }
 import ./player { drawn, label, open_puzzle, place }
 
 with test_tabs
@@ -11,6 +13,40 @@ test "each needle is drawn the way that it points, and a balanced one is a ring"
   tab.visit("/?puzzle=lesson-2")
   expect tab.attribute(css("#cell-C1 .needle"), "transform") == "rotate(135)"
   expect label(tab, "C1") == "C1, needle points down and right"
+}
+
+// How each needle is turned and described, laid out by the way that it points.
+const looks = [
+  [
+    ("rotate(-45)", "points up and left"),
+    ("rotate(0)", "points up"),
+    ("rotate(45)", "points up and right"),
+  ],
+  [("rotate(-90)", "points left"), ("", "is balanced"), ("rotate(90)", "points right")],
+  [
+    ("rotate(-135)", "points down and left"),
+    ("rotate(180)", "points down"),
+    ("rotate(135)", "points down and right"),
+  ],
+]
+
+test "all nine kinds of needle are drawn and described, and only a balanced one is a ring" {
+  var seen = Set<Needle>()
+  for number in 1..=6 {
+    id = PuzzleId { level: :gentle, number }
+    (tab, needles) = (open_puzzle(id.slug()), id.puzzle().clues.needles)
+    for cell in needles.cells() {
+      needle = needles.at(cell) else continue
+      (turn, words) = looks[needle.down + 1][needle.across + 1]
+      name = cell.name()
+      expect label(tab, name)?.cut_text(", and your").0 == "{name}, needle {words}"
+      expect tab.count(css("#cell-{name} .needle[transform='{turn}']")) == Int(turn != "")
+      expect tab.count(css("#cell-{name} .balanced")) == Int(turn == "")
+      seen.add(needle)
+    }
+  }
+
+  expect seen.size == 9
 }
 
 test "a click places the chosen piece, replaces another, or takes the same one back" {

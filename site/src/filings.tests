@@ -26,3 +26,14 @@ test "a near miss counts the needles that disagree" {
   place(tab, "south", "B3")
   expect tab.texts(css(".news")) == ["Every pole is placed, but 1 needle doesn't agree."]
 }
+
+test "a finished table takes no marks by key or by right click, and gives no hint" {
+  tab = open_puzzle("lesson-1")
+  place(tab, "north", "B1")
+  place(tab, "south", "B3")
+  tab.right_click(css("#cell-A2"))
+  for key in "h h h backspace x".words() {
+    tab.press_in(css("#cell-B3"), key)
+    expect drawn(tab) == "oNo ... oSo" and tab.count(css(".hint, .hinted, .cited")) == 0
+  }
+}

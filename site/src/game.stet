@@ -31,6 +31,10 @@ pub var refused: Cell? = none
 pub var hint: Hint? = none
 pub var is_hint_revealed = false
 
+// What's proved of a hint only holds for the puzzle and the marks that it was worked out from.
+tested claim @position.clues == @puzzle.clues
+tested claim @hint is none or @hint == hint_for(@puzzle, @position)
+
 var history = History<Position>.new()
 pub live can_undo = @history.can_undo()
 pub live can_redo = @history.can_redo()

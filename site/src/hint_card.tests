@@ -67,10 +67,19 @@ test "a hint goes when it's closed or the marks change, and the next one starts 
   place(tab, "north", "B1")
   tab.click("Hint")
   tab.click("Show me")
-  tab.click(each("Close hint", "Undo", "Clear", "D1, open"))
+  tab.click(each("Close hint", "Hint", "Undo", "Clear", "D1, open"))
   expect tab.count(css(".hint, .hinted, .cited")) == 0
   tab.click("Hint")
   expect tab.is_visible("Show me")
+}
+
+test "a hint goes when another tab makes a move, since it may no longer be true" {
+  (tab, other) = (open_puzzle("lesson-4"), open_puzzle("lesson-4"))
+  tab.click("Hint")
+  place(other, "north", "C3")
+  expect tab.count(css(".hint, .cited")) == 0
+  tab.click("Hint")
+  expect tab.is_visible("One of your marks is wrong")
 }
 
 test "a hint that takes two needles names them both" {
