@@ -125,7 +125,8 @@ pub spec fn is_overspent(
 
   supposed = position.layout.replacing(cell, piece)
   Budget { stock, left, needs } = budget
-  left == stock.supply(position.clues.pairs) - placed_on(supposed, stock)
+  kinds = if stock == :both { 2 } else { 1 }
+  left == kinds * position.clues.pairs - placed_on(supposed, stock)
     and needs.sum(it => it.1) > left >= 0
     and (every at in 1..needs.size { needs[at - 1].0.index < needs[at].0.index })
     and every (line, need) in needs {

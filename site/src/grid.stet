@@ -95,6 +95,10 @@ pub fn Grid.set(edit self, cell: Cell, value: T) {
 
 pub fn Grid.replacing(self, cell: Cell, value: T) -> Grid<T> {
   require @has(cell)
+  claim result.size() == @size() and identical(result.at(cell), value)
+  claim every other: Cell {
+    if @has(other) and other != cell { identical(result.at(other), @at(other)) }
+  }
 
   var changed = copy self
   changed.set(cell, value)
