@@ -114,5 +114,5 @@ pub proof fn only_row_and_column_matter(a: Layout, b: Layout, cell: Cell) {
 
   // A reading depends on just these two lines.
   prove a.along(cell.line(:across)) == b.along(cell.line(:across))
-  prove a.along(cell.line(:down)) == b.along(cell.line(:down))
+    and a.along(cell.line(:down)) == b.along(cell.line(:down))
 }

@@ -74,8 +74,6 @@ fn with_marks(start: Position, deductions: [Deduction]) -> Position? {
 
   var position = copy start
   for deduction in deductions {
-    invariant identical(position.clues, start.clues) and passes_no_stuck_player(position)
-
     prove every player: Position, piece: Piece {
       if has_caught_up(player, start)
           and player.is_solvable()

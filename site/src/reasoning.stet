@@ -4,7 +4,6 @@ import ./grid { Axis, Cell, Line, max_width }
 import ./objections { Deduction, Objection, Skill, Stock, are_needed, can_object, is_settled }
 import ./physics { Layout, Piece }
 import ./position { Position }
-import ./proofs/counting { gains_add_up }
 import ./proofs/shortages { has_enough, has_fit_with, needs_are_affordable, no_objection_is_left }
 import ./proofs/solutions { is_never_refused }
 import ./survey { Survey }
@@ -200,8 +199,6 @@ fn Reasoner.shortage(self, cell: Cell, piece: Piece, axis: Axis, stock: Stock) -
         and are_needed(others, @position, cell, piece, axis, stock) {
       others.sum() <= needs.sum()
     }
-  } by {
-    gains_add_up(others, needs)
   }
 
   if needs.sum() > stock.supply(@position.clues.pairs) {

@@ -47,10 +47,6 @@ pub fn Survey.new(position: Position, line: Line) -> Survey {
 
   demands = demands_on(position, line)
   ways = ways_to_finish(position, line)
-  prove every way: List<Piece> {
-    is_fit(position, line, way) == (is_legal(position, line, way) and satisfies(way, demands))
-  }
-
   fits = that_meet(ways, demands)
   Survey { demands, ways, fits }
 }
@@ -63,11 +59,7 @@ fn that_meet(ways: [List<Piece>], demands: [Demand]) -> List<List<Piece>> {
   }
 
   var fits = List<List<Piece>>()
-  for at, way in ways {
-    invariant every other: List<Piece> {
-      fits.has(other) == (ways[..at].has(other) and satisfies(other, demands))
-    }
-
+  for way in ways {
     if meets_all(way, demands) { fits.push(way) }
   }
 
@@ -163,6 +155,7 @@ fn ways_to_finish(position: Position, line: Line) -> List<List<Piece>> {
       if way.size == place and is_legal_so_far(position, line, way) { ways.has(way) }
     }
 
+    spec shorter = ways
     ways = lengthened(ways, choices(position, line.cell(place)), most_norths, most_souths)
     prove every way in ways {
       way.size == place + 1 and is_legal_so_far(position, line, way)
@@ -174,6 +167,8 @@ fn ways_to_finish(position: Position, line: Line) -> List<List<Piece>> {
       if way.size == place + 1 and is_legal_so_far(position, line, way) { ways.has(way) }
     } by {
       last_piece_follows(position, line, way)
+      prove shorter.has(way[..place])
+      prove ways.has(way[..place] + [way[place]])
     }
   }
 

@@ -6,7 +6,7 @@ import ../physics { Layout, Piece }
 import ../position { Position }
 import ../puzzle { Puzzle, has_same_pieces }
 import ../ways { is_fit, is_legal }
-import ./solutions { builds_on, gain_is_limited, is_never_refused, line_keeps_poles }
+import ./solutions { gain_is_limited, is_never_refused, line_keeps_poles }
 
 // Whether each earlier mark is on the later table too, or is the only one that its cell would take.
 pub spec fn has_caught_up(later: Position, earlier: Position) -> Bool {
@@ -15,20 +15,10 @@ pub spec fn has_caught_up(later: Position, earlier: Position) -> Bool {
   }
 }
 
-proof fn poles_are_kept(earlier: Position, later: Position) {
-  require has_caught_up(later, earlier)
-  claim builds_on(later.layout, earlier)
-
-  prove every cell: Cell {
-    if later.layout.has(cell) { later.may_hold(cell, later.layout.at(cell)) }
-  }
-}
-
 proof fn choices_shrink(earlier: Position, later: Position, cell: Cell, piece: Piece) {
   require has_caught_up(later, earlier), later.may_hold(cell, piece)
   claim earlier.may_hold(cell, piece)
 
-  poles_are_kept(earlier, later)
   if earlier.is_open(cell) and piece != :blank {
     is_never_refused(earlier, later.layout, cell)
     gain_is_limited(earlier, later.layout, cell.line(:across), piece)
@@ -42,7 +32,6 @@ proof fn ways_shrink(earlier: Position, later: Position, line: Line, way: List<P
   claim if is_fit(later, line, way) { is_fit(earlier, line, way) }
 
   if is_legal(later, line, way) {
-    poles_are_kept(earlier, later)
     gain_is_limited(earlier, later.layout, line, :north)
     gain_is_limited(earlier, later.layout, line, :south)
     prove every place in 0..way.size { earlier.may_hold(line.cell(place), way[place]) } by {
@@ -71,11 +60,7 @@ proof fn objection_lasts(
 
   prove every line: Line, way: List<Piece> {
     if is_fit(later, line, way) { is_fit(earlier, line, way) }
-  } by {
-    ways_shrink(earlier, later, line, way)
   }
-
-  prove objection.is_true(later, cell, piece)
 }
 
 pub proof fn step_was_made(earlier: Position, later: Position, deduction: Deduction, piece: Piece) {
@@ -84,9 +69,11 @@ pub proof fn step_was_made(earlier: Position, later: Position, deduction: Deduct
   claim piece == deduction.piece
 
   cell = deduction.cell
-  (first, second) = (deduction.objections[0], deduction.objections[1])
-  if later.may_hold(cell, first.0) { objection_lasts(earlier, later, cell, first.0, first.1) }
-  if later.may_hold(cell, second.0) { objection_lasts(earlier, later, cell, second.0, second.1) }
+  prove every (other, objection) in deduction.objections { can_object(later, cell, other) } by {
+    if later.may_hold(cell, other) { objection_lasts(earlier, later, cell, other, objection) }
+  }
+
+  // A stuck player has no choice left in a cell that's settled.
   prove is_settled(later, cell, deduction.piece)
 }
 
@@ -94,7 +81,6 @@ pub proof fn stuck_only_at_the_end(puzzle: Puzzle, player: Position) {
   require player.clues == puzzle.clues, player.is_solvable(), is_stuck(player)
   claim identical(player.layout, puzzle.solution)
 
-  prove has_same_pieces(player.layout, puzzle.solution)
   prove every row in 0..player.layout.size() {
     player.layout.rows[row] == puzzle.solution.rows[row]
   } by {

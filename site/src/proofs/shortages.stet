@@ -96,7 +96,10 @@ pub proof fn no_objection_is_left(position: Position, cell: Cell, piece: Piece) 
     match objection {
       :refused(_) => {}
       :conflict(axis, _) => { prove has_fit_with(position, cell, piece, axis) }
-      :shortage(axis, stock, _) => { prove has_enough(position, cell, piece, axis, stock) }
+      :shortage(axis, stock, _) => {
+        // No list of needs is too much for the supply.
+        prove has_enough(position, cell, piece, axis, stock)
+      }
     }
   }
 }

@@ -28,7 +28,6 @@ pub proof fn rest_is_supplied(
     prove every place in 0..marked.size {
       place == cell.place(axis) or marked[place] == hidden[place]
     } by {
-      prove solution.has(line.cell(place)) and line.cell(place).line(axis) == line
       only_open_poles_differ(position, solution, line.cell(place))
     }
 
