@@ -6,10 +6,11 @@ then 999 puzzles at each of four levels, from 4 × 4 to 7 × 7.
 
 It's written in Stet, whose pages are experimental. It has only been tried in Chromium.
 
-    stet run --watch    # serves the page, and needs Node 22.15 or later
-    stet test           # runs the tests
-    stet prove          # proves the claims
-    stet release        # writes the site to site/dist
+    stet run --watch     # serves the page, and needs Node 22.15 or later
+    stet test            # runs the tests
+    stet test --scripts  # also opens every puzzle and follows its hints, in about a minute
+    stet prove           # proves the claims
+    stet release         # writes the site to site/dist
 
 ## How to play
 
@@ -33,47 +34,75 @@ your wins, and the address is always a link to the puzzle.
    balanced, and is drawn as a purple ring.
 4. Each puzzle has exactly one solution, which can be found without guessing.
 5. A hint names the force that nothing else could supply. If a mark is wrong, it says that first.
+   A hinted pole supplies all of the force that its nudge asks for. If its needle takes more than
+   one pole to put right, the nudge says so, and asks for just this pole's share.
+6. A numbered puzzle never changes, since links and saved games know it only by its number.
 
 ## What's proved
 
-These hold for every call that returns. That the code never panics and always ends is only tested.
+Working out a hint never panics, and always ends. The other claims hold for every call that returns.
+They cover tables up to 26 wide, and they stop at values: none is about a sentence or a drawing.
 
 - No set of marks has like poles side by side, a pole under a compass, or too many poles. A move
   is refused just when it's on a compass or would break one of those, and it changes no other cell.
+  The reason for a refusal is true.
 - Strength falls by one with each cell, only a needle's row and column matter, and its direction
   has the signs of the exact totals.
 - A table counts as solved just when every pole is placed and every needle agrees.
 - Every puzzle has exactly one solution. No step of the solver can rule out a real solution, and
   clues only become a puzzle once those steps have settled every cell.
-- The mark that a hint suggests is right, and follows from the clues and your marks. A mark that
-  it calls wrong is wrong.
+- Whatever you've marked, there's a hint unless the table is solved. If any mark is wrong, the hint
+  points to one that is. Otherwise it suggests a mark for an open cell, which is right, follows
+  from the clues and your marks, and won't be refused.
+- A suggested pole supplies the force that its nudge asks for. Either that's just what the needle
+  lacks, or the nudge calls it a share, and the line does hide another pole that you haven't marked.
+- A hint argues against both of the other pieces, and names a force for at least one. Each force
+  that its argument names is just what that needle would lack.
+- If it says that nothing else in a line could supply a force, then no legal way to finish that line
+  satisfies the needles that it names, whether there's one or several.
+- If it counts poles, the number left is right, no line is counted twice, each line does need at
+  least the number given, and together they need more than are left.
 - The forces that are listed for a needle add up to its total. The force that a needle is worked
   out to lack is just what would put it right.
 
 ## What's only tested
 
-- That the generator finds a puzzle, of its level's size and with its number of poles.
-- That there's always a hint, and that it names a force. Its argument that nothing else could
-  supply that force is checked against every legal way to finish the line where it rests on one
-  needle. Arguments from several needles or from counting are checked on examples.
-- Everything that's drawn or worded: needles, the ring, the inspector, hints and filings.
-- Clicks, drags, keys, undo, saving, two tabs at once, and the fit on a phone.
+On all 4,002 puzzles, as native code:
+
+- Each one opens, has its level's size and number of poles, and has the same needles and solution
+  as ever (test/every_puzzle.stet). A page test checks one of each level as JavaScript too.
+- A hint's sentences are true (test/every_hint.stet). That follows the hints from an empty table and
+  from two partly marked ones. A referee with its own physics reads each argument, and each nudge
+  for a pole, and tries every legal way to finish the lines that they name.
+
+On examples or generated input:
+
+- The wording of a nudge for a blank, which needles light up, and which hint is chosen of those that
+  are true.
+- Everything else that's drawn or worded: all nine kinds of needle, the inspector and the filings.
+- Clicks, drags, keys, undo, a finished table's lock, saving, two tabs at once, and the fit on a
+  phone.
+- That the marks and the hint on the page belong to the open puzzle, and that the hint isn't stale.
+  Those are the two `tested claim`s in game.stet, which page tests try after every event.
+- That the rest of the code doesn't panic.
 
 ## The code
 
-It's all in site/src.
+It's all in site/src, apart from the two scripts in test/ and their referee.
 
 | Part | Files |
 |-|-|
 | The rules | grid, physics, clues, position, forces |
-| Solving | survey, reasoning, puzzle, hints, and the lemmas in proofs/ |
+| Solving | survey, objections, reasoning, puzzle, dead_ends, hints |
+| What a hint must mean | ways, argument, and the lemmas in proofs/ |
 | The puzzles | generator, lessons, catalog |
 | Words, filings and saves | wording, hint_text, field, progress |
 | State and input | game, keys, sweep |
 | Views | app, board, compass, token, tray, inspector, diagram, news, hint_card, filings, chooser, help |
 
 A puzzle is generated from its number, so changing a recipe, the generator or what the solver can
-deduce changes the puzzles that links and saved games refer to.
+deduce changes the puzzles that links and saved games refer to. test/every_puzzle.stet fails if that
+happens. Mend the change, and not its digests.
 
 The page uses Stet's look, icons, dialog, tabs, toasts, tooltips, shortcuts and extra/undo. It
 leaves extra/data_table, since the board isn't a list of records and a needle's forces are a sum of
