@@ -42,6 +42,7 @@ your wins, and the address is always a link to the puzzle.
 
 Working out a hint never panics, and always ends. The other claims hold for every call that returns.
 They cover tables up to 26 wide, and they stop at values: none is about a sentence or a drawing.
+Those about hints take the marks to be for the same puzzle, which is checked on every call.
 
 - No set of marks has like poles side by side, a pole under a compass, or too many poles. A move
   is refused just when it's on a compass or would break one of those, and it changes no other cell.
