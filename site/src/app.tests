@@ -1,5 +1,5 @@
 import test_tabs { css, open_tab }
-import ./player { drawn, open_puzzle }
+import ./player { drawn, open_puzzle, save_elsewhere }
 
 with test_tabs
 
@@ -23,8 +23,7 @@ test "an old link opens the same table, and an old save still solves it" {
     ("fiendish-999", "...oo.. ..o.So. ..So... o.NS.No o.o.ooS N..o.S. o...NoN"),
   )
   tab = open_tab("/")
-  marks = sketch.replace(" ", "").replace("o", "x")
-  tab.store(:local, "needles", "\{\"marks\": \{\"{slug}\": \"{marks}\"}}")
+  save_elsewhere(tab, slug, sketch.replace(" ", "").replace("o", "x"))
   tab.visit("/?puzzle={slug}")
   expect drawn(tab) == sketch and tab.is_visible("Every needle agrees")
 }

@@ -9,6 +9,11 @@ pub fn place(tab: BrowserTab, piece: Str, cells: Str) {
   for cell in cells.words() { tab.click(css("#cell-{cell}")) }
 }
 
+// Saves a puzzle's marks, with a letter for each cell, as another tab would.
+pub fn save_elsewhere(tab: BrowserTab, slug: Str, marks: Str, is_heard: Bool = true) {
+  tab.store(:local, "needles", "\{\"marks\": \{\"{slug}\": \"{marks}\"}}", is_heard: is_heard)
+}
+
 pub fn label(tab: BrowserTab, cell: Str) -> Text? {
   tab.attribute(css("#cell-{cell}"), "aria-label")
 }
