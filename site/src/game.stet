@@ -35,6 +35,9 @@ pub var is_hint_revealed = false
 tested claim @position.clues == @puzzle.clues
 tested claim @hint is none or @hint == hint_for(@puzzle, @position)
 
+// The table shows the marks that a player would come back to.
+tested claim @position == @progress.position(@id, @puzzle.clues)
+
 var history = History<Position>.new()
 pub live can_undo = @history.can_undo()
 pub live can_redo = @history.can_redo()

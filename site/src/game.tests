@@ -1,4 +1,6 @@
-import test_tabs
+import json
+import random
+import test_tabs { BrowserTab, css }
 import ./player { drawn, open_puzzle, place, save_elsewhere }
 
 with test_tabs
@@ -17,4 +19,38 @@ test "a move stays on the table when another tab has just played a different puz
   save_elsewhere(tab, "lesson-1", "xN", is_heard: false)
   place(tab, "north", "B1")
   expect drawn(tab) == "oNo. .... .... o.o." and tab.is_enabled("Undo")
+}
+
+fn read_save(tab: BrowserTab) -> Progress {
+  json.decode<Progress>(tab.stored(:local, "needles") else panic("a visit is saved"))
+}
+
+test "whenever two tabs' moves cross, each changes only its own cell, and no win is lost" {
+  set_time_limit(120s)
+  var rng = random.new(each(0..8))
+  tab = open_puzzle("lesson-1")
+  place(tab, "blank", "B1")
+
+  // The middle row's letters are the 4th to the 6th.
+  var marks = "xxx...x.x".bytes.list(), wins = List<Text>(), shown = copy marks
+  for turn in 1..=25 {
+    (column, is_heard) = (rng.below(3), rng.chance(0.5))
+    var toggled = copy marks, other = read_save(tab)
+    toggled[3 + column] = if marks[3 + column] == '.' { 'x' } else { '.' }
+    if rng.chance(0.5) {
+      tab.click(css("#cell-{["A2", "B2", "C2"][column]}"))
+      if shown == marks { marks = toggled }
+      shown = marks
+    } else {
+      if rng.chance(0.5) { marks = toggled } else { wins.push("gentle-{turn}") }
+      other.marks["lesson-1"] = marks.utf8_lossy()
+      other.solved = wins
+      tab.store(:local, "needles", json.encode(other), is_heard: is_heard)
+      if is_heard { shown = marks }
+    }
+
+    expect read_save(tab).marks.get("lesson-1") == marks.utf8_lossy()
+    expect read_save(tab).solved == wins
+    expect drawn(tab) == "oxo {shown[3..6].utf8_lossy()} o.o"
+  }
 }
