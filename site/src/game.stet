@@ -109,25 +109,33 @@ action refuse(cell: Cell, reason: Text) {
 pub fn start_over() { move_to(Position(@puzzle.clues)) }
 
 pub fn undo_move() {
-  if @history.undo(edit @position) { after_move() }
+  var earlier = copy @position
+  if @history.undo(edit earlier) { save_and_show(earlier) }
 }
 
 pub fn redo_move() {
-  if @history.redo(edit @position) { after_move() }
+  var later = copy @position
+  if @history.redo(edit later) { save_and_show(later) }
 }
 
 fn move_to(next: Position) {
   if next == @position { return }
   @history.record(@position)
-  @position = next
-  after_move()
+  save_and_show(next)
 }
 
-fn after_move() {
+// The save comes first, since it may be how this tab hears of another's move.
+fn save_and_show(next: Position) {
+  (played, seen) = (@id, @position)
+  if not @saved.change(it => it.record(played, seen, next)) {
+    restore_marks()
+    toasts.show("Another tab has just changed this table, so your move wasn't made.")
+    return
+  }
+
+  @position = next
   dismiss_hint()
   if @is_solved { @inspected = none }
-  (played, reached) = (@id, @position)
-  @saved.change(it => it.record(played, reached))
 }
 
 // The first call gives a nudge, the second reveals the answer, and the third makes the move.

@@ -10,6 +10,8 @@ test "a move doesn't erase marks that this tab hasn't yet heard of" {
   place(tab, "blank", "A2")
   save_elsewhere(tab, "lesson-4", "xNxNx.......xSx.", is_heard: false)
   tab.click(each("A3, open", "Undo", "Clear"))
+  expect tab.is_visible("Another tab has just changed this table, so your move wasn't made.")
+  expect tab.is_disabled("Undo") and tab.is_disabled("Redo")
   tab.reload()
   expect drawn(tab) == "oNoN x... .... oSo."
 }

@@ -19,10 +19,19 @@ pub fn Progress.visit(edit self, id: PuzzleId) {
   @recent.push(id.slug())
 }
 
-pub fn Progress.record(edit self, id: PuzzleId, position: Position) {
-  @marks[id.slug()] =
-    position.layout.cells().map(cell => Text(letter(position.mark(cell)))).join("")
-  if position.is_solved() and not @has_solved(id) { @solved.push(id.slug()) }
+// Records a move, unless the player made it without seeing the marks that are saved.
+pub fn Progress.record(edit self, id: PuzzleId, seen: Position, next: Position) -> Bool {
+  claim if (old self).position(id, seen.clues) returns saved { result == (saved == seen) }
+  claim if not result { identical(self, old self) }
+  claim every slug, letters in old @marks { slug == id.slug() or @marks.get(slug) == letters }
+  claim every slug in old @solved { @solved.has(slug) }
+  claim @has_solved(id)
+    == (old @has_solved(id) or (result and next.clues.is_solved_by(next.layout)))
+
+  if @position(id, seen.clues) != seen { return false }
+  @marks[id.slug()] = next.layout.cells().map(cell => Text(letter(next.mark(cell)))).join("")
+  if next.is_solved() and not @has_solved(id) { @solved.push(id.slug()) }
+  true
 }
 
 // The marks are replayed as moves, so even a damaged save can't break the rules.

@@ -16,8 +16,9 @@ test "each puzzle's marks come back from a save just as they were left" (moves: 
   var progress = Progress {}, tables = ids.map(id => Position(id.puzzle().clues))
   for move in moves {
     edit table = tables[move.choice]
+    seen = copy table
     table.set(Cell { row: move.row, column: move.column }, move.mark) catch _ { continue }
-    progress.record(ids[move.choice], table)
+    expect progress.record(ids[move.choice], seen, table)
   }
 
   loaded = json.decode<Progress>(json.encode(progress))
@@ -29,6 +30,6 @@ test "a puzzle isn't counted as solved just because every pole is placed" {
   var progress = Progress {}, table = Position(id.puzzle().clues)
   table.set(Cell { row: 0, column: 1 }, :south)
   table.set(Cell { row: 2, column: 1 }, :north)
-  progress.record(id, table)
+  expect progress.record(id, Position(table.clues), table)
   expect not progress.has_solved(id)
 }
