@@ -56,3 +56,15 @@ test "whenever two tabs' moves cross, each changes only its own cell, and no win
     expect drawn(tab) == "oxo {shown[3..6].utf8_lossy()} o.o"
   }
 }
+
+test "a tab that has stopped saving goes on saying so" {
+  tab = open_puzzle("lesson-1")
+  tab.set_storage_full(true)
+  place(tab, "north", "B1")
+  tab.click("Dismiss")
+  tab.set_storage_full(false)
+  open_puzzle("lesson-2").close()
+  place(tab, "blank", "A2 B2")
+  expect read_save(tab).marks.is_empty()
+  expect tab.has_text(css("main"), "Your moves aren't being saved")
+}
