@@ -13,6 +13,7 @@ import ./wording { describe_refusal }
 
 live saved = storage.slot("needles", Progress {}, on.outside_change: catch_up())
 pub live progress = @saved.value
+pub live is_unsaved = @saved.has_failed
 
 pub var id = PuzzleId.parse(router.query("puzzle") else "") else @progress.latest()
 pub live puzzle = @id.puzzle()

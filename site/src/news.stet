@@ -1,4 +1,4 @@
-// What the page has to say about the game: a hint, a near miss or a win.
+// What the page has to say about the game: a hint, a near miss, a win or a failure to save.
 import ./game
 import ./hint_card { HintCard }
 
@@ -10,6 +10,10 @@ pub view News() {
       <HintCard hint={hint}/>
     } else if game.position.left(:north) == 0 and game.position.left(:south) == 0 {
       <NearMiss/>
+    }
+    // The slot's own notice comes only once, however long its saves go on failing.
+    if game.is_unsaved {
+      <p class="unsaved note light">"Your moves aren't being saved, and will be lost if you leave this page."</p>
     }
   </div>
 }
