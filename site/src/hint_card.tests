@@ -152,3 +152,11 @@ test "if a pole is too weak or too strong alone, its nudge asks for just its sha
     "B2 must be a north pole",
   ]
 }
+
+test "a pole that would help, but not enough, isn't said to add a force to make up for" {
+  // D1 lacks at least 3 upward, and a north pole at D5 would give it 1 of those.
+  expect read_hint("steady-18", 6) == [
+    "Look at the needle at D1. Where would a pole supply part of a force, and leave nothing to supply the rest?",
+    "D5 must be blank",
+  ]
+}
