@@ -42,11 +42,15 @@ fn Table.try_endings(edit self, line: Line, edit found: List<List<Int>>) {
   place = @charges.along(line).find(none) else return found.push(@marked(line))
   cell = line.cell(place)
   for charge in [0, 1, -1] {
-    if charge != 0 and (@left(charge) == 0 or @touches(cell, charge)) { continue }
+    if charge != 0 and not @accepts(cell, charge) { continue }
     @charges.set(cell, charge)
     @try_endings(line, edit found)
     @charges.set(cell, none)
   }
+}
+
+pub fn Table.accepts(self, cell: Cell, charge: Int) -> Bool {
+  @left(charge) != 0 and not @touches(cell, charge)
 }
 
 fn Table.touches(self, cell: Cell, charge: Int) -> Bool {

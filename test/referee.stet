@@ -30,6 +30,10 @@ pub fn false_sentences(position: Position, step: Step) -> List<Text> {
     found.push("{asked} {verdict(step)}. {answer}")
   }
 
+  if step.piece == :blank and not points_to_blank(table, step.cell, asked) {
+    found.push("{asked} {verdict(step)}.")
+  }
+
   for (piece, dead_end) in step.dead_ends {
     sentence = describe_dead_end(piece, dead_end)
     if not (rules_out(table, step.cell, piece, sentence) catch _ { false }) { found.push(sentence) }
@@ -54,6 +58,67 @@ fn is_answered(table: Table, step: Step, asked: Str, answer: Str) -> Bool {
 
   warning = "{need.line().name()} takes at least two more poles. From one of them, the"
   table.needles.at(need.needle) is not none and opening.equals_no_case_ascii(warning) and rest != ""
+}
+
+// Whether a pole that may go in the cell would do what the nudge asks about.
+fn points_to_blank(table: Table, cell: Cell, asked: Str) -> Bool {
+  some([names, harm]) = gaps(asked, "Look at the _. Where would a pole _?") else return false
+  for charge in [1, -1].filter(charge => table.accepts(cell, charge)) {
+    supposed = table.supposing(cell, charge)
+    for axis in Axis.all {
+      is_true = match harm {
+        "add a force that nothing could make up for" => strands(supposed, cell, axis, names, -1)
+        "supply part of a force, and leave nothing to supply the rest" =>
+          strands(supposed, cell, axis, names, 1)
+        "leave too few to supply the forces that are missing" => runs_short(supposed, axis, names)
+        else => false
+      }
+
+      if is_true { return true }
+    }
+  }
+
+  false
+}
+
+// Whether the named needles in a pole's line can't all be put right, and the pole acts with what
+// one of them still lacks, if `sense` is 1, or against that, if it's -1.
+fn strands(table: Table, pole: Cell, axis: Axis, names: Str, sense: Int) -> Bool {
+  line = pole.line(axis)
+  needles = table.needles_in(line).filter(needle => names.contains(needle.name()))
+  (before, after) = (table.supposing(pole, 0).marked(line), table.marked(line))
+  does_act = needles.any(needle => {
+    lean = table.needles.at(needle)?.lean(axis) else panic("it's a needle")
+    reached = total(after, needle.place(axis))
+    given = reached - total(before, needle.place(axis))
+    not table.satisfies(after, needle, axis) and given * (lean - reached) * sense > 0
+  })
+
+  does_act
+    and not table.endings(line)
+      .any(ending => needles.all(needle => table.satisfies(ending, needle, axis)))
+}
+
+// Whether a named needle lacks a force, and the lines need more poles between them than are left.
+fn runs_short(table: Table, axis: Axis, names: Str) -> Bool {
+  lines = List.filled_by(table.charges.size(), index => Line { axis, index })
+  is_named = lines.any(line => table.needles_in(line).any(needle => {
+    names.contains(needle.name()) and not table.satisfies(table.marked(line), needle, axis)
+  }))
+
+  kinds: List<List<Int>> = [[1], [-1], [1, -1]]
+  is_named and kinds.any(counted => {
+    lines.sum(line => fewest_more(table, line, counted)) > counted.sum(charge => table.left(charge))
+  })
+}
+
+fn fewest_more(table: Table, line: Line, counted: [Int]) -> Int {
+  var least = 0
+  while least < table.charges.size() and takes_at_least(table, line, counted, least + 1) {
+    least += 1
+  }
+
+  least
 }
 
 fn rules_out(table: Table, cell: Cell, piece: Piece, sentence: Str) -> Bool {
