@@ -19,8 +19,8 @@ fn Need.is_met_by(self, force: Int) -> Bool {
 }
 
 pub fn false_sentences(position: Position, step: Step) -> List<Text> {
-  table = Table(position)
-  (asked, answer) = (nudge(step), supplied_force(step, position.clues.size()) else "")
+  (table, size) = (Table(position), position.clues.size())
+  (asked, answer) = (nudge(step, size), supplied_force(step, size) else "")
   var found = List<Text>()
   if verdict(step) != "{step.cell.name()} must be {phrase(step.piece)}" {
     found.push(verdict(step))

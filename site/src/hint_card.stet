@@ -15,7 +15,7 @@ pub view HintCard(hint: Hint) {
     match (hint, game.is_hint_revealed) {
       (:mistake(_), false) => <h3>"One of your marks is wrong"</h3>
       (:mistake(cell), true) => <h3>"Your mark at {cell.name()} is wrong"</h3>
-      (:step(step), false) => <p>{nudge(step)}</p>
+      (:step(step), false) => <p>{nudge(step, game.puzzle.clues.size())}</p>
       (:step(step), true) => <Argument step={step}/>
     }
     <div class="row">

@@ -3,12 +3,12 @@ import ./dead_ends { Budget, DeadEnd }
 import ./forces { Force, Shortfall }
 import ./grid { Axis, Cell }
 import ./hints { Step }
-import ./physics { Piece }
+import ./physics { Piece, sign }
 import ./wording { capitalized, heading, noun }
 
 // Says where to look, without giving the cell away.
-pub fn nudge(step: Step) -> Text {
-  request = step.request else return nudge_for_blank(step)
+pub fn nudge(step: Step, size: Int) -> Text {
+  request = step.request else return nudge_for_blank(step, size)
   Shortfall { needle, axis, .. } = request.force
   need = "needle at {needle.name()} needs {describe_shortfall(request.force)}"
   if not request.is_share { return "The {need}. What could supply it?" }
@@ -16,10 +16,20 @@ pub fn nudge(step: Step) -> Text {
   "{line} takes at least two more poles. From one of them, the {need}. What could supply it?"
 }
 
-// A pole that's ruled out only by counting may not act on the needles at all.
-fn nudge_for_blank(step: Step) -> Text {
-  question = if step.dead_ends.any(((_, dead_end)) => dead_end is :unsupplied(_, _)) {
+// A pole that's ruled out may act against what a needle needs, or just give too little of it. One
+// that's ruled out only by counting may not act on the needles at all.
+fn nudge_for_blank(step: Step, size: Int) -> Text {
+  var does_oppose = false, does_help = false
+  for (pole, dead_end) in step.dead_ends {
+    :unsupplied(missing, _) = dead_end else continue
+    given = Force(size, pole, step.cell, missing.needle, missing.axis).amount
+    if sign(given) == sign(missing.amount) { does_help = true } else { does_oppose = true }
+  }
+
+  question = if does_oppose {
     "Where would a pole add a force that nothing could make up for?"
+  } else if does_help {
+    "Where would a pole supply part of a force, and leave nothing to supply the rest?"
   } else {
     "Where would a pole leave too few to supply the forces that are missing?"
   }
