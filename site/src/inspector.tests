@@ -45,3 +45,12 @@ test "the green is on the side that the needle points to" {
   expect tab.texts(css(".sum h4")) == ["Row 2 must come to 0", "Column B must turn it up"]
   expect tab.count(css(".target[x='-5'][width='10'][y='-73'][height='70']")) == 1
 }
+
+test "as lesson 3 promises, its needle's forces add up as the poles are placed" {
+  tab = open_puzzle("lesson-3")
+  tab.click(css("#cell-A1"))
+  place(tab, "south", "B1")
+  place(tab, "north", "D1")
+  expect tab.texts(css(".sum-across li"))
+    == ["South at B1 3 right", "North at D1 1 left", "Your total 2 right ✓"]
+}
