@@ -1,4 +1,6 @@
 import test_tabs { css }
+import ./catalog { PuzzleId }
+import ./lessons { course }
 import ./player { open_puzzle, place }
 
 with test_tabs
@@ -53,4 +55,23 @@ test "as lesson 3 promises, its needle's forces add up as the poles are placed" 
   place(tab, "north", "D1")
   expect tab.texts(css(".sum-across li"))
     == ["South at B1 3 right", "North at D1 1 left", "Your total 2 right ✓"]
+}
+
+test "in any lesson, a selected needle lists each pole that reaches it, up to the last" {
+  set_time_limit(120s)
+  id = PuzzleId { level: :lesson, number: each(1..=course.size) }
+  (clues, solution) = (id.puzzle().clues, id.puzzle().solution)
+  tab = open_puzzle(id.slug())
+  for needle in solution.cells().filter(cell => clues.has_compass(cell)) {
+    tab.click(css("#cell-{needle.name()}"))
+    var reaching = 0
+    for cell in solution.cells().filter(cell => solution.at(cell) != :blank) {
+      place(tab, solution.at(cell).name, cell.name())
+      reaching += Int(cell.row == needle.row or cell.column == needle.column)
+      expect tab.count(css(".sum li:not(.total)")) == reaching
+    }
+
+    expect tab.count(css(".total.met")) == 2
+    tab.click("Clear")
+  }
 }
