@@ -136,7 +136,9 @@ fn save_and_show(next: Position) {
 
   @position = next
   dismiss_hint()
-  if @is_solved { @inspected = none }
+
+  // The filings get a clear table, except in a lesson, where the last pole completes a sum to watch.
+  if @is_solved and @id.level != :lesson { @inspected = none }
 }
 
 // The first call gives a nudge, the second reveals the answer, and the third makes the move.

@@ -75,3 +75,12 @@ test "in any lesson, a selected needle lists each pole that reaches it, up to th
     tab.click("Clear")
   }
 }
+
+test "finishing a numbered puzzle closes the inspector" {
+  tab = open_puzzle("gentle-999")
+  tab.click(css("#cell-A1"))
+  place(tab, "north", "B2 A4")
+  expect tab.count(css(".inspector")) == 1
+  place(tab, "south", "B3 D4")
+  expect tab.count(css(".filings")) == 1 and tab.count(css(".inspector, .strength")) == 0
+}
