@@ -67,6 +67,24 @@ test "on a phone, the reason for a refusal doesn't cover the other pole" {
   expect not tab.bounding_box(css(".toast")).overlaps(tab.bounding_box(css(".tool-south")))
 }
 
+test "on any screen, however many marks are refused, the latest reason shows and covers no play" {
+  set_time_limit(120s)
+  (width, height) = each((320, 568), (360, 700), (390, 844), (768, 1024), (1024, 768), (1366, 650))
+  tab = open_on_touch_screen("gentle-999", width, height)
+  for cell in ["B1", "D1"] { tab.tap(css("#cell-{cell}")) }
+
+  for cell in "B2 C2 B2 C2".words() {
+    tab.tap(css("#cell-{cell}"))
+    wait(500ms)
+    expect tab.has_text(css(".toast"), if cell == "B2" { "share a side" } else { "every north" })
+    controls = tab.bounding_boxes(css(".cells, .tray, .actions"))
+    for toast in tab.bounding_boxes(css(".toast")) {
+      expect 0.0 <= toast.y <= F64(height) - toast.height
+      expect not controls.any(control => control.overlaps(toast))
+    }
+  }
+}
+
 test "nothing that's done at random breaks the page" {
   set_time_limit(120s)
   open_puzzle(each("lesson-1", "steady-3")).run_random_steps(50)
