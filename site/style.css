@@ -71,6 +71,9 @@ body {
 .toast { border: 0; background: var(--brass); color: var(--ink) }
 .toast button { color: inherit }
 
+/* Only the newest toast shows, since a pile of them would reach the table. */
+.toast ~ .toast { display: none }
+
 /* It stays on the page for screen readers, but takes no room. */
 .news:empty { position: absolute }
 
@@ -79,4 +82,7 @@ body {
   .masthead { padding: 0.5rem 0 0.75rem }
   .masthead .levels { width: 100% }
   .play { grid-template: "brief" "tabletop" "desk" / minmax(0, 1fr) }
+
+  /* The pieces are at the bottom of a narrow window. */
+  .toasts { --toasts-inset: 0.5rem 1rem auto auto }
 }
