@@ -137,7 +137,8 @@ fn save_and_show(next: Position) {
   @position = next
   dismiss_hint()
 
-  // The filings get a clear table, except in a lesson, where the last pole completes a sum to watch.
+  // The filings get a clear table, except in a lesson, where the last pole completes a sum to
+  // watch.
   if @is_solved and @id.level != :lesson { @inspected = none }
 }
 

@@ -82,3 +82,11 @@ test "however storage fills and empties, a move is either saved or warned of" {
     expect tab.is_visible(css(".unsaved")) == (read_save(tab).marks.get("lesson-4") != letters)
   }
 }
+
+test "after Back from an address with a fragment, the address still links to the open puzzle" {
+  tab = open_puzzle("lesson-4")
+  tab.visit("/?puzzle=lesson-4#news")
+  tab.click("Next puzzle")
+  tab.back()
+  expect tab.address() == "/?puzzle={tab.texts(css("h2"))[0].lower_ascii().replace(" ", "-")}"
+}
