@@ -49,6 +49,8 @@ pub fn open(chosen: PuzzleId) {
   restore_marks()
 }
 
+tested claim router.query("puzzle") == @id.slug()
+
 // This also runs as the page loads, so the address is always a link to the puzzle.
 task remember_place {
   restart on @id
