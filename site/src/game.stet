@@ -49,15 +49,20 @@ pub fn open(chosen: PuzzleId) {
   restore_marks()
 }
 
+// The address is always a link to the puzzle.
 tested claim router.query("puzzle") == @id.slug()
 
-// This also runs as the page loads, so the address is always a link to the puzzle.
+task keep_address {
+  restart on @id, router.query("puzzle")
+
+  router.replace("?puzzle={@id.slug()}")
+}
+
 task remember_place {
   restart on @id
 
   current = @id
   @saved.change(it => it.visit(current))
-  router.replace("?puzzle={current.slug()}")
 }
 
 // Another tab may have made a move in the same puzzle.
