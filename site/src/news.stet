@@ -13,7 +13,9 @@ pub view News() {
     }
     // The slot's own notice comes only once, however long its saves go on failing.
     if game.is_unsaved {
-      <p class="unsaved note light">"Your moves aren't being saved, and will be lost if you leave this page."</p>
+      <p class="unsaved note light">
+        "Your moves aren't being saved, and will be lost if you leave this page."
+      </p>
     }
   </div>
 }
