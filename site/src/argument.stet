@@ -23,12 +23,21 @@ pub spec fn answers_nudge(position: Position, cell: Cell, piece: Piece, request:
     and given != 0
     and force.is_made_up_by(given)
     and if is_share {
-      every solution: Layout {
+      force.is_exact and is_still_wrong(position, needle, axis, given) and every solution: Layout {
         if position.leads_to(solution) { adds_another_pole(position, solution, cell, axis) }
       }
     } else {
       is_lacking(position.clues, position.layout, force)
     }
+}
+
+// "That needle is waiting for another pole too."
+spec fn is_still_wrong(position: Position, needle: Cell, axis: Axis, given: Int) -> Bool {
+  require position.layout.has(needle)
+
+  so_far = exact_total(position.layout.along(needle.line(axis)), needle.place(axis))
+  position.clues.needles.at(needle) is some(shown)
+    and not has_sign(so_far + given, shown.lean(axis))
 }
 
 // "Row 4 takes at least two more poles."

@@ -1,6 +1,6 @@
 // Takes a needle's total apart, into the force from each pole.
 import ./grid { Axis, Cell }
-import ./physics { Layout, Piece, Sign, exact_total, force, has_sign, sign, total }
+import ./physics { Layout, Piece, Sign, exact_force, exact_total, force, has_sign, sign, total }
 
 pub data Force { source: Cell, pole: Piece, axis: Axis, amount: Int }
 
@@ -10,9 +10,28 @@ pub fn Force.new(size: Int, pole: Piece, source: Cell, needle: Cell, axis: Axis)
   Force { source, pole, axis, amount: force(size, pole, source.place(axis), needle.place(axis)) }
 }
 
+pub spec fn Force.is_true(self, layout: Layout, needle: Cell, axis: Axis) -> Bool {
+  layout.has(@source)
+    and layout.at(@source) == @pole
+    and @pole != :blank
+    and @axis == axis
+    and @source.line(axis) == needle.line(axis)
+    and @amount == exact_force(layout.size(), @pole, needle.place(axis) - @source.place(axis))
+}
+
 pub fn forces_on(layout: Layout, needle: Cell, axis: Axis) -> List<Force> {
   claim result.sum(it => it.amount)
     == exact_total(layout.along(needle.line(axis)), needle.place(axis))
+
+  // Each pole in the line is listed once, with its own force, and nothing else is.
+  claim every it in result { it.is_true(layout, needle, axis) }
+  claim every place, piece in layout.along(needle.line(axis)) {
+    piece == :blank or any it in result { it.source.place(axis) == place }
+  }
+
+  claim every at in 1..result.size {
+    result[at - 1].source.place(axis) < result[at].source.place(axis)
+  }
 
   line = needle.line(axis)
   var found = List<Force>()

@@ -2,7 +2,7 @@
 // may stand, since `Position.set` is the only way to change one.
 import ./clues { Clues }
 import ./grid { Cell, Grid, Line }
-import ./physics { Layout, Piece, reading }
+import ./physics { Layout, Piece, exact_total, has_sign, reading }
 
 // `layout` has the poles that are marked, and is blank everywhere else.
 pub type Position { pub readonly clues: Clues, pub readonly layout: Layout, blanks: Grid<Bool> }
@@ -93,6 +93,12 @@ pub fn Position.set(edit self, cell: Cell, mark: Piece?) {
 
 // Whether the marked poles alone would turn this cell's needle the way that it points.
 pub fn Position.explains(self, cell: Cell) -> Bool {
+  require @layout.has(cell)
+  claim result
+    == (@clues.needles.at(cell) is some(needle)
+      and has_sign(exact_total(@layout.line_values(:across, cell.row), cell.column), needle.across)
+      and has_sign(exact_total(@layout.line_values(:down, cell.column), cell.row), needle.down))
+
   @clues.needles.at(cell) == reading(@layout, cell)
 }
 
