@@ -12,6 +12,28 @@ It's written in Stet, whose pages are experimental. It has only been tried in Ch
     stet prove           # proves the claims
     stet release         # writes the site to site/dist
 
+## Questions for the owner
+
+The brief is silent on each of these.
+
+- Should Undo outlast a reload or a change of puzzle? It doesn't, so Clear followed by either loses
+  the marks for good. Clear could ask first, or the moves could be saved.
+- Whose marks win if a save fails and another tab then saves? The first tab saves nothing more until
+  it's reloaded, and says that its moves will be lost. The two could be merged instead.
+- Should saves be sturdier? They're one value, so a killed browser can lose a minute of moves, and
+  two tabs that save within a few milliseconds can lose one. A save that can't be read is put aside
+  without a word, and the player starts afresh. A record for each puzzle would limit all three, but
+  old saves would have to be moved over.
+- May Gentle 664 change? It's the same table as Gentle 561, and rule 6 keeps it so.
+- Should every Tricky and Fiendish puzzle need its level's kind of argument? 48 Tricky ones can be
+  solved a needle at a time, and 194 Fiendish ones without counting. Rule 6 keeps those too.
+- Does a nudge for a share give too much away? It names an exact force, where it could name just
+  the line.
+- On a phone, should selecting a compass scroll to its sums? Each pole's force shows on the table,
+  but the sums are below the pieces, and may be out of sight.
+- Should a quick drag fill in the cells that the mouse jumped over? It marks only those it was in.
+- Should the arrows work from anywhere, as N, S and X do? They need the focus to be on the table.
+
 ## How to play
 
 - Choose North, South or Blank, and select a cell. Select it again to take the mark back. Blanks
@@ -21,7 +43,8 @@ It's written in Stet, whose pages are experimental. It has only been tried in Ch
 - By keyboard, the arrows move, N, S and X mark, Backspace erases, H hints and Ctrl+Z undoes.
 
 A finished table takes no more marks until you undo or clear it. The browser keeps your marks and
-your wins, and the address is always a link to the puzzle.
+your wins, and the page says so for as long as it can't. Tabs share their marks, and a move is
+refused if another tab has just changed that table. The address is always a link to the puzzle.
 
 ## The rules
 
@@ -49,22 +72,28 @@ Those about hints take the marks to be for the same puzzle, which is checked on 
   The reason for a refusal is true.
 - Strength falls by one with each cell, only a needle's row and column matter, and its direction
   has the signs of the exact totals.
-- A table counts as solved just when every pole is placed and every needle agrees.
+- A needle agrees just when your poles give both of its totals the right signs. A table counts as
+  solved just when every pole is placed and every needle agrees.
 - Every puzzle has exactly one solution. No step of the solver can rule out a real solution, and
   clues only become a puzzle once those steps have settled every cell.
 - Whatever you've marked, there's a hint unless the table is solved. If any mark is wrong, the hint
   points to one that is. Otherwise it suggests a mark for an open cell, which is right, follows
   from the clues and your marks, and won't be refused.
 - A suggested pole supplies the force that its nudge asks for. Either that's just what the needle
-  lacks, or the nudge calls it a share, and the line does hide another pole that you haven't marked.
+  lacks, or the nudge calls it a share. Then the pole alone does leave the needle wrong, and the
+  line does hide another that you haven't marked.
 - A hint argues against both of the other pieces, and names a force for at least one. Each force
   that its argument names is just what that needle would lack.
 - If it says that nothing else in a line could supply a force, then no legal way to finish that line
   satisfies the needles that it names, whether there's one or several.
 - If it counts poles, the number left is right, no line is counted twice, each line does need at
   least the number given, and together they need more than are left.
-- The forces that are listed for a needle add up to its total. The force that a needle is worked
-  out to lack is just what would put it right.
+- A needle's list of forces has each pole in its row and column once, with that pole's own force,
+  and adds up to its total. The force that a needle is worked out to lack is just what would put it
+  right.
+- Recording a move changes no other puzzle's marks, and loses no win. It makes its puzzle a win just
+  if the table is solved. It's refused just when the marks that are read from the save aren't those
+  that the player saw. Writing the marks and reading them back is only tested.
 
 ## What's only tested
 
@@ -73,18 +102,18 @@ On all 4,002 puzzles, as native code:
 - Each one opens, has its level's size and number of poles, and has the same needles and solution
   as ever (test/every_puzzle.stet). A page test checks one of each level as JavaScript too.
 - A hint's sentences are true (test/every_hint.stet). That follows the hints from an empty table and
-  from two partly marked ones. A referee with its own physics reads each argument, and each nudge
-  for a pole, and tries every legal way to finish the lines that they name.
+  from two partly marked ones. A referee with its own physics reads each nudge and each argument,
+  and tries every legal way to finish the lines that they name.
 
 On examples or generated input:
 
-- The wording of a nudge for a blank, which needles light up, and which hint is chosen of those that
-  are true.
+- Which needles light up, and which hint is chosen of those that are true.
 - Everything else that's drawn or worded: all nine kinds of needle, the inspector and the filings.
-- Clicks, drags, keys, undo, a finished table's lock, saving, two tabs at once, and the fit on a
-  phone.
-- That the marks and the hint on the page belong to the open puzzle, and that the hint isn't stale.
-  Those are the two `tested claim`s in game.stet, which page tests try after every event.
+- Clicks, drags, keys, undo, a finished table's lock, saving, full storage, two tabs at once, and
+  the fit on a phone.
+- That the marks, the hint and the address belong to the open puzzle, that the marks are the ones
+  last recorded, and that the hint isn't stale. Those are the `tested claim`s in game.stet, which
+  page tests try after every event.
 - That the rest of the code doesn't panic.
 
 ## The code
