@@ -25,7 +25,7 @@ pub fn drawn(tab: BrowserTab) -> Text {
   rows.map(row => columns.map(column => symbol(tab, column + row)).join("")).join(" ")
 }
 
-fn symbol(tab: BrowserTab, cell: Str) -> Text {
+pub fn symbol(tab: BrowserTab, cell: Str) -> Text {
   for (class, letter) in [
     ("compass", "o"), ("token-north", "N"), ("token-south", "S"), ("token-blank", "x"),
   ] {
