@@ -16,8 +16,6 @@ It's written in Stet, whose pages are experimental. It has only been tried in Ch
 
 The brief is silent on each of these.
 
-- Should Undo outlast a reload or a change of puzzle? It doesn't, so Clear followed by either loses
-  the marks for good. Clear could ask first, or the moves could be saved.
 - Whose marks win if a save fails and another tab then saves? The first tab saves nothing more until
   it's reloaded, and says that its moves will be lost. The two could be merged instead.
 - Should saves be sturdier? They're one value, so a killed browser can lose a minute of moves, and
@@ -38,6 +36,9 @@ The brief is silent on each of these.
 
 - Choose North, South or Blank, and select a cell. Select it again to take the mark back. Blanks
   are optional. A right click marks one, and dragging the mouse with Blank chosen marks several.
+- Clear empties the table without asking. While it's a table's last move, Undo brings the marks
+  back, even after a reload or a change of puzzle. No other move can be undone after those. A move
+  that you've undone doesn't count as the last.
 - Select a compass to see how your poles add up at its needle.
 - Hint gives a nudge, then the whole argument, and then makes the move if you want it to.
 - By keyboard, the arrows move, N, S and X mark, Backspace erases, H hints and Ctrl+Z undoes.
@@ -91,9 +92,10 @@ Those about hints take the marks to be for the same puzzle, which is checked on 
 - A needle's list of forces has each pole in its row and column once, with that pole's own force,
   and adds up to its total. The force that a needle is worked out to lack is just what would put it
   right.
-- Recording a move changes no other puzzle's marks, and loses no win. It makes its puzzle a win just
-  if the table is solved. It's refused just when the marks that are read from the save aren't those
-  that the player saw. Writing the marks and reading them back is only tested.
+- Recording a move changes no other puzzle's marks, cleared or not, and loses no win. It makes its
+  puzzle a win just if the table is solved. It's refused just when the marks or the Clear that are
+  read from the save aren't those that this tab had. Writing the marks and reading them back is
+  only tested.
 
 ## What's only tested
 

@@ -1,5 +1,5 @@
 import random
-import test_tabs
+import test_tabs { css, open_blank_tab }
 import ./player { drawn, open_puzzle, place, symbol }
 
 with test_tabs
@@ -30,6 +30,38 @@ test "a Clear that another move has followed can't be undone after a reload" {
   place(tab, "blank", "A2")
   tab.reload()
   expect drawn(tab) == "o.o. x... .... o.o." and tab.is_disabled("Undo")
+}
+
+test "a Clear can be undone in another tab, but only once" {
+  (first, second) = (open_puzzle("lesson-1"), open_puzzle("lesson-1"))
+  place(first, "north", "B1")
+  first.click("Clear")
+  second.click("Undo")
+  expect drawn(first) == "oNo ... o.o" and first.is_disabled("Undo") and second.is_disabled("Undo")
+}
+
+test "a move doesn't erase cleared marks that this tab hasn't yet heard of" {
+  tab = open_puzzle("lesson-1")
+  save = `{"marks": {"lesson-1": "x.x...x.x"}, "cleared": {"lesson-1": "xNx...x.x"}}`
+  tab.store(:local, "needles", save, is_heard: false)
+  place(tab, "blank", "A2")
+  expect drawn(tab) == "o.o ... o.o"
+  tab.click("Undo")
+  expect drawn(tab) == "oNo ... o.o"
+}
+
+test "a save from before Clears were kept opens with its marks, its wins and its place" {
+  tab = open_blank_tab()
+  marks = `{"lesson-1":"x.x...x.x","lesson-4":"xNx.x.......xSx."}`
+  tab.store(
+    :local,
+    "needles",
+    `{"marks":` + marks + `,"solved":["lesson-1"],"recent":["lesson-4"]}`,
+  )
+  tab.visit("/")
+  expect drawn(tab) == "oNo. x... .... oSo." and tab.is_visible("1 solved at this level")
+  tab.visit("/?puzzle=lesson-1")
+  expect drawn(tab) == "o.o ... o.o" and tab.count(css(".done")) == 1 and tab.is_disabled("Undo")
 }
 
 // A plain model of one puzzle: how A3 and B3 looked after each move, and whether that was a Clear.

@@ -8,7 +8,7 @@ import ./grid { Cell }
 import ./hints { Hint, hint_for }
 import ./physics { Piece }
 import ./position { Position }
-import ./progress { Progress }
+import ./progress { Progress, Tabletop }
 import ./wording { describe_refusal }
 
 live saved = storage.slot("needles", Progress {}, on.outside_change: catch_up())
@@ -17,7 +17,8 @@ pub live is_unsaved = @saved.has_failed
 
 pub var id = PuzzleId.parse(router.query("puzzle") else "") else @progress.latest()
 pub live puzzle = @id.puzzle()
-pub var position = @progress.position(@id, @puzzle.clues)
+var tabletop = @progress.tabletop(@id, @puzzle.clues)
+pub live position = @tabletop.position
 pub live is_solved = @position.is_solved()
 
 // What a click on a cell puts there.
@@ -37,12 +38,19 @@ tested claim @position.clues == @puzzle.clues
 tested claim @hint is none or @hint == hint_for(@puzzle, @position)
 
 // The table shows the marks that a player would come back to.
-tested claim @position == @progress.position(@id, @puzzle.clues)
+tested claim @tabletop == @progress.tabletop(@id, @puzzle.clues)
 
-var history = History<Position>.new()
+var history = lasting_history(@tabletop)
 pub live can_undo = @history.can_undo()
 pub live can_redo = @history.can_redo()
 pub live has_marks = @position != Position(@puzzle.clues)
+
+// A Clear is the only move that can still be undone once a table has been left.
+fn lasting_history(left: Tabletop) -> History<Tabletop> {
+  var moves = History<Tabletop>.new()
+  if left.cleared is some(marks) { moves.record(Tabletop { position: marks }) }
+  moves
+}
 
 pub fn open(chosen: PuzzleId) {
   (@id, @inspected) = (chosen, none)
@@ -67,12 +75,12 @@ task remember_place {
 
 // Another tab may have made a move in the same puzzle.
 fn catch_up() {
-  if @progress.position(@id, @puzzle.clues) != @position { restore_marks() }
+  if @progress.tabletop(@id, @puzzle.clues) != @tabletop { restore_marks() }
 }
 
 fn restore_marks() {
-  @position = @progress.position(@id, @puzzle.clues)
-  @history.clear()
+  @tabletop = @progress.tabletop(@id, @puzzle.clues)
+  @history = lasting_history(@tabletop)
   dismiss_hint()
 }
 
@@ -102,7 +110,7 @@ pub fn mark(cells: [Cell], piece: Piece?) {
     }
   }
 
-  move_to(next)
+  move_to(Tabletop { position: next })
 }
 
 action refuse(cell: Cell, reason: Text) {
@@ -114,34 +122,36 @@ action refuse(cell: Cell, reason: Text) {
   @refused = none
 }
 
-pub fn start_over() { move_to(Position(@puzzle.clues)) }
+pub fn start_over() {
+  move_to(Tabletop { position: Position(@puzzle.clues), cleared: @position })
+}
 
 pub fn undo_move() {
-  var earlier = copy @position
+  var earlier = copy @tabletop
   if @history.undo(edit earlier) { save_and_show(earlier) }
 }
 
 pub fn redo_move() {
-  var later = copy @position
+  var later = copy @tabletop
   if @history.redo(edit later) { save_and_show(later) }
 }
 
-fn move_to(next: Position) {
-  if next == @position { return }
-  @history.record(@position)
+fn move_to(next: Tabletop) {
+  if next.position == @position { return }
+  @history.record(@tabletop)
   save_and_show(next)
 }
 
 // The save comes first, since it may be how this tab hears of another's move.
-fn save_and_show(next: Position) {
-  (played, seen) = (@id, @position)
+fn save_and_show(next: Tabletop) {
+  (played, seen) = (@id, @tabletop)
   if not @saved.change(it => it.record(played, seen, next)) {
     restore_marks()
     toasts.show("Another tab has just changed this table, so your move wasn't made.")
     return
   }
 
-  @position = next
+  @tabletop = next
   dismiss_hint()
 
   // The filings get a clear table, except in a lesson, where the last pole completes a sum to

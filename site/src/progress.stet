@@ -5,8 +5,12 @@ import ./clues { Clues }
 import ./physics { Piece }
 import ./position { Position }
 
+// What's kept of one puzzle. If its last move was a Clear, `cleared` has the marks from before it.
+pub data Tabletop { position: Position, cleared: Position? = none }
+
 pub data Progress {
   marks: Map<Text, Text> = Map(),
+  cleared: Map<Text, Text> = Map(),
   solved: List<Text> = [],
   // The puzzle that was last open at each level, with the latest of them last.
   recent: List<Text> = [],
@@ -20,24 +24,42 @@ pub fn Progress.visit(edit self, id: PuzzleId) {
 }
 
 // Records a move, unless the player made it without seeing the marks that are saved.
-pub fn Progress.record(edit self, id: PuzzleId, seen: Position, next: Position) -> Bool {
-  claim if (old self).position(id, seen.clues) returns saved { result == (saved == seen) }
+pub fn Progress.record(edit self, id: PuzzleId, seen: Tabletop, next: Tabletop) -> Bool {
+  spec is_win = next.position.clues.is_solved_by(next.position.layout)
+  claim if (old self).tabletop(id, seen.position.clues) returns saved { result == (saved == seen) }
   claim if not result { identical(self, old self) }
+  claim if result { @cleared.has(id.slug()) == (next.cleared is not none) }
   claim every slug, letters in old @marks { slug == id.slug() or @marks.get(slug) == letters }
+  claim every slug, letters in old @cleared { slug == id.slug() or @cleared.get(slug) == letters }
   claim every slug in old @solved { @solved.has(slug) }
-  claim @has_solved(id)
-    == (old @has_solved(id) or (result and next.clues.is_solved_by(next.layout)))
+  claim @has_solved(id) == (old @has_solved(id) or (result and is_win))
 
-  if @position(id, seen.clues) != seen { return false }
-  @marks[id.slug()] = next.layout.cells().map(cell => Text(letter(next.mark(cell)))).join("")
-  if next.is_solved() and not @has_solved(id) { @solved.push(id.slug()) }
+  if @tabletop(id, seen.position.clues) != seen { return false }
+  @marks[id.slug()] = spell(next.position)
+  if next.cleared is some(cleared) {
+    @cleared[id.slug()] = spell(cleared)
+  } else {
+    _ = @cleared.swap_remove(id.slug())
+  }
+
+  if next.position.is_solved() and not @has_solved(id) { @solved.push(id.slug()) }
   true
 }
 
+pub fn Progress.tabletop(self, id: PuzzleId, clues: Clues) -> Tabletop {
+  Tabletop {
+    position: replay(@marks.get(id.slug()) else "", clues),
+    cleared: @cleared.get(id.slug()).map(letters => replay(letters, clues)),
+  }
+}
+
+fn spell(position: Position) -> Text {
+  position.layout.cells().map(cell => Text(letter(position.mark(cell)))).join("")
+}
+
 // The marks are replayed as moves, so even a damaged save can't break the rules.
-pub fn Progress.position(self, id: PuzzleId, clues: Clues) -> Position {
+fn replay(letters: Str, clues: Clues) -> Position {
   var position = Position(clues)
-  letters = @marks.get(id.slug()) else return position
   for index, cell in clues.needles.cells() {
     piece = Piece.all.first_where(it => letters.bytes.get(index) == letter(it)[0]) else continue
     position.set(cell, piece) catch _ { continue }

@@ -2,7 +2,7 @@ import ./grid { Cell }
 
 type Place = Int where 0 <= it < 4
 type Choice = Int where 0 <= it < 3
-data Move { choice: Choice, row: Place, column: Place, mark: Piece? }
+data Move { choice: Choice, row: Place, column: Place, mark: Piece?, is_then_cleared: Bool }
 
 test "each puzzle's marks come back from a save just as they were left" (moves: List<Move>) {
   set_time_limit(120s)
@@ -13,16 +13,25 @@ test "each puzzle's marks come back from a save just as they were left" (moves: 
     PuzzleId { level: :lesson, number: 4 },
     PuzzleId { level: :gentle, number: 4 },
   ]
-  var progress = Progress {}, tables = ids.map(id => Position(id.puzzle().clues))
+  var progress = Progress {}
+  var tables = ids.map(id => Tabletop { position: Position(id.puzzle().clues) })
   for move in moves {
-    edit table = tables[move.choice]
-    seen = copy table
-    table.set(Cell { row: move.row, column: move.column }, move.mark) catch _ { continue }
-    expect progress.record(ids[move.choice], seen, table)
+    var position = copy tables[move.choice].position
+    position.set(Cell { row: move.row, column: move.column }, move.mark) catch _ { continue }
+    next = if move.is_then_cleared {
+      Tabletop { position: Position(position.clues), cleared: position }
+    } else {
+      Tabletop { position }
+    }
+
+    expect progress.record(ids[move.choice], tables[move.choice], next)
+    tables[move.choice] = next
   }
 
   loaded = json.decode<Progress>(json.encode(progress))
-  for index, table in tables { expect loaded.position(ids[index], table.clues) == table }
+  for index, table in tables {
+    expect loaded.tabletop(ids[index], table.position.clues) == table
+  }
 }
 
 test "a puzzle isn't counted as solved just because every pole is placed" {
@@ -30,6 +39,6 @@ test "a puzzle isn't counted as solved just because every pole is placed" {
   var progress = Progress {}, table = Position(id.puzzle().clues)
   table.set(Cell { row: 0, column: 1 }, :south)
   table.set(Cell { row: 2, column: 1 }, :north)
-  expect progress.record(id, Position(table.clues), table)
+  expect progress.record(id, progress.tabletop(id, table.clues), Tabletop { position: table })
   expect not progress.has_solved(id)
 }
