@@ -1,7 +1,7 @@
 import json
 import random
-import test_tabs { BrowserTab, css }
-import ./player { drawn, open_puzzle, place, save_elsewhere }
+import test_tabs { css }
+import ./player { drawn, open_puzzle, place, read_save, save_elsewhere }
 
 with test_tabs
 
@@ -21,10 +21,6 @@ test "a move stays on the table when another tab has just played a different puz
   save_elsewhere(tab, "lesson-1", "xN", is_heard: false)
   place(tab, "north", "B1")
   expect drawn(tab) == "oNo. .... .... o.o." and tab.is_enabled("Undo")
-}
-
-fn read_save(tab: BrowserTab) -> Progress {
-  json.decode<Progress>(tab.stored(:local, "needles") else panic("a visit is saved"))
 }
 
 test "whenever two tabs' moves cross, each changes only its own cell, and no win is lost" {

@@ -1,5 +1,7 @@
 // Steps that the page tests share.
+import json
 import test_tabs { BrowserTab, css, open_tab }
+import ./progress { Progress }
 
 pub fn open_puzzle(slug: Str) -> BrowserTab { open_tab("/?puzzle={slug}") }
 
@@ -12,6 +14,10 @@ pub fn place(tab: BrowserTab, piece: Str, cells: Str) {
 // Saves a puzzle's marks, with a letter for each cell, as another tab would.
 pub fn save_elsewhere(tab: BrowserTab, slug: Str, marks: Str, is_heard: Bool = true) {
   tab.store(:local, "needles", "\{\"marks\": \{\"{slug}\": \"{marks}\"}}", is_heard: is_heard)
+}
+
+pub fn read_save(tab: BrowserTab) -> Progress {
+  json.decode<Progress>(tab.stored(:local, "needles") else panic("a visit is saved"))
 }
 
 pub fn label(tab: BrowserTab, cell: Str) -> Text? {

@@ -1,5 +1,6 @@
+import random
 import test_tabs { BrowserTab, css }
-import ./player { drawn, open_puzzle, place }
+import ./player { drawn, open_puzzle, place, read_save, symbol }
 
 with test_tabs
 
@@ -43,4 +44,91 @@ test "if two tabs changed one puzzle, the saved marks win, and the player is tol
   expect not is_warning(first)
   first.reload()
   expect drawn(first) == "o.o. .... x... oSo."
+}
+
+// A plain model of lessons 1 and 2, in which each move leads to the next stage.
+table Stage | poles: Str | next: Int {
+  untouched | ""         | 1
+  begun     | "N"        | 2
+  solved    | "NS"       | 3
+  cleared   | ""         | 1
+}
+
+const south_cells = ["B3", "C3"]
+
+data Games { stages: List<Stage> = [:untouched, :untouched], wins: List<Bool> = [false, false] }
+data ModelTab { page: BrowserTab, open: Int = 0, seen: Games = Games {}, own: Games = Games {} }
+
+// Returns the lessons whose unsaved marks gave way.
+fn ModelTab.take_in(edit self, save: Games) -> List<Int> {
+  var lost = List<Int>()
+  for lesson, stage in save.stages {
+    if save.wins[lesson] { @own.wins[lesson] = true }
+    if stage == @seen.stages[lesson] { continue }
+    if not [stage, @seen.stages[lesson]].has(@own.stages[lesson]) { lost.push(lesson) }
+    @own.stages[lesson] = stage
+  }
+
+  @seen = save
+  lost
+}
+
+// The move only counts if the table is still as it was shown.
+fn ModelTab.play(edit self, shown: Stage) {
+  match shown {
+    :untouched | :cleared => place(@page, "north", "B1")
+    :begun => place(@page, "south", south_cells[@open])
+    :solved => @page.click("Clear")
+  }
+
+  if @own.stages[@open] != shown { return }
+  @own.stages[@open] = Stage.all[shown.next]
+  if shown == :begun { @own.wins[@open] = true }
+}
+
+fn read_and_dismiss_toasts(tab: BrowserTab) -> Text {
+  var said = ""
+  while tab.is_visible(css(".toast")) {
+    said.add(tab.texts(css(".toast")).join(" "))
+    tab.click(css(".toast button"))
+  }
+
+  said
+}
+
+test "however two tabs play as storage fills and empties, all is saved once there's room" {
+  set_time_limit(120s)
+  var rng = random.new(each(0..8))
+  var tabs = List.filled_by(2, _ => ModelTab { page: open_puzzle("lesson-1") })
+  var save = Games {}
+  for _ in 0..25 {
+    edit tab = tabs[rng.below(2)]
+    page = copy tab.page
+
+    // A tab that can't save only looks at the other's moves when it next tries.
+    if not is_warning(page) { _ = tab.take_in(save) }
+    (shown, is_full) = (copy tab.own.stages[tab.open], rng.chance(0.4))
+    lost = tab.take_in(save)
+    page.set_storage_full(is_full)
+    if rng.chance(0.25) {
+      page.click(if tab.open == 0 { "Next puzzle" } else { "Previous puzzle" })
+      tab.open = 1 - tab.open
+    } else {
+      tab.play(shown)
+    }
+
+    expect is_full or not is_warning(page)
+    if not is_warning(page) { (save, tab.seen) = (tab.own, tab.own) }
+    on_table = symbol(page, "B1") + symbol(page, south_cells[tab.open])
+    expect on_table.replace(".", "") == tab.own.stages[tab.open].poles
+
+    (stored, said) = (read_save(page), read_and_dismiss_toasts(page))
+    for lesson, stage in save.stages {
+      slug = "lesson-{lesson + 1}"
+      expect (stored.marks.get(slug) else "").replace(".", "").replace("x", "") == stage.poles
+      expect stored.cleared.has(slug) == (stage == :cleared)
+      expect stored.solved.count(it => it == slug) == Int(save.wins[lesson])
+      expect said.contains("Lesson {lesson + 1}") == lost.has(lesson)
+    }
+  }
 }
