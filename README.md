@@ -16,8 +16,6 @@ It's written in Stet, whose pages are experimental. It has only been tried in Ch
 
 The brief is silent on each of these.
 
-- Whose marks win if a save fails and another tab then saves? The first tab saves nothing more until
-  it's reloaded, and says that its moves will be lost. The two could be merged instead.
 - Should saves be sturdier? They're one value, so a killed browser can lose a minute of moves, and
   two tabs that save within a few milliseconds can lose one. A save that can't be read is put aside
   without a word, and the player starts afresh. A record for each puzzle would limit all three, but
@@ -43,9 +41,17 @@ The brief is silent on each of these.
 - Hint gives a nudge, then the whole argument, and then makes the move if you want it to.
 - By keyboard, the arrows move, N, S and X mark, Backspace erases, H hints and Ctrl+Z undoes.
 
-A finished table takes no more marks until you undo or clear it. The browser keeps your marks and
-your wins, and the page says so for as long as it can't. Tabs share their marks, and a move is
-refused if another tab has just changed that table. The address is always a link to the puzzle.
+A finished table takes no more marks until you undo or clear it. The address is always a link to
+the puzzle.
+
+## Saving
+
+The browser keeps your marks and your wins, and the page says so for as long as it can't. Tabs share
+their marks, and a move is refused if another tab has just changed that table.
+
+Once there's room, a tab's next move or change of puzzle saves all that it couldn't, and keeps what
+other tabs have saved meanwhile. If both changed a puzzle, and left it differently, the saved marks
+win, and a toast names the puzzle until it's dismissed. Both tabs' wins are always kept.
 
 ## The rules
 

@@ -1,4 +1,5 @@
 // The game that's being played, and the moves that a player can make in it.
+import json
 import router
 import storage
 import extra/undo { History }
@@ -9,11 +10,16 @@ import ./hints { Hint, hint_for }
 import ./physics { Piece }
 import ./position { Position }
 import ./progress { Progress, Tabletop }
-import ./wording { describe_refusal }
+import ./wording { describe_refusal, listed }
 
-live saved = storage.slot("needles", Progress {}, on.outside_change: catch_up())
+const save_key = "needles"
+
+live saved = storage.slot(save_key, Progress {}, on.outside_change: catch_up())
 pub live progress = @saved.value
 pub live is_unsaved = @saved.has_failed
+
+// What was in storage when this tab last tried to save.
+var last_stored = Progress {}
 
 pub var id = PuzzleId.parse(router.query("puzzle") else "") else @progress.latest()
 pub live puzzle = @id.puzzle()
@@ -70,7 +76,31 @@ task remember_place {
   restart on @id
 
   current = @id
+  prepare_to_save()
   @saved.change(it => it.visit(current))
+  catch_up()
+}
+
+// Once a save has failed, the slot keeps its own value and stops hearing other tabs. If one of them
+// then saves, only `set` gets it going again.
+fn prepare_to_save() {
+  if @saved.has_failed { merge_unsaved() } else { @saved.read_again() }
+  if not @saved.has_failed { @last_stored = @progress }
+}
+
+fn merge_unsaved() {
+  stored = json.try_decode<Progress>(Storage.get(:local, save_key) else "") else @last_stored
+  var merged = copy stored
+  replaced = merged.merge(@last_stored, @progress).filter_map(slug => PuzzleId.parse(slug)?.title())
+  @last_stored = stored
+  @saved.set(merged)
+  if replaced.is_empty() { return }
+
+  // It stays until it's dismissed, since a refusal may hide it for a while.
+  toasts.show(
+    "Another tab has changed {listed(replaced)}, so your unsaved marks there were replaced.",
+    duration: 0s,
+  )
 }
 
 // Another tab may have made a move in the same puzzle.
@@ -145,6 +175,7 @@ fn move_to(next: Tabletop) {
 // The save comes first, since it may be how this tab hears of another's move.
 fn save_and_show(next: Tabletop) {
   (played, seen) = (@id, @tabletop)
+  prepare_to_save()
   if not @saved.change(it => it.record(played, seen, next)) {
     restore_marks()
     toasts.show("Another tab has just changed this table, so your move wasn't made.")

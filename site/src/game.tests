@@ -53,16 +53,19 @@ test "whenever two tabs' moves cross, each changes only its own cell, and no win
   }
 }
 
-test "a tab that has stopped saving goes on saying so" {
+test "a tab that can't save goes on saying so, until there's room" {
   tab = open_puzzle("lesson-1")
   tab.set_storage_full(true)
   place(tab, "north", "B1")
   tab.click("Dismiss")
-  tab.set_storage_full(false)
-  open_puzzle("lesson-2").close()
   place(tab, "blank", "A2 B2")
   expect read_save(tab).marks.is_empty()
   expect tab.has_text(css("main"), "Your moves aren't being saved")
+  tab.set_storage_full(false)
+  open_puzzle("lesson-2").close()
+  place(tab, "blank", "C2")
+  expect read_save(tab).marks.get("lesson-1") == "xNxxxxx.x"
+  expect not tab.has_text(css("main"), "Your moves aren't being saved")
 }
 
 test "however storage fills and empties, a move is either saved or warned of" {

@@ -4,7 +4,7 @@ import ./forces { Force, Shortfall }
 import ./grid { Axis, Cell }
 import ./hints { Step }
 import ./physics { Piece, sign }
-import ./wording { capitalized, heading, noun }
+import ./wording { capitalized, heading, listed, noun }
 
 // Says where to look, without giving the cell away.
 pub fn nudge(step: Step, size: Int) -> Text {
@@ -95,9 +95,4 @@ fn with_article(piece: Piece) -> Text {
 fn name_needles(cells: [Cell]) -> Text {
   names = listed(cells.map(cell => cell.name()))
   if cells.size == 1 { "the needle at {names}" } else { "the needles at {names}" }
-}
-
-fn listed(items: [Text]) -> Text {
-  last = items.size - 1
-  if last < 1 { items.join("") } else { "{items[..last].join(", ")} and {items[last]}" }
 }

@@ -35,15 +35,64 @@ pub fn Progress.record(edit self, id: PuzzleId, seen: Tabletop, next: Tabletop) 
   claim @has_solved(id) == (old @has_solved(id) or (result and is_win))
 
   if @tabletop(id, seen.position.clues) != seen { return false }
-  @marks[id.slug()] = spell(next.position)
-  if next.cleared is some(cleared) {
-    @cleared[id.slug()] = spell(cleared)
-  } else {
-    _ = @cleared.swap_remove(id.slug())
-  }
-
+  @set_marks(id.slug(), spell(next.position), next.cleared.map(spell))
   if next.position.is_solved() and not @has_solved(id) { @solved.push(id.slug()) }
   true
+}
+
+fn Progress.set_marks(edit self, slug: Str, marks: Str, cleared: Text?) {
+  @marks[slug] = marks
+  if cleared is some(letters) { @cleared[slug] = letters } else { _ = @cleared.swap_remove(slug) }
+}
+
+// Adds a tab's `own` progress to the save, which was `base` when that tab last looked. Where both
+// have changed a puzzle, the save's marks win. Returns the puzzles whose unsaved marks gave way.
+pub fn Progress.merge(edit self, base: Progress, own: Progress) -> List<Text> {
+  claim every slug: Text {
+    @solved.has(slug) == (old @solved.has(slug) or own.solved.has(slug))
+  }
+
+  claim every slug: Text {
+    if (old self).has_changed(base, slug) or not own.marks.has(slug) {
+      @marks.get(slug) == old @marks.get(slug) and @cleared.get(slug) == old @cleared.get(slug)
+    } else {
+      @marks.get(slug) == own.marks.get(slug) and @cleared.get(slug) == own.cleared.get(slug)
+    }
+  }
+
+  // No unsaved marks go without a word, and there's no false alarm.
+  claim every slug: Text {
+    result.has(slug) == (own.has_changed(base, slug) and not @has_same_marks(own, slug))
+  }
+
+  var replaced = List<Text>()
+  for slug, marks in own.marks {
+    if not @has_changed(base, slug) {
+      @set_marks(slug, marks, own.cleared.get(slug))
+    } else if own.has_changed(base, slug) and not @has_same_marks(own, slug) {
+      replaced.push(slug)
+    }
+  }
+
+  wins = Set.of(@solved)
+  @solved += own.solved.filter(slug => not wins.has(slug))
+  for id in own.visits_since(base) { @visit(id) }
+  replaced
+}
+
+// No tab removes a puzzle, so one that's missing was wiped with the browser's data.
+fn Progress.has_changed(self, base: Progress, slug: Str) -> Bool {
+  @marks.has(slug) and not @has_same_marks(base, slug)
+}
+
+fn Progress.has_same_marks(self, other: Progress, slug: Str) -> Bool {
+  (@marks.get(slug) else "") == (other.marks.get(slug) else "")
+    and @cleared.get(slug) == other.cleared.get(slug)
+}
+
+fn Progress.visits_since(self, base: Progress) -> List<PuzzleId> {
+  @recent_ids()
+    .filter(id => not base.recent.has(id.slug()) or (id == @latest() and id != base.latest()))
 }
 
 pub fn Progress.tabletop(self, id: PuzzleId, clues: Clues) -> Tabletop {
@@ -53,7 +102,9 @@ pub fn Progress.tabletop(self, id: PuzzleId, clues: Clues) -> Tabletop {
   }
 }
 
+// An empty table has no letters, so that it's the same as one that was never played.
 fn spell(position: Position) -> Text {
+  if position == Position(position.clues) { return "" }
   position.layout.cells().map(cell => Text(letter(position.mark(cell)))).join("")
 }
 

@@ -1,6 +1,6 @@
 import random
-import test_tabs { BrowserTab, css }
-import ./player { drawn, open_puzzle, place, read_save, symbol }
+import test_tabs { BrowserTab, css, wait }
+import ./player { drawn, open_puzzle, place, read_save, save_elsewhere, symbol }
 
 with test_tabs
 
@@ -42,8 +42,61 @@ test "if two tabs changed one puzzle, the saved marks win, and the player is tol
   expect first.is_visible("Another tab has just changed this table, so your move wasn't made.")
   place(first, "blank", "A3")
   expect not is_warning(first)
+  wait(1m)
+  expect first.is_visible(
+    "Another tab has changed Lesson 4, so your unsaved marks there were replaced."
+  )
   first.reload()
   expect drawn(first) == "o.o. .... x... oSo."
+}
+
+test "a mark that another tab has made and taken back doesn't replace unsaved ones" {
+  tab = open_puzzle("lesson-4")
+  tab.set_storage_full(true)
+  place(tab, "north", "B1")
+  tab.set_storage_full(false)
+  place(open_puzzle("lesson-4"), "south", "B4 B4")
+  place(tab, "north", "D1")
+  tab.reload()
+  expect drawn(tab) == "oNoN .... .... o.o."
+}
+
+test "a tab with unsaved marks saves all that it has, even if the save was wiped or damaged" {
+  tab = open_puzzle("lesson-1")
+  place(tab, "north", "B1")
+  place(tab, "south", "B3")
+  tab.click("Next puzzle")
+  place(tab, "north", "B1")
+  tab.set_storage_full(true)
+  place(tab, "blank", "A2")
+  tab.set_storage_full(false)
+  tab.store(:local, "needles", each(none, some("garbage")))
+  place(tab, "blank", "B2")
+  expect read_save(tab).marks.values() == ["xNx...xSx", "xNxxx.x.."]
+  expect read_save(tab).solved == ["lesson-1"] and not is_warning(tab)
+}
+
+test "marks that a tab only hears of as its save fails aren't later taken for a clash" {
+  tab = open_puzzle("lesson-2")
+  save_elsewhere(tab, "lesson-1", "xN", is_heard: false)
+  tab.set_storage_full(true)
+  tab.click("Previous puzzle")
+  place(tab, "blank", "A2")
+  tab.set_storage_full(false)
+  place(tab, "blank", "B2")
+  expect read_save(tab).marks.get("lesson-1") == "xNxxx.x.x" and tab.count(css(".toast")) == 0
+}
+
+test "both tabs' places are kept, and the page reopens where this one went last" {
+  tab = open_puzzle("lesson-4")
+  tab.click("Gentle")
+  tab.set_storage_full(true)
+  tab.click("Next puzzle")
+  tab.click("Learn")
+  tab.set_storage_full(false)
+  open_puzzle("steady-3").close()
+  place(tab, "north", "B1")
+  expect read_save(tab).recent == ["steady-3", "gentle-2", "lesson-4"]
 }
 
 // A plain model of lessons 1 and 2, in which each move leads to the next stage.

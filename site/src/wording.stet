@@ -38,3 +38,8 @@ pub fn describe_refusal(refusal: Refusal, piece: Piece) -> Text {
 }
 
 pub fn capitalized(words: Str) -> Text { words[..1].upper_ascii() + words[1..] }
+
+pub fn listed(items: [Text]) -> Text {
+  last = items.size - 1
+  if last < 1 { items.join("") } else { "{items[..last].join(", ")} and {items[last]}" }
+}
