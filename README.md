@@ -16,10 +16,6 @@ It's written in Stet, whose pages are experimental. It has only been tried in Ch
 
 The brief is silent on each of these.
 
-- Should saves be sturdier? They're one value, so a killed browser can lose a minute of moves, and
-  two tabs that save within a few milliseconds can lose one. A save that can't be read is put aside
-  without a word, and the player starts afresh. A record for each puzzle would limit all three, but
-  old saves would have to be moved over.
 - May Gentle 664 change? It's the same table as Gentle 561, and rule 6 keeps it so.
 - Should every Tricky and Fiendish puzzle need its level's kind of argument? 48 Tricky ones can be
   solved a needle at a time, and 194 Fiendish ones without counting. Rule 6 keeps those too.
@@ -52,6 +48,15 @@ their marks, and a move is refused if another tab has just changed that table.
 Once there's room, a tab's next move or change of puzzle saves all that it couldn't, and keeps what
 other tabs have saved meanwhile. If both changed a puzzle, and left it differently, the saved marks
 win, and a toast names the puzzle until it's dismissed. Both tabs' wins are always kept.
+
+If the save can't be read when the page opens, you start afresh, and the page says so until you
+dismiss that or leave. A tab that was already open just writes its own copy with its next move.
+
+The save is one value in the browser's storage, which sets two limits:
+
+- A browser that's killed can lose the last minute of moves and wins.
+- If two tabs save within a few milliseconds of each other, one of those saves can be lost, with no
+  warning.
 
 ## The rules
 

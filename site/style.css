@@ -66,7 +66,8 @@ body {
 .note h3 { font: 700 1.25rem/1.2 var(--font-heading) }
 .hint { border-left: 6px solid var(--hint) }
 .finish { border-left: 6px solid var(--agrees) }
-.unsaved { border-left: 6px solid var(--north) }
+.unsaved, .unreadable { border-left: 6px solid var(--north) }
+.unreadable { grid-template-columns: 1fr auto; align-items: center; margin-bottom: 0.6rem; padding: 0.4rem 0.5rem 0.4rem 1rem }
 .news { display: grid; gap: 0.7rem; scroll-margin: 0.75rem; outline: none }
 .toast { border: 0; background: var(--brass); color: var(--ink) }
 .toast button { color: inherit }

@@ -8,7 +8,7 @@ import ./game
 import ./help { Help }
 import ./inspector { Inspector }
 import ./keys
-import ./news { News }
+import ./news { News, UnreadableNotice }
 import ./tray { Tray }
 
 view Page() {
@@ -19,6 +19,7 @@ view Page() {
       <LevelTabs/>
     </header>
     <main>
+      <UnreadableNotice/>
       <Panel id="levels" class="play">
         <div class="brief"><PuzzleHeading/><Brief/></div>
         <div class="tabletop"><Board key={game.id.slug()}/></div>

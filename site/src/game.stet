@@ -18,6 +18,9 @@ live saved = storage.slot(save_key, Progress {}, on.outside_change: catch_up())
 pub live progress = @saved.value
 pub live is_unsaved = @saved.has_failed
 
+// The slot forgets this at the first save, which comes as soon as the page opens.
+pub var was_unreadable = @saved.is_unreadable
+
 // What was in storage when this tab last tried to save.
 var last_stored = Progress {}
 
@@ -113,6 +116,8 @@ fn restore_marks() {
   @history = lasting_history(@tabletop)
   dismiss_hint()
 }
+
+pub fn dismiss_unreadable() { @was_unreadable = false }
 
 pub fn pick_up(piece: Piece) { @tool = piece }
 

@@ -64,7 +64,7 @@ table step(key: Str) -> (Int, Int)? {
   else         => none
 }
 
-fn focus(cell: Cell) {
+pub fn focus(cell: Cell) {
   @last_focused = cell
   Window.focus("cell-{cell.name()}")
 }

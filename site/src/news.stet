@@ -1,6 +1,7 @@
-// What the page has to say about the game: a hint, a near miss, a win or a failure to save.
+// What the page has to say about the game: a hint, a near miss, a win or trouble with the save.
 import ./game
 import ./hint_card { HintCard }
+import ./keys
 
 pub view News() {
   <div id="news" class="news" aria-live="polite" tabindex="-1">
@@ -18,6 +19,21 @@ pub view News() {
       </p>
     }
   </div>
+}
+
+// It goes above the table, since on a phone the other news is out of sight.
+pub view UnreadableNotice() {
+  fn dismiss() {
+    game.dismiss_unreadable()
+    keys.focus(keys.cursor)
+  }
+
+  if game.was_unreadable {
+    <div class="unreadable note light" role="alert">
+      <p>"Your saved games couldn't be read, so you're starting afresh."</p>
+      <button class="ghost" on.click={dismiss()}>"Dismiss"</button>
+    </div>
+  }
 }
 
 view NearMiss() {

@@ -52,6 +52,7 @@ test "whatever happens on the page, the notice stays until it's dismissed" {
   )
 
   tab.click(css(".unreadable button"))
+  expect tab.is_focused(css(".cell[tabindex='0']"))
   place(tab, "blank", "A3")
   tab.click("Next puzzle")
   expect not tab.is_visible(notice)
