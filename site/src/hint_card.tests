@@ -128,12 +128,25 @@ test "of two needles, a nudge names the one that its pole puts right" {
   ]
 }
 
-test "if a pole offsets another, its nudge asks for the force that it really gives" {
-  expect read_hint("fiendish-103", 1) == [
-    "Column G takes at least two more poles. From one of them, the needle at G1 needs a force of exactly 2 downward. What could supply it?",
+test "a share's nudge names the line and the lit needles, and leaves the forces to its argument" {
+  tab = open_puzzle("fiendish-103")
+  tab.click("Hint")
+  expect tab.texts(css(".hint p")) == [
+    "Column G takes at least two more poles. Look at the needles at G1, C6, F6 and G7. Where must one of those poles be?",
+  ]
+  expect tab.count(css(".cited")) == 4
+  for cell in "G1 C6 F6 G7".words() { expect tab.count(css("#cell-{cell}.cited")) == 1 }
+
+  tab.click("Show me")
+  expect tab.texts(css(".hint h3, .hint p")) == [
     "G6 must be a south pole",
     "It gives the needle at G1 a pull of 2 downward. That needle is waiting for another pole too.",
+    "If it were blank, G1 would need a force of at least 1 upward. Nothing else in column G could supply that and also satisfy the needle at G7.",
+    "If it were a north pole, C6 would need a force of at least 4 to the right. Nothing else in row 6 could supply that and also satisfy the needle at F6.",
   ]
+}
+
+test "if a pole offsets another, its nudge asks for the force that it really gives" {
   expect read_hint("steady-77", 4) == [
     "Row 4 takes at least two more poles. From one of them, the needle at E4 needs a force of exactly 3 to the left. What could supply it?",
     "C4 must be a south pole",
