@@ -43,21 +43,38 @@ pub fn false_sentences(position: Position, step: Step) -> List<Text> {
 }
 
 fn is_answered(table: Table, step: Step, asked: Str, answer: Str) -> Bool {
-  some([opening, name, force]) = gaps(asked, "_ needle at _ needs _. What could supply it?")
-    else fail Unreadable {}
   kind = if step.piece == :north { "push" } else { "pull" }
-  some([stated, rest]) = gaps(answer, "It gives the needle at {name} a {kind} of _._")
+  some([name, stated, rest]) = gaps(answer, "It gives the needle at _ a {kind} of _._")
     else fail Unreadable {}
-  need = read_need(name, force)
-  after = table.supposing(step.cell, charge_of(step.piece)).marked(need.line())
-  given = added_force(table, after, need)
-  if not need.is_met_by(given) or read_force(stated) != (need.axis, given) { return false }
-  if table.satisfies(after, need.needle, need.axis) {
-    return is_lacking(table, need) and opening == "The" and rest == ""
+  (axis, amount) = read_force(stated)
+  given = Need { needle: read_cell(name), axis, amount, is_exact: true }
+  after = table.supposing(step.cell, charge_of(step.piece)).marked(given.line())
+  if amount == 0 or added_force(table, after, given) != amount { return false }
+  if not table.satisfies(after, given.needle, axis) {
+    return table.needles.at(given.needle) is not none
+      and rest != ""
+      and points_to_share(table, step, given.line(), asked)
   }
 
-  warning = "{need.line().name()} takes at least two more poles. From one of them, the"
-  table.needles.at(need.needle) is not none and opening.equals_no_case_ascii(warning) and rest != ""
+  some([force]) = gaps(asked, "The needle at {name} needs _. What could supply it?")
+    else fail Unreadable {}
+  need = read_need(name, force)
+  need.axis == axis and need.is_met_by(amount) and is_lacking(table, need) and rest == ""
+}
+
+// Whether the nudge names the line and the argument's needles, and nothing else.
+fn points_to_share(table: Table, step: Step, line: Line, asked: Str) -> Bool {
+  some([place, noun, names]) = gaps(
+    asked,
+    "_ takes at least two more poles. Look at the _ at _. Where must one of those poles be?",
+  ) else return false
+  argument = step.dead_ends.map(((piece, dead_end)) => describe_dead_end(piece, dead_end)).join(" ")
+  cited = table.needles.cells()
+    .filter(cell => table.needles.at(cell) is not none and argument.contains(cell.name()))
+  place.equals_no_case_ascii(line.name())
+    and cited.any(cell => cell.line(line.axis) == line)
+    and names.replace(" and ", ", ") == cited.map(cell => cell.name()).join(", ")
+    and noun == if cited.size == 1 { "needle" } else { "needles" }
 }
 
 // Whether a pole that may go in the cell would do what the nudge asks about.
