@@ -19,8 +19,6 @@ The brief is silent on each of these.
 - May Gentle 664 change? It's the same table as Gentle 561, and rule 6 keeps it so.
 - Should every Tricky and Fiendish puzzle need its level's kind of argument? 48 Tricky ones can be
   solved a needle at a time, and 194 Fiendish ones without counting. Rule 6 keeps those too.
-- Does a nudge for a share give too much away? It names an exact force, where it could name just
-  the line.
 - On a phone, should selecting a compass scroll to its sums? Each pole's force shows on the table,
   but the sums are below the pieces, and may be out of sight.
 - Should a quick drag fill in the cells that the mouse jumped over? It marks only those it was in.
@@ -70,7 +68,8 @@ The save is one value in the browser's storage, which sets two limits:
 4. Each puzzle has exactly one solution, which can be found without guessing.
 5. A hint names the force that nothing else could supply. If a mark is wrong, it says that first.
    A hinted pole supplies all of the force that its nudge asks for. If its needle takes more than
-   one pole to put right, the nudge says so, and asks for just this pole's share.
+   one pole to put right, the nudge names no force. It says that the line takes at least two more
+   poles, and names the lit needles. The argument that follows names the forces.
 6. A numbered puzzle never changes, since links and saved games know it only by its number.
 
 ## What's proved
@@ -91,9 +90,9 @@ Those about hints take the marks to be for the same puzzle, which is checked on 
 - Whatever you've marked, there's a hint unless the table is solved. If any mark is wrong, the hint
   points to one that is. Otherwise it suggests a mark for an open cell, which is right, follows
   from the clues and your marks, and won't be refused.
-- A suggested pole supplies the force that its nudge asks for. Either that's just what the needle
-  lacks, or the nudge calls it a share. Then the pole alone does leave the needle wrong, and the
-  line does hide another that you haven't marked.
+- If a nudge asks for a force, that's just what the needle lacks, and the suggested pole supplies
+  it. If it says that a line takes two more poles, the suggested one is in that line, it acts on a
+  needle there but alone leaves it wrong, and the line does hide another that you haven't marked.
 - A hint argues against both of the other pieces, and names a force for at least one. Each force
   that its argument names is just what that needle would lack.
 - If it says that nothing else in a line could supply a force, then no legal way to finish that line

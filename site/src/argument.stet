@@ -9,25 +9,25 @@ import ./physics { Layout, Piece, exact_force, exact_total, has_sign }
 import ./position { Position }
 import ./ways { is_fit, is_legal }
 
-// A pole has a nudge that asks for a force on a needle in line with it, and it supplies all of
-// that.
+// A pole's nudge is about a needle that it acts on. If that asks for a force, it supplies it all.
 pub spec fn answers_nudge(position: Position, cell: Cell, piece: Piece, request: Request?) -> Bool {
   opaque
 
-  some(Request { force, is_share }) = request else return piece == :blank
-  Shortfall { needle, axis, .. } = force
+  asked = request else return piece == :blank
+  (needle, axis) = asked.target()
   given = exact_force(position.clues.size(), piece, needle.place(axis) - cell.place(axis))
   position.layout.has(needle)
     and position.clues.has_compass(needle)
     and needle.line(axis) == cell.line(axis)
     and given != 0
-    and force.is_made_up_by(given)
-    and if is_share {
-      force.is_exact and is_still_wrong(position, needle, axis, given) and every solution: Layout {
+    and if asked is :whole(force) {
+      (force.needle, force.axis) == (needle, axis)
+        and force.is_made_up_by(given)
+        and is_lacking(position.clues, position.layout, force)
+    } else {
+      is_still_wrong(position, needle, axis, given) and every solution: Layout {
         if position.leads_to(solution) { adds_another_pole(position, solution, cell, axis) }
       }
-    } else {
-      is_lacking(position.clues, position.layout, force)
     }
 }
 

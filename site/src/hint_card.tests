@@ -146,22 +146,22 @@ test "a share's nudge names the line and the lit needles, and leaves the forces 
   ]
 }
 
-test "if a pole offsets another, its nudge asks for the force that it really gives" {
+test "if a pole offsets another, its argument names the force that it really gives" {
   expect read_hint("steady-77", 4) == [
-    "Row 4 takes at least two more poles. From one of them, the needle at E4 needs a force of exactly 3 to the left. What could supply it?",
+    "Row 4 takes at least two more poles. Look at the needle at E4. Where must one of those poles be?",
     "C4 must be a south pole",
     "It gives the needle at E4 a pull of 3 to the left. That needle is waiting for another pole too.",
   ]
 }
 
-test "if a pole is too weak or too strong alone, its nudge asks for just its share" {
+test "if a pole is too weak or too strong alone, its nudge says that the line takes two" {
   // C2 lacks at least 4, and B1 lacks exactly 3.
   expect read_hint("gentle-83", 2)[..2] == [
-    "Row 2 takes at least two more poles. From one of them, the needle at C2 needs a force of exactly 2 to the left. What could supply it?",
+    "Row 2 takes at least two more poles. Look at the needle at C2. Where must one of those poles be?",
     "A2 must be a south pole",
   ]
   expect read_hint("steady-13", 8)[..2] == [
-    "Column B takes at least two more poles. From one of them, the needle at B1 needs a force of exactly 4 upward. What could supply it?",
+    "Column B takes at least two more poles. Look at the needle at B1. Where must one of those poles be?",
     "B2 must be a north pole",
   ]
 }

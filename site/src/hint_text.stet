@@ -8,12 +8,15 @@ import ./wording { capitalized, heading, listed, noun }
 
 // Says where to look, without giving the cell away.
 pub fn nudge(step: Step, size: Int) -> Text {
-  request = step.request else return nudge_for_blank(step, size)
-  Shortfall { needle, axis, .. } = request.force
-  need = "needle at {needle.name()} needs {describe_shortfall(request.force)}"
-  if not request.is_share { return "The {need}. What could supply it?" }
-  line = capitalized(needle.line(axis).name())
-  "{line} takes at least two more poles. From one of them, the {need}. What could supply it?"
+  match step.request {
+    none => nudge_for_blank(step, size)
+    some(:whole(missing)) =>
+      "The needle at {missing.needle.name()} needs {describe_shortfall(missing)}. What could supply it?"
+    some(:share(needle, axis)) => {
+      (line, needles) = (capitalized(needle.line(axis).name()), name_needles(step.needles()))
+      "{line} takes at least two more poles. Look at {needles}. Where must one of those poles be?"
+    }
+  }
 }
 
 // A pole that's ruled out may act against what a needle needs, or just give too little of it. One
@@ -42,10 +45,10 @@ pub fn verdict(step: Step) -> Text { "{step.cell.name()} must be {with_article(s
 // Names the force with which a pole answers its nudge.
 pub fn supplied_force(step: Step, size: Int) -> Text? {
   request = try step.request
-  Shortfall { needle, axis, .. } = request.force
+  (needle, axis) = request.target()
   amount = Force(size, step.piece, step.cell, needle, axis).amount
   kind = if step.piece == :north { "push" } else { "pull" }
-  rest = if request.is_share { " That needle is waiting for another pole too." } else { "" }
+  rest = if request is :share(_, _) { " That needle is waiting for another pole too." } else { "" }
   "It gives the needle at {needle.name()} a {kind} of {toward(axis, amount)}.{rest}"
 }
 

@@ -2,7 +2,7 @@
 import ./argument { adds_another_pole, answers_nudge, is_argued }
 import ./dead_ends { DeadEnd, follow, is_about_own_line }
 import ./forces { Force, Shortfall }
-import ./grid { Cell }
+import ./grid { Axis, Cell }
 import ./objections { Deduction, Skill, is_stuck }
 import ./physics { Layout, Piece }
 import ./position { Position }
@@ -17,9 +17,17 @@ pub type Hint = mistake(Cell) | step(Step)
 // A cell's piece, and what would go wrong with each of the other two. A blank has no request.
 pub data Step { cell: Cell, piece: Piece, request: Request?, dead_ends: List<(Piece, DeadEnd)> }
 
-// The force that a nudge asks for, and that the step's pole supplies. If it's only a share, the
-// needle won't be right until its line has another pole too.
-pub data Request { force: Shortfall, is_share: Bool }
+// What a nudge asks of the step's pole: the whole of a force that a needle lacks, or only a share,
+// if the needle won't be right until its line has another pole too.
+pub type Request = whole(Shortfall) | share(needle: Cell, axis: Axis)
+
+// The needle that the pole acts on, and along which axis.
+pub fn Request.target(self) -> (Cell, Axis) {
+  match self {
+    :whole(missing) => (missing.needle, missing.axis)
+    :share(needle, axis) => (needle, axis)
+  }
+}
 
 pub fn Hint.cell(self) -> Cell {
   match self {
@@ -92,7 +100,7 @@ fn explain(position: Position, deduction: Deduction) -> Step {
 }
 
 // A pole may give less than a needle lacks, or more, or even act the other way to offset a second
-// pole. Then the nudge asks for just what this one gives.
+// pole. Then it has only a share.
 fn request_for(position: Position, cell: Cell, piece: Piece, if_blank: DeadEnd) -> Request? {
   proved require position.forces(cell, piece), position.is_open(cell)
   proved require piece == :blank or is_about_own_line(position, cell, if_blank)
@@ -103,9 +111,7 @@ fn request_for(position: Position, cell: Cell, piece: Piece, if_blank: DeadEnd) 
   missing = if_blank.missing_force() else panic("an open cell can always be marked blank")
   amount = Force(position.clues.size(), piece, cell, missing.needle, missing.axis).amount
   is_more = if missing.amount > 0 { amount > missing.amount } else { amount < missing.amount }
-  if amount == missing.amount or (is_more and not missing.is_exact) {
-    return Request { force: missing, is_share: false }
-  }
+  if amount == missing.amount or (is_more and not missing.is_exact) { return :whole(missing) }
 
   prove every solution: Layout {
     if position.leads_to(solution) { adds_another_pole(position, solution, cell, missing.axis) }
@@ -113,7 +119,7 @@ fn request_for(position: Position, cell: Cell, piece: Piece, if_blank: DeadEnd) 
     rest_is_supplied(position, solution, cell, missing)
   }
 
-  Request { force: Shortfall { ..missing, amount, is_exact: true }, is_share: true }
+  :share(missing.needle, missing.axis)
 }
 
 fn first_mistake(puzzle: Puzzle, position: Position) -> Cell? {
