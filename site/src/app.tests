@@ -1,5 +1,5 @@
-import test_tabs { BrowserTab, css, open_blank_tab, open_tab, wait }
-import ./player { drawn, open_puzzle, place, save_elsewhere }
+import test_tabs { css, open_tab, wait }
+import ./player { drawn, open_on_touch_screen, open_puzzle, place, save_elsewhere }
 
 with test_tabs
 
@@ -49,14 +49,6 @@ test "the largest table fits on a phone, and a hint comes into view" {
   tab.click("Show me")
   card = tab.bounding_box(css(".hint"))
   expect card.y + card.height <= 700.0
-}
-
-fn open_on_touch_screen(slug: Str, width: Int, height: Int) -> BrowserTab {
-  tab = open_blank_tab()
-  tab.add_touch_screen()
-  tab.visit("/?puzzle={slug}")
-  tab.resize(width, height)
-  tab
 }
 
 test "on a phone, the reason for a refusal doesn't cover the other pole" {

@@ -1,5 +1,5 @@
 import test_tabs { BrowserTab, css }
-import ./player { open_puzzle, place }
+import ./player { open_on_touch_screen, open_puzzle, place }
 
 with test_tabs
 
@@ -27,4 +27,53 @@ test "on a phone, a compass's totals are in view with the table and the pieces" 
   expect tab.attribute(css(".total-down [role='img']"), "aria-label") == "doesn't agree"
   place(tab, "south", "G6")
   expect tab.texts(css(".totals p")) == ["Row 1: 5 right", "Column G: 0"]
+}
+
+// Selects a compass and lets it go, and checks what's in view meanwhile.
+fn check_fit(tab: BrowserTab, width: Int, height: Int) {
+  compass = css(".cell:nth-child(1 of :has(.compass))")
+  before = tab.bounding_boxes(css(".paper, .tray"))
+  tab.tap(compass)
+  expect is_all_in_view(tab, width, height) and not tab.overflows_horizontally(css("html, .totals"))
+  expect tab.bounding_boxes(css(".paper, .tray")) == before
+  tab.tap(compass)
+  expect tab.count(css(".inspected")) == 0 and tab.bounding_boxes(css(".paper, .tray")) == before
+}
+
+test "in every lesson and at every level, the totals fit on a phone, and nothing shifts" {
+  set_time_limit(120s)
+  (width, height) = each((390, 700), (360, 700), (412, 780))
+  tab = open_on_touch_screen("lesson-1", width, height)
+  check_fit(tab, width, height)
+  for button in List.filled(6, Text("Next puzzle")) + ["Steady", "Tricky", "Fiendish"] {
+    tab.tap(button)
+    check_fit(tab, width, height)
+  }
+}
+
+test "the totals fit under the notice of a save that couldn't be read" {
+  set_time_limit(120s)
+  tab = open_on_touch_screen(each("lesson-2", "lesson-5", "fiendish-103"), 390, 700)
+  tab.store(:local, "needles", "garbage")
+  tab.reload()
+  expect tab.is_visible(css(".unreadable"))
+  check_fit(tab, 390, 700)
+}
+
+test "on a page that's scrolled down, the table stays put as the longest list of forces goes" {
+  set_time_limit(120s)
+  (width, height) = each((320, 568), (390, 700), (390, 844), (768, 1024))
+  tab = open_on_touch_screen("fiendish-103", width, height)
+  place(tab, "north", "A5 C5 E5 G5 F2")
+  place(tab, "south", "B5 D5 F1 F3 F7")
+  tab.tap(css("#cell-F5"))
+  expect tab.count(css(".sum li:not(.total)")) == 10
+
+  tab.scroll_by(css(".tray"), 0.0, tab.bounding_box(css("#cell-F5")).y - 10.0)
+  paper = tab.bounding_box(css(".paper"))
+  expect paper.y < 100.0
+  for cell in "F5 G7 F5 G7 G7".words() {
+    tab.tap(css("#cell-{cell}"))
+    expect tab.bounding_box(css(".paper")) == paper
+  }
 }

@@ -1,9 +1,17 @@
 // Steps that the page tests share.
 import json
-import test_tabs { BrowserTab, css, open_tab }
+import test_tabs { BrowserTab, css, open_blank_tab, open_tab }
 import ./progress { Progress }
 
 pub fn open_puzzle(slug: Str) -> BrowserTab { open_tab("/?puzzle={slug}") }
+
+pub fn open_on_touch_screen(slug: Str, width: Int, height: Int) -> BrowserTab {
+  tab = open_blank_tab()
+  tab.add_touch_screen()
+  tab.visit("/?puzzle={slug}")
+  tab.resize(width, height)
+  tab
+}
 
 // Picks up a piece, and clicks cells such as "A1 B2".
 pub fn place(tab: BrowserTab, piece: Str, cells: Str) {
