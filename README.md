@@ -19,8 +19,6 @@ The brief is silent on each of these.
 - May Gentle 664 change? It's the same table as Gentle 561, and rule 6 keeps it so.
 - Should every Tricky and Fiendish puzzle need its level's kind of argument? 48 Tricky ones can be
   solved a needle at a time, and 194 Fiendish ones without counting. Rule 6 keeps those too.
-- On a phone, should selecting a compass scroll to its sums? Each pole's force shows on the table,
-  but the sums are below the pieces, and may be out of sight.
 - Should a quick drag fill in the cells that the mouse jumped over? It marks only those it was in.
 - Should the arrows work from anywhere, as N, S and X do? They need the focus to be on the table.
 
@@ -31,7 +29,10 @@ The brief is silent on each of these.
 - Clear empties the table without asking. While it's a table's last move, Undo brings the marks
   back, even after a reload or a change of puzzle. No other move can be undone after those. A move
   that you've undone doesn't count as the last.
-- Select a compass to see how your poles add up at its needle.
+- Select a compass to see how your poles add up at its needle. On a phone, its two totals show
+  between the table and the pieces, and the forces and the diagram are further down. The table
+  shrinks to keep the totals and the pieces in view, but a window under 700 pixels high may still
+  need scrolling.
 - Hint gives a nudge, then the whole argument, and then makes the move if you want it to.
 - By keyboard, the arrows move, N, S and X mark, Backspace erases, H hints and Ctrl+Z undoes.
 

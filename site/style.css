@@ -82,7 +82,16 @@ body {
   .page { max-width: 36rem; padding-inline: 0.6rem }
   .masthead { padding: 0.5rem 0 0.75rem }
   .masthead .levels { width: 100% }
-  .play { grid-template: "brief" "tabletop" "desk" / minmax(0, 1fr) }
+  .play { grid-template: "brief" "tabletop" "desk" / minmax(0, 1fr); row-gap: 0.45rem }
+
+  /* The table shrinks to keep its totals and the pieces in view, while its cells still fit a finger. */
+  .tabletop { --rest-of-page: calc(22.5rem + var(--advice, 0rem) + var(--notice, 0rem)) }
+  .tabletop.lesson { --advice: 3rem }
+  .unreadable ~ .play { --notice: 4rem }
+  .tabletop .paper { max-width: max(100svh - var(--rest-of-page), 7rem + var(--size) * 1.45rem); margin-inline: auto }
+
+  /* There's always room for the longest list of forces, since a page that got shorter would scroll. */
+  .forces { min-height: 29rem }
 
   /* The pieces are at the bottom of a narrow window. */
   .toasts { --toasts-inset: 0.5rem 1rem auto auto }

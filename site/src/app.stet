@@ -6,7 +6,7 @@ import ./chooser { LevelTabs, PuzzleHeading }
 import ./compass { Brass }
 import ./game
 import ./help { Help }
-import ./inspector { Inspector }
+import ./inspector { Inspector, Totals }
 import ./keys
 import ./news { News, UnreadableNotice }
 import ./tray { Tray }
@@ -22,8 +22,11 @@ view Page() {
       <UnreadableNotice/>
       <Panel id="levels" class="play">
         <div class="brief"><PuzzleHeading/><Brief/></div>
-        <div class="tabletop"><Board key={game.id.slug()}/></div>
-        <div class="desk"><Tray/><News/><Inspector/></div>
+        <div class="tabletop" class.lesson={game.id.level == :lesson}>
+          <Board key={game.id.slug()}/>
+          <Totals/>
+        </div>
+        <div class="desk"><Tray/><News/><div class="forces"><Inspector/></div></div>
       </Panel>
     </main>
     <Brass/>

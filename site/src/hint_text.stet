@@ -10,8 +10,7 @@ import ./wording { capitalized, heading, listed, noun }
 pub fn nudge(step: Step, size: Int) -> Text {
   match step.request {
     none => nudge_for_blank(step, size)
-    some(:whole(missing)) =>
-      "The needle at {missing.needle.name()} needs {describe_shortfall(missing)}. What could supply it?"
+    some(:whole(missing)) => "The needle at {missing.needle.name()} needs {describe_shortfall(missing)}. What could supply it?"
     some(:share(needle, axis)) => {
       (line, needles) = (capitalized(needle.line(axis).name()), name_needles(step.needles()))
       "{line} takes at least two more poles. Look at {needles}. Where must one of those poles be?"

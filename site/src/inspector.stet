@@ -22,9 +22,7 @@ pub view Inspector() {
       </div>
     </section>
   } else {
-    <p class="invitation">
-      <Icon name={icons.compass}/>"Select a compass to see the forces on its needle."
-    </p>
+    <p class="invitation"><Invitation/></p>
   }
 }
 
@@ -52,4 +50,33 @@ view Sum(cell: Cell, axis: Axis, lean: Sign) {
       </li>
     </ul>
   </div>
+}
+
+// In a narrow window the inspector is out of sight, so its totals are repeated under the table.
+pub view Totals() {
+  <div class="totals">
+    if game.inspected is some(cell) and game.position.clues.needles.at(cell) is some(needle) {
+      for axis in Axis.all {
+        <Total cell={cell} axis={axis} lean={needle.lean(axis)}/>
+      }
+    } else {
+      <span class="prompt"><Invitation/></span>
+    }
+  </div>
+}
+
+view Total(cell: Cell, axis: Axis, lean: Sign) {
+  live sum = total(game.position.layout, cell, axis)
+  live is_met = sign(@sum) == lean
+
+  <p class="total-{axis.name}" class.met={@is_met}>
+    <span>"{capitalized(cell.line(axis).name())}: "<b>{describe_force(axis, @sum)}</b></span>
+    <span role="img" aria-label={if @is_met { "agrees" } else { "doesn't agree" }}>
+      <Icon name={if @is_met { icons.check } else { icons.x }}/>
+    </span>
+  </p>
+}
+
+view Invitation() {
+  <Icon name={icons.compass}/>"Select a compass to see the forces on its needle."
 }
