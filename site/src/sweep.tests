@@ -42,3 +42,14 @@ test "a drag with a pole in hand marks nothing, but a right click marks a blank"
   tab.right_click(css("#cell-C3"))
   expect drawn(tab) == "o.o. .... ..x. o.o."
 }
+
+test "a quick drag marks the cells that it jumps over in a row or a column, as one move" {
+  tab = open_puzzle("lesson-4")
+  place(tab, "north", "B2")
+  place(tab, "blank", "")
+  drag_over(tab, "A2 D2 D4 B3")
+  tab.pointer_up()
+  expect drawn(tab) == "o.o. xNxx .x.x o.ox"
+  tab.click("Undo")
+  expect drawn(tab) == "o.o. .N.. .... o.o."
+}
