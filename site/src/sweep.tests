@@ -1,3 +1,4 @@
+import random
 import test_tabs { BrowserTab, css }
 import ./player { drawn, open_puzzle, place }
 
@@ -52,4 +53,44 @@ test "a quick drag marks the cells that it jumps over in a row or a column, as o
   expect drawn(tab) == "o.o. xNxx .x.x o.ox"
   tab.click("Undo")
   expect drawn(tab) == "o.o. .N.. .... o.o."
+}
+
+test "whatever path a drag takes, it marks just its stops and the straight runs between them" {
+  set_time_limit(120s)
+  var rng = random.new(each(0..16))
+  stops = List.filled_by(6, _ => (rng.below(4), rng.below(4)))
+  var expected = "o.o. .N.. .... o.o.".bytes.list()
+  for index, to in stops {
+    from = stops[max(index - 1, 0)]
+    for row in min(from.0, to.0)..=max(from.0, to.0) {
+      for column in min(from.1, to.1)..=max(from.1, to.1) {
+        is_crossed = from.0 == to.0 or from.1 == to.1 or (row, column) == to
+        if is_crossed and expected[row * 5 + column] == '.' { expected[row * 5 + column] = 'x' }
+      }
+    }
+  }
+
+  tab = open_puzzle("lesson-4")
+  place(tab, "north", "B2")
+  place(tab, "blank", "")
+  drag_over(tab, stops.map(((row, column)) => "{Char("ABCD"[column])}{row + 1}").join(" "))
+  tab.pointer_up()
+  expect drawn(tab) == expected.utf8_lossy()
+}
+
+test "a jump starts from where the mouse is, even if it had been there before" {
+  tab = open_puzzle("lesson-4")
+  place(tab, "blank", "")
+  drag_over(tab, "A2 A3 A2 D2")
+  expect drawn(tab) == "o.o. xxxx x... o.o."
+}
+
+test "a drag that goes around the outside of the table crosses nothing on the way" {
+  tab = open_puzzle("lesson-4")
+  place(tab, "blank", "")
+  drag_over(tab, "A2")
+  tab.hover(css("h1"))
+  tab.hover(css("#cell-D2"))
+  tab.pointer_up()
+  expect drawn(tab) == "o.o. x..x .... o.o."
 }
