@@ -19,13 +19,14 @@ The brief is silent on each of these.
 - May Gentle 664 change? It's the same table as Gentle 561, and rule 6 keeps it so.
 - Should every Tricky and Fiendish puzzle need its level's kind of argument? 48 Tricky ones can be
   solved a needle at a time, and 194 Fiendish ones without counting. Rule 6 keeps those too.
-- Should a quick drag fill in the cells that the mouse jumped over? It marks only those it was in.
 - Should the arrows work from anywhere, as N, S and X do? They need the focus to be on the table.
 
 ## How to play
 
 - Choose North, South or Blank, and select a cell. Select it again to take the mark back. Blanks
   are optional. A right click marks one, and dragging the mouse with Blank chosen marks several.
+  If a quick drag jumps along a row or a column, the cells between count as crossed. Any other jump
+  marks only its ends, and so does a trip outside the table.
 - Clear empties the table without asking. While it's a table's last move, Undo brings the marks
   back, even after a reload or a change of puzzle. No other move can be undone after those. A move
   that you've undone doesn't count as the last.

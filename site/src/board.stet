@@ -23,6 +23,7 @@ pub view Board() {
       aria-label="Tabletop"
       class.solved={game.is_solved}
       on.keydown={keys.move_cursor(event)}
+      on.pointerleave={sweep.leave_table()}
     >
       if game.is_solved { <Filings layout={game.position.layout}/> }
       for cell in game.position.layout.cells() key cell.name() {

@@ -27,6 +27,16 @@ pub spec fn Cell.shares_side(self, other: Cell) -> Bool {
   (@row - other.row).abs() + (@column - other.column).abs() == 1
 }
 
+// Whether a straight run along a row or a column passes through the cell, or ends there.
+pub fn Cell.is_on_run(self, from: Cell, to: Cell) -> Bool {
+  Axis.all.any(axis => {
+    (start, end) = (from.place(axis), to.place(axis))
+    @line(axis) == from.line(axis)
+      and @line(axis) == to.line(axis)
+      and min(start, end) <= @place(axis) <= max(start, end)
+  })
+}
+
 // A name such as "B3", for the second column and the third row.
 pub fn Cell.name(self) -> Text { @line(:down).label() + @line(:across).label() }
 

@@ -2,8 +2,11 @@
 import ./game
 import ./grid { Cell }
 
-// The cells that the mouse has been in since its button went down.
+// The cells that the mouse has crossed since its button went down.
 var trail: List<Cell> = []
+
+// The cell that the mouse was last in, unless it has left the table since.
+var latest: Cell? = none
 
 // A sweep that ends where it began is also a click there, which has to be ignored.
 var has_left_first_cell = false
@@ -16,14 +19,20 @@ pub live swept = @trail.filter(
 pub fn begin(cell: Cell, event: PointerEvent) {
   can_sweep = game.tool == :blank and event.button == 0 and not event.touch and not game.is_solved
   @trail = if can_sweep { [cell] } else { [] }
+  @latest = cell
   @has_left_first_cell = false
 }
 
 pub fn enter(cell: Cell) {
-  if @trail.is_empty() or @trail.has(cell) { return }
-  @trail.push(cell)
-  @has_left_first_cell = true
+  if @trail.is_empty() { return }
+  from = @latest else cell
+  @trail += game.position.layout.cells()
+    .filter(it => (it == cell or it.is_on_run(from, cell)) and not @trail.has(it))
+  @latest = cell
+  @has_left_first_cell = @trail.size > 1
 }
+
+pub fn leave_table() { @latest = none }
 
 pub fn click(cell: Cell, event: PointerEvent) {
   is_from_keyboard = event.click_count == 0
