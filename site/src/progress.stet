@@ -60,9 +60,25 @@ pub fn Progress.merge(edit self, base: Progress, own: Progress) -> List<Text> {
     }
   }
 
-  // No unsaved marks go without a word, and there's no false alarm.
   claim every slug: Text {
     result.has(slug) == (own.has_changed(base, slug) and not @has_same_marks(own, slug))
+  }
+
+  // Whatever the helpers say, no marks that another tab has saved are lost. This tab's only give
+  // way to such marks, and never without a word.
+  claim every slug, letters in old @marks {
+    spec cleared = old @cleared.get(slug)
+    (letters == (base.marks.get(slug) else "") and cleared == base.cleared.get(slug))
+      or (@marks.get(slug) == letters and @cleared.get(slug) == cleared)
+  }
+
+  claim every slug, letters in own.marks {
+    spec is_kept = @marks.get(slug) == letters and @cleared.get(slug) == own.cleared.get(slug)
+    spec is_new =
+      letters != (base.marks.get(slug) else "") or own.cleared.get(slug) != base.cleared.get(slug)
+    spec is_contested = old @marks.get(slug) != base.marks.get(slug)
+      or old @cleared.get(slug) != base.cleared.get(slug)
+    is_kept or (is_contested and result.has(slug) == is_new)
   }
 
   var replaced = List<Text>()
