@@ -12,15 +12,6 @@ It's written in Stet, whose pages are experimental. It has only been tried in Ch
     stet prove           # proves the claims
     stet release         # writes the site to site/dist
 
-## Questions for the owner
-
-The brief is silent on each of these.
-
-- May Gentle 664 change? It's the same table as Gentle 561, and rule 6 keeps it so.
-- Should every Tricky and Fiendish puzzle need its level's kind of argument? 48 Tricky ones can be
-  solved a needle at a time, and 194 Fiendish ones without counting. Rule 6 keeps those too.
-- Should the arrows work from anywhere, as N, S and X do? They need the focus to be on the table.
-
 ## How to play
 
 - Choose North, South or Blank, and select a cell. Select it again to take the mark back. Blanks
@@ -35,7 +26,8 @@ The brief is silent on each of these.
   shrinks to keep the totals and the pieces in view, but a window under 700 pixels high may still
   need scrolling.
 - Hint gives a nudge, then the whole argument, and then makes the move if you want it to.
-- By keyboard, the arrows move, N, S and X mark, Backspace erases, H hints and Ctrl+Z undoes.
+- By keyboard, the arrows move, N, S and X mark, Backspace erases, H hints and Ctrl+Z undoes. The
+  arrows need the focus to be on the table, since they also scroll the page.
 
 A finished table takes no more marks until you undo or clear it. The address is always a link to
 the puzzle.
@@ -72,7 +64,9 @@ The save is one value in the browser's storage, which sets two limits:
    A hinted pole supplies all of the force that its nudge asks for. If its needle takes more than
    one pole to put right, the nudge names no force. It says that the line takes at least two more
    poles, and names the lit needles. The argument that follows names the forces.
-6. A numbered puzzle never changes, since links and saved games know it only by its number.
+6. A numbered puzzle never changes, since links and saved games know it only by its number. So
+   Gentle 664 stays the same table as Gentle 561, and some puzzles stay easy for their level: 48
+   Tricky ones can be solved a needle at a time, and 194 Fiendish ones without counting.
 
 ## What's proved
 
@@ -108,6 +102,10 @@ Those about hints take the marks to be for the same puzzle, which is checked on 
   puzzle a win just if the table is solved. It's refused just when the marks or the Clear that are
   read from the save aren't those that this tab had. Writing the marks and reading them back is
   only tested.
+- Merging a tab's unsaved progress with the save keeps just the wins of both. A puzzle that has
+  changed in the save keeps its saved marks, and any other gets the tab's. A puzzle is listed as
+  replaced just when unsaved marks there gave way. Knowing what the save held before, writing the
+  result and telling the player are only tested.
 
 ## What's only tested
 
@@ -123,8 +121,9 @@ On examples or generated input:
 
 - Which needles light up, and which hint is chosen of those that are true.
 - Everything else that's drawn or worded: all nine kinds of needle, the inspector and the filings.
-- Clicks, drags, keys, undo, a finished table's lock, saving, full storage, two tabs at once, and
-  the fit on a phone.
+- Clicks, keys, a finished table's lock, old and damaged saves, and the fit on a phone.
+- Drags, Undo after a Clear, and two tabs that play while storage fills and empties. Each of these
+  is compared with a plain model.
 - That the marks, the hint and the address belong to the open puzzle, that the marks are the ones
   last recorded, and that the hint isn't stale. Those are the `tested claim`s in game.stet, which
   page tests try after every event.
