@@ -18,19 +18,30 @@ It's written in Stet, whose pages are experimental. It has only been tried in Ch
   are optional. A right click marks one, and dragging the mouse with Blank chosen marks several.
   If a quick drag jumps along a row or a column, the cells between count as crossed. Any other jump
   marks only its ends, and so does a trip outside the table.
+- Pencil turns North and South into Not north and Not south, which write a note: a small
+  struck-through N or S. Pencil the same note again to take it back. A blank counts as both notes,
+  so the second note makes a blank, and pencilling one on a blank leaves the other. A pole has to be
+  taken back first. A drag adds the note to each cell that it crosses and that has no mark, as one
+  move. Blank, right clicks and compasses ignore Pencil. It's off when the page loads, and stays as
+  it is when you change puzzles.
+- Rule out pencils all that the selected needle tells by itself (rule 8), as one move. If there's
+  nothing new, or your marks and notes leave no way to satisfy it, it says so and changes nothing.
 - Clear empties the table without asking. While it's a table's last move, Undo brings the marks
   back, even after a reload or a change of puzzle. No other move can be undone after those. A move
   that you've undone doesn't count as the last.
 - Select a compass to see how your poles add up at its needle. On a phone, its two totals show
   between the table and the pieces, and the forces and the diagram are further down. The table
-  shrinks to keep the totals and the pieces in view, but a window under 700 pixels high may still
-  need scrolling.
+  shrinks to keep the totals, the pieces, Pencil and Rule out in view, but a window under 700 pixels
+  high may still need scrolling.
 - Hint gives a nudge, then the whole argument, and then makes the move if you want it to.
-- By keyboard, the arrows move, N, S and X mark, Backspace erases, H hints and Ctrl+Z undoes. The
-  arrows need the focus to be on the table, since they also scroll the page.
+- By keyboard, the arrows move, N, S and X mark, Backspace erases, P switches Pencil, R rules out,
+  H hints and Ctrl+Z undoes. With Pencil on, N and S write notes. The arrows need the focus to be on
+  the table, since they also scroll the page.
 
-A finished table takes no more marks until you undo or clear it. The address is always a link to
-the puzzle.
+A finished table hides its notes, and takes no more marks or notes until you undo or clear it. The
+address is always a link to the puzzle.
+
+Notes count as marks for Undo, Redo and Clear, and in all of the next section.
 
 ## Saving
 
@@ -61,12 +72,22 @@ The save is one value in the browser's storage, which sets two limits:
    balanced, and is drawn as a purple ring.
 4. Each puzzle has exactly one solution, which can be found without guessing.
 5. A hint names the force that nothing else could supply. If a mark is wrong, it says that first.
+   Next comes the first note, in reading order, that rules out the pole that's really there. With no
+   such note, the hint is what it would be without notes.
    A hinted pole supplies all of the force that its nudge asks for. If its needle takes more than
    one pole to put right, the nudge names no force. It says that the line takes at least two more
    poles, and names the lit needles. The argument that follows names the forces.
 6. A numbered puzzle never changes, since links and saved games know it only by its number. So
    Gentle 664 stays the same table as Gentle 561, and some puzzles stay easy for their level: 48
    Tricky ones can be solved a needle at a time, and 194 Fiendish ones without counting.
+7. A cell with no mark and no compass may hold one note. Notes never change a total, which marks are
+   refused, or whether the table is solved. A mark replaces its cell's note, unless it's refused,
+   and taking the mark back leaves the cell empty.
+8. Rule out considers every way to finish the needle's row, and every way to finish its column, that
+   keeps your marks and notes and gives that total the right sign. A way keeps rule 1 if none of its
+   marks would be refused. Other needles' directions don't count, and nor does the solution. In each
+   of the line's cells that has no mark, it rules out just the poles that no way puts there. It
+   never places a pole, and if your marks and notes are right, so is all that it writes.
 
 ## What's proved
 
