@@ -4,7 +4,13 @@ import ./grid { Axis, Cell, Grid, max_width }
 // What a cell holds. A north pole pushes a needle's tip away, and a south pole pulls it closer.
 pub type Piece = blank | north | south
 
+pub type Pole = Piece where it != :blank
+
 pub const poles = [Piece.north, Piece.south]
+
+pub fn opposite(pole: Pole) -> Pole {
+  if pole == :north { :south } else { :north }
+}
 
 pub type Layout = Grid<Piece>
 

@@ -1,38 +1,79 @@
-// The marks on a table partway through a game. No position can break the rules about where poles
-// may stand, since `Position.set` is the only way to change one.
+// The marks and notes on a table partway through a game. No position can break the rules about
+// where poles may stand, since `Position.set` is the only way to place one.
 import ./clues { Clues }
 import ./grid { Cell, Grid, Line }
-import ./physics { Layout, Piece, exact_total, has_sign, reading }
+import ./physics { Layout, Piece, Pole, exact_total, has_sign, opposite, reading }
+
+// What's written in a cell. A note names the pole that isn't there, and a cross marks a blank.
+type Writing = nothing | note(Pole) | cross
 
 // `layout` has the poles that are marked, and is blank everywhere else.
-pub type Position { pub readonly clues: Clues, pub readonly layout: Layout, blanks: Grid<Bool> }
-  claim @clues.allows(@layout) and @blanks.size() == @layout.size()
+pub type Position { pub readonly clues: Clues, pub readonly layout: Layout, writing: Grid<Writing> }
+  claim @clues.allows(@layout) and @writing.size() == @layout.size()
   claim @layout.exact_count(:north) <= @clues.pairs and @layout.exact_count(:south) <= @clues.pairs
+  // No note shares its cell with a pole or a compass.
+  claim every cell: Cell {
+    if @layout.has(cell) and @writing.at(cell) != :nothing {
+      @layout.at(cell) == :blank and not @clues.has_compass(cell)
+    }
+  }
 
 pub type Refusal = compass | beside(Cell) | none_left
 
 pub fn Position.new(clues: Clues) -> Position {
   claim identical(result.clues, clues)
   claim every cell: Cell {
-    if result.layout.has(cell) { result.is_open(cell) != clues.has_compass(cell) }
+    if result.layout.has(cell) {
+      result.is_open(cell) != clues.has_compass(cell) and result.note(cell) is none
+    }
   }
 
   size = clues.size()
-  Position { clues, layout: Grid.filled(size, Piece.blank), blanks: Grid.filled(size, false) }
+  Position {
+    clues,
+    layout: Grid.filled(size, Piece.blank),
+    writing: Grid.filled(size, Writing.nothing),
+  }
 }
 
-// Returns none for a cell that's still open. A compass's cell counts as a blank.
+// Returns none for a cell that's still open, even if it has a note. A compass's cell counts as a
+// blank.
 pub fn Position.mark(self, cell: Cell) -> Piece? {
   require @layout.has(cell)
 
   piece = @layout.at(cell)
-  if piece != :blank or @blanks.at(cell) or @clues.has_compass(cell) { piece } else { none }
+  if piece != :blank or @writing.at(cell) is :cross or @clues.has_compass(cell) {
+    piece
+  } else {
+    none
+  }
 }
 
 pub fn Position.is_open(self, cell: Cell) -> Bool {
   require @layout.has(cell)
 
   @mark(cell) is none
+}
+
+// The pole that a cell's note rules out.
+pub fn Position.note(self, cell: Cell) -> Pole? {
+  require @layout.has(cell)
+  claim result is none or @is_open(cell)
+
+  if @writing.at(cell) is :note(pole) { pole } else { none }
+}
+
+// Whether the player has written that this pole isn't here. A blank counts as both notes.
+pub spec fn Position.denies(self, cell: Cell, pole: Pole) -> Bool {
+  @layout.has(cell) and (@note(cell) == pole or @mark(cell) == :blank)
+}
+
+pub spec fn Position.differs_only_at(self, earlier: Position, cell: Cell) -> Bool {
+  identical(@clues, earlier.clues) and every other: Cell {
+    if @layout.has(other) and other != cell {
+      @mark(other) == earlier.mark(other) and @note(other) == earlier.note(other)
+    }
+  }
 }
 
 pub fn Position.left(self, pole: Piece) -> Int { @clues.pairs - @layout.count(pole) }
@@ -75,20 +116,56 @@ pub fn Position.refusal(self, cell: Cell, piece: Piece) -> Refusal? {
   if @left(piece) == 0 { :none_left } else { none }
 }
 
-// Marks a cell, or opens it again if the mark is none.
+// Marks a cell, or opens it again if the mark is none. Either way, its note goes.
 pub fn Position.set(edit self, cell: Cell, mark: Piece?) {
   require @layout.has(cell)
   claim succeeds == (old self).accepts(cell, mark else :blank)
-  claim identical(@clues, old @clues)
-  claim if fails { identical(self, old self) } else { @mark(cell) == mark }
-  claim every other: Cell {
-    if @layout.has(other) and other != cell { @mark(other) == (old self).mark(other) }
-  }
+  claim @differs_only_at(old self, cell)
+  claim if fails { identical(self, old self) } else { @mark(cell) == mark and @note(cell) is none }
 
   piece = mark else :blank
   if @refusal(cell, piece) is some(refusal) { fail refusal }
   @layout.set(cell, piece)
-  @blanks.set(cell, mark == :blank)
+  @writing.set(cell, if mark == :blank { :cross } else { :nothing })
+}
+
+// Adds a note, unless the cell has a mark. The second note makes a blank.
+pub fn Position.add_note(edit self, cell: Cell, pole: Pole) {
+  require @layout.has(cell)
+  claim identical(@layout, old @layout) and @differs_only_at(old self, cell)
+  claim if old @is_open(cell) {
+    every it: Pole {
+      @denies(cell, it) == (it == pole or (old self).denies(cell, it))
+    }
+  } else {
+    identical(self, old self)
+  }
+
+  if not @is_open(cell) { return }
+  @writing.set(cell, if @note(cell) == opposite(pole) { :cross } else { :note(pole) })
+}
+
+// Adds a note, or takes it back if it's there already. Returns false if the cell has a pole.
+pub fn Position.toggle_note(edit self, cell: Cell, pole: Pole) -> Bool {
+  require @layout.has(cell), @clues.needles.has(cell), not @clues.has_compass(cell)
+  claim identical(@layout, old @layout) and @differs_only_at(old self, cell)
+  claim result == (@layout.at(cell) == :blank)
+  claim if result {
+    every it: Pole {
+      (@denies(cell, it) != (old self).denies(cell, it)) == (it == pole)
+    }
+  } else {
+    identical(self, old self)
+  }
+
+  if @layout.at(cell) != :blank { return false }
+  match @writing.at(cell) {
+    :cross => @writing.set(cell, :note(opposite(pole)))
+    :note(noted) if noted == pole => @writing.set(cell, :nothing)
+    else => @add_note(cell, pole)
+  }
+
+  true
 }
 
 // Whether the marked poles alone would turn this cell's needle the way that it points.

@@ -37,3 +37,38 @@ test "a table is solved by its poles, with no blanks marked" {
   position.set(cell("D4"), :north)
   expect position.is_solved()
 }
+
+test "a blank counts as both notes" {
+  (first, second) = each((Piece.north, Piece.south), (Piece.south, Piece.north))
+  var position = Position(clues_of(sketch))
+  at = cell("A1")
+  expect position.toggle_note(at, first) and position.note(at) == first and position.is_open(at)
+  expect position.toggle_note(at, second) and position.note(at) is none
+
+  var marked = Position(position.clues)
+  marked.set(at, :blank)
+  expect position == marked
+  expect position.toggle_note(at, first) and position.note(at) == second and position.is_open(at)
+  expect position.toggle_note(at, second) and position == Position(position.clues)
+}
+
+test "adding a note takes nothing back, and leaves marks and compasses alone" {
+  var position = Position(clues_of(sketch))
+  position.set(cell("A1"), :south)
+  position.set(cell("C1"), :blank)
+  position.add_note(cell("D1"), :north)
+  before = copy position
+  for name in "A1 B1 C1 D1".words() { position.add_note(cell(name), :north) }
+  expect not position.toggle_note(cell("A1"), :north)
+  expect position == before
+}
+
+test "any mark replaces a note, unless it's refused" {
+  var position = Position(clues_of(sketch))
+  position.set(cell("C1"), :south)
+  position.add_note(cell("D1"), :north)
+  expect position.set(cell("D1"), :south) fails Refusal.beside(_)
+  expect position.note(cell("D1")) == :north
+  position.set(cell("D1"), each(some(Piece.north), some(Piece.blank), none))
+  expect position.note(cell("D1")) is none
+}
