@@ -1,8 +1,9 @@
-// What the browser remembers between visits. Puzzles are known by their slugs.
+// What the browser remembers between visits. Puzzles are known by their slugs, and their notes
+// count as marks.
 import json { Json }
 import ./catalog { Level, PuzzleId }
 import ./clues { Clues }
-import ./physics { Piece }
+import ./physics { Piece, Pole, poles }
 import ./position { Position }
 
 // What's kept of one puzzle. If its last move was a Clear, `cleared` has the marks from before it.
@@ -121,25 +122,34 @@ pub fn Progress.tabletop(self, id: PuzzleId, clues: Clues) -> Tabletop {
 // An empty table has no letters, so that it's the same as one that was never played.
 fn spell(position: Position) -> Text {
   if position == Position(position.clues) { return "" }
-  position.layout.cells().map(cell => Text(letter(position.mark(cell)))).join("")
+  position.layout.cells()
+    .map(cell => Text(letter(position.mark(cell), position.note(cell))))
+    .join("")
 }
 
 // The marks are replayed as moves, so even a damaged save can't break the rules.
 fn replay(letters: Str, clues: Clues) -> Position {
   var position = Position(clues)
   for index, cell in clues.needles.cells() {
-    piece = Piece.all.first_where(it => letters.bytes.get(index) == letter(it)[0]) else continue
+    found = letters.bytes.get(index)
+    for pole in poles {
+      if found == letter(none, pole)[0] { position.add_note(cell, pole) }
+    }
+
+    piece = Piece.all.first_where(it => found == letter(it, none)[0]) else continue
     position.set(cell, piece) catch _ { continue }
   }
 
   position
 }
 
-table letter(mark: Piece?) -> Str {
-  none         => "."
-  some(:blank) => "x"
-  some(:north) => "N"
-  some(:south) => "S"
+table letter(mark: Piece?, note: Pole?) -> Str {
+  some(:blank) | _            => "x"
+  some(:north) | _            => "N"
+  some(:south) | _            => "S"
+  none         | some(:north) => "n"
+  none         | some(:south) => "s"
+  none         | _            => "."
 }
 
 pub fn Progress.has_solved(self, id: PuzzleId) -> Bool { @solved.has(id.slug()) }

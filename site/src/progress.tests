@@ -2,9 +2,12 @@ import ./grid { Cell }
 
 type Place = Int where 0 <= it < 4
 type Choice = Int where 0 <= it < 3
-data Move { choice: Choice, row: Place, column: Place, mark: Piece?, is_then_cleared: Bool }
+type Change = mark(Piece?) | note(Pole)
+data Move { choice: Choice, row: Place, column: Place, change: Change, is_then_cleared: Bool }
 
-test "each puzzle's marks come back from a save just as they were left" (moves: List<Move>) {
+test "each puzzle's marks and notes come back from a save just as they were left" (
+  moves: List<Move>,
+) {
   set_time_limit(120s)
 
   // These are all 4 wide, and share a level or a number.
@@ -17,7 +20,12 @@ test "each puzzle's marks come back from a save just as they were left" (moves: 
   var tables = ids.map(id => Tabletop { position: Position(id.puzzle().clues) })
   for move in moves {
     var position = copy tables[move.choice].position
-    position.set(Cell { row: move.row, column: move.column }, move.mark) catch _ { continue }
+    cell = Cell { row: move.row, column: move.column }
+    match move.change {
+      :mark(mark) => position.set(cell, mark) catch _ { continue }
+      :note(pole) => position.add_note(cell, pole)
+    }
+
     next = if move.is_then_cleared {
       Tabletop { position: Position(position.clues), cleared: position }
     } else {
@@ -41,4 +49,9 @@ test "a puzzle isn't counted as solved just because every pole is placed" {
   table.set(Cell { row: 2, column: 1 }, :north)
   expect progress.record(id, progress.tabletop(id, table.clues), Tabletop { position: table })
   expect not progress.has_solved(id)
+}
+
+test "a damaged save can't put a note under a compass" {
+  clues = PuzzleId { level: :lesson, number: 1 }.puzzle().clues
+  expect spell(replay("nnss?xsN", clues)) == "xnxs.xxNx"
 }
