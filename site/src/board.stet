@@ -5,10 +5,11 @@ import ./filings { Filings }
 import ./forces { Force, shared_axis }
 import ./game
 import ./keys
-import ./physics { reading }
+import ./physics { Pole, reading }
 import ./sweep
-import ./token { Token }
-import ./wording { arrow, describe_needle, noun }
+import ./token { Note, Token }
+import ./tray { Sample }
+import ./wording { arrow, describe_needle, describe_note, noun }
 
 pub view Board() {
   <div class="paper" style.--size="{game.position.clues.size()}">
@@ -55,8 +56,10 @@ view Square(cell: Cell) {
       <Token piece={piece}/>
     } else if sweep.swept.has(cell) {
       <Token piece={:blank}/>
+    } else if shown_note(cell) is some(pole) {
+      <Note pole={pole}/>
     } else if not game.is_solved {
-      <span class="preview"><Token piece={game.tool}/></span>
+      <span class="preview"><Sample piece={game.tool}/></span>
     }
     if game.inspected is some(needle) and shared_axis(cell, needle) is some(axis) {
       <Strength cell={cell} needle={needle} axis={axis}/>
@@ -75,11 +78,16 @@ view Strength(cell: Cell, needle: Cell, axis: Axis) {
   </span>
 }
 
+fn shown_note(cell: Cell) -> Pole? {
+  if game.is_solved { none } else { game.position.note(cell) }
+}
+
 fn describe(cell: Cell) -> Text {
   if game.position.clues.needles.at(cell) is some(needle) {
     verdict = if game.position.explains(cell) { ", and your poles agree" } else { "" }
     return "needle {describe_needle(needle)}{verdict}"
   }
 
+  if shown_note(cell) is some(pole) { return describe_note(pole) }
   noun(game.position.mark(cell) else return "open")
 }

@@ -7,7 +7,7 @@ import widgets/toasts
 import ./catalog { PuzzleId }
 import ./grid { Cell }
 import ./hints { Hint, hint_for }
-import ./physics { Piece }
+import ./physics { Piece, Pole }
 import ./position { Position }
 import ./progress { Progress, Tabletop }
 import ./wording { describe_refusal, listed }
@@ -30,8 +30,9 @@ var tabletop = @progress.tabletop(@id, @puzzle.clues)
 pub live position = @tabletop.position
 pub live is_solved = @position.is_solved()
 
-// What a click on a cell puts there.
+// What a click on a cell puts there. The pencil turns a pole into a note that rules it out.
 pub var tool = Piece.north
+pub var is_pencil_on = false
 
 // The compass whose forces are showing.
 pub var inspected: Cell? = none
@@ -121,6 +122,13 @@ pub fn dismiss_unreadable() { @was_unreadable = false }
 
 pub fn pick_up(piece: Piece) { @tool = piece }
 
+pub fn switch_pencil() { @is_pencil_on = not @is_pencil_on }
+
+// The note that a piece stands for, if it does just now.
+pub fn note_for(piece: Piece) -> Pole? {
+  if @is_pencil_on { Pole.of(piece) } else { none }
+}
+
 pub fn press(cell: Cell) {
   if @position.clues.has_compass(cell) {
     @inspected = if @inspected == cell { none } else { cell }
@@ -129,9 +137,23 @@ pub fn press(cell: Cell) {
   }
 }
 
-// Marks a cell, or clears it if it has that mark already.
+// Marks or pencils a cell, or takes that back if it's there already.
 pub fn toggle(cell: Cell, piece: Piece) {
-  mark([cell], if @position.mark(cell) == piece { none } else { piece })
+  if note_for(piece) is some(pole) and not @position.clues.has_compass(cell) {
+    toggle_note(cell, pole)
+  } else {
+    mark([cell], if @position.mark(cell) == piece { none } else { piece })
+  }
+}
+
+fn toggle_note(cell: Cell, pole: Pole) {
+  if @is_solved { return }
+  var next = copy @position
+  if next.toggle_note(cell, pole) {
+    move_to(Tabletop { position: next })
+  } else {
+    refuse(cell, "Take that pole back first.")
+  }
 }
 
 // Marks some cells as one move, or else tells the player why the rules forbid it.

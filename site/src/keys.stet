@@ -4,13 +4,14 @@ import ./game
 import ./grid { Cell }
 import ./physics { Piece }
 
-pub type Action = place(Piece) | erase | hint | undo | redo
+pub type Action = place(Piece) | erase | pencil | hint | undo | redo
 
 pub const commands: List<Command<Action>> = [
   Command { id: Action.place(:north), label: "North pole", keys: "n" },
   Command { id: Action.place(:south), label: "South pole", keys: "s" },
   Command { id: Action.place(:blank), label: "Blank", keys: "x" },
   Command { id: Action.erase, label: "Erase", keys: "backspace" },
+  Command { id: Action.pencil, label: "Pencil", keys: "p" },
   Command { id: Action.hint, label: "Hint", keys: "h" },
   Command { id: Action.undo, label: "Undo", keys: "mod+z" },
   Command { id: Action.redo, label: "Redo", keys: "mod+shift+z" },
@@ -42,6 +43,7 @@ pub fn run_shortcut(event: KeyEvent) {
       focus(@cursor)
       game.mark([@cursor], none)
     }
+    :pencil => game.switch_pencil()
     :hint => game.advance_hint()
     :undo => game.undo_move()
     :redo => game.redo_move()

@@ -19,6 +19,13 @@ pub fn place(tab: BrowserTab, piece: Str, cells: Str) {
   for cell in cells.words() { tab.click(css("#cell-{cell}")) }
 }
 
+// Pencils notes that rule a pole out, and turns Pencil off again.
+pub fn pencil(tab: BrowserTab, pole: Str, cells: Str) {
+  tab.click("Pencil")
+  place(tab, pole, cells)
+  tab.click("Pencil")
+}
+
 // Saves a puzzle's marks, with a letter for each cell, as another tab would.
 pub fn save_elsewhere(tab: BrowserTab, slug: Str, marks: Str, is_heard: Bool = true) {
   tab.store(:local, "needles", "\{\"marks\": \{\"{slug}\": \"{marks}\"}}", is_heard: is_heard)
@@ -32,7 +39,8 @@ pub fn label(tab: BrowserTab, cell: Str) -> Text? {
   tab.attribute(css("#cell-{cell}"), "aria-label")
 }
 
-// What's drawn on the board, as a word for each row, with "x" for a blank and "o" for a compass.
+// What's drawn on the board, as a word for each row, with "x" for a blank, "o" for a compass, and
+// "n" or "s" for a note.
 pub fn drawn(tab: BrowserTab) -> Text {
   columns = tab.texts(css(".labels-down span"))
   rows = tab.texts(css(".labels-across span"))
@@ -42,6 +50,7 @@ pub fn drawn(tab: BrowserTab) -> Text {
 pub fn symbol(tab: BrowserTab, cell: Str) -> Text {
   for (class, letter) in [
     ("compass", "o"), ("token-north", "N"), ("token-south", "S"), ("token-blank", "x"),
+    ("not-north", "n"), ("not-south", "s"),
   ] {
     if tab.count(css("#cell-{cell} > .{class}")) == 1 { return letter }
   }

@@ -1,6 +1,7 @@
-.tray { display: grid; grid-template-columns: repeat(3, minmax(0, 1fr)); gap: 0.5rem }
+.kit { display: grid; gap: 0.5rem }
+.tray, .pencil-case { display: grid; grid-auto-flow: column; grid-auto-columns: minmax(0, 1fr); gap: inherit }
 
-.tool {
+.tool, .pencil-case > * {
   display: flex;
   align-items: center;
   justify-content: center;
@@ -14,10 +15,16 @@
   transition: background-color 0.15s, color 0.15s;
 }
 
-.tool:hover { background: rgb(255 255 255 / 10%) }
+.pencil-case > * { gap: 0.5rem; min-height: 2.5rem; padding: 0 }
+.tool:hover, .pencil:hover { background: rgb(255 255 255 / 10%) }
 .tool[aria-pressed="true"] { background: var(--cream); color: var(--ink); box-shadow: 0 0 0 2px var(--brass) }
 .tool small { display: block; color: inherit; opacity: 0.8 }
+.pencil { cursor: pointer }
 .sample { flex: 0 1 3.2rem; min-width: 0 }
+
+/* A note is shown on a scrap of paper, which takes just the room of a pole. */
+.sample :global(.pencilled) { width: 70%; margin: 15%; border-radius: 12%; background: var(--cream) }
+
 .actions { display: grid; grid-template-columns: repeat(4, minmax(0, 1fr)); gap: 0.25rem }
 .actions button { padding-inline: 0 }
 .actions button:is(:enabled:hover, [aria-expanded="true"]) { background: rgb(255 255 255 / 12%) }

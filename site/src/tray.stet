@@ -1,13 +1,16 @@
-// The pieces that a player can pick up, and the buttons that take moves back.
+// The pieces that a player can pick up, the pencil, and the buttons that take moves back.
 import icons { Icon }
 import ./game
 import ./physics { Piece }
-import ./token { Token }
-import ./wording { capitalized }
+import ./token { Note, Token }
+import ./wording { capitalized, describe_note }
 
 pub view Tray() {
-  <div class="tray" role="group" aria-label="What to place">
-    for piece in [Piece.north, Piece.south, Piece.blank] { <Tool piece={piece}/> }
+  <div class="kit">
+    <div class="tray" role="group" aria-label="What to place">
+      for piece in [Piece.north, Piece.south, Piece.blank] { <Tool piece={piece}/> }
+    </div>
+    <PencilCase/>
   </div>
   <div class="actions">
     <button
@@ -30,18 +33,37 @@ pub view Tray() {
   </div>
 }
 
+view PencilCase() {
+  <div class="pencil-case">
+    <label class="pencil">
+      <input type="checkbox" role="switch" checked={game.is_pencil_on} on.change={game.switch_pencil()}/>
+      <b>"Pencil"</b>
+    </label>
+  </div>
+}
+
+// What a piece would put in a cell.
+pub view Sample(piece: Piece) {
+  if game.note_for(piece) is some(pole) { <Note pole={pole}/> } else { <Token piece={piece}/> }
+}
+
 view Tool(piece: Piece) {
   <button
     class="plain tool tool-{piece.name}"
     aria-pressed={game.tool == piece}
     on.click={game.pick_up(piece)}
   >
-    <span class="sample"><Token piece={piece}/></span>
+    <span class="sample"><Sample piece={piece}/></span>
     <span>
-      <b>{capitalized(piece.name)}</b>
-      <small>
-        if piece == :blank { "no pole" } else { "{game.position.left(piece)} to place" }
-      </small>
+      if game.note_for(piece) is some(pole) {
+        <b>{capitalized(describe_note(pole))}</b>
+        <small>"a note"</small>
+      } else {
+        <b>{capitalized(piece.name)}</b>
+        <small>
+          if piece == :blank { "no pole" } else { "{game.position.left(piece)} to place" }
+        </small>
+      }
     </span>
   </button>
 }

@@ -1,6 +1,6 @@
 // The words that the page uses for pieces, needles and forces.
 import ./grid { Axis }
-import ./physics { Needle, Piece }
+import ./physics { Needle, Piece, Pole }
 import ./position { Refusal }
 
 pub fn heading(axis: Axis, amount: Int) -> Str { direction(axis, amount > 0).0 }
@@ -27,6 +27,8 @@ pub fn describe_needle(needle: Needle) -> Text {
 pub fn noun(piece: Piece) -> Text {
   if piece == :blank { "blank" } else { "{piece.name} pole" }
 }
+
+pub fn describe_note(pole: Pole) -> Text { "not {pole.name}" }
 
 pub fn describe_refusal(refusal: Refusal, piece: Piece) -> Text {
   match refusal {
