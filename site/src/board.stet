@@ -5,7 +5,7 @@ import ./filings { Filings }
 import ./forces { Force, shared_axis }
 import ./game
 import ./keys
-import ./physics { Pole, reading }
+import ./physics { Pole, opposite, reading }
 import ./sweep
 import ./token { Note, Token }
 import ./tray { Sample }
@@ -55,7 +55,7 @@ view Square(cell: Cell) {
     } else if game.position.mark(cell) is some(piece) {
       <Token piece={piece}/>
     } else if sweep.swept.has(cell) {
-      <Token piece={:blank}/>
+      <Swept cell={cell}/>
     } else if shown_note(cell) is some(pole) {
       <Note pole={pole}/>
     } else if not game.is_solved {
@@ -65,6 +65,15 @@ view Square(cell: Cell) {
       <Strength cell={cell} needle={needle} axis={axis}/>
     }
   </button>
+}
+
+// What the cell will hold if the mouse is let go now.
+view Swept(cell: Cell) {
+  if sweep.note is some(pole) and game.position.note(cell) != opposite(pole) {
+    <Note pole={pole}/>
+  } else {
+    <Token piece={:blank}/>
+  }
 }
 
 // How hard a pole in this cell acts on the needle, or would if there were one.

@@ -156,6 +156,15 @@ fn toggle_note(cell: Cell, pole: Pole) {
   }
 }
 
+// Adds a note to those of the cells that have no mark, as one move.
+pub fn add_notes(cells: [Cell], pole: Pole) {
+  if @is_solved { return }
+  var next = copy @position
+  for cell in cells { next.add_note(cell, pole) }
+
+  move_to(Tabletop { position: next })
+}
+
 // Marks some cells as one move, or else tells the player why the rules forbid it.
 pub fn mark(cells: [Cell], piece: Piece?) {
   if @is_solved { return }

@@ -1,4 +1,4 @@
-// Dragging the mouse across cells, to mark them all blank in one move.
+// Dragging the mouse across cells, to mark them all blank or pencil them all, in one move.
 import ./game
 import ./grid { Cell }
 
@@ -11,13 +11,17 @@ var latest: Cell? = none
 // A sweep that ends where it began is also a click there, which has to be ignored.
 var has_left_first_cell = false
 
-// The cells that will be marked if the button is let go now.
+// The note that a sweep adds, unless it marks blanks.
+pub live note = game.note_for(game.tool)
+
+// The cells that will be marked or pencilled if the button is let go now.
 pub live swept = @trail.filter(
   cell => @has_left_first_cell and game.position.layout.has(cell) and game.position.is_open(cell)
 )
 
 pub fn begin(cell: Cell, event: PointerEvent) {
-  can_sweep = game.tool == :blank and event.button == 0 and not event.touch and not game.is_solved
+  has_tool = game.tool == :blank or @note is not none
+  can_sweep = has_tool and event.button == 0 and not event.touch and not game.is_solved
   @trail = if can_sweep { [cell] } else { [] }
   @latest = cell
   @has_left_first_cell = false
@@ -44,7 +48,7 @@ task finish {
   run while not @trail.is_empty()
 
   await Window.wait_for(["pointerup"])
-  game.mark(@swept, :blank)
+  if @note is some(pole) { game.add_notes(@swept, pole) } else { game.mark(@swept, :blank) }
   @trail = []
 }
 

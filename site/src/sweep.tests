@@ -1,6 +1,6 @@
 import random
 import test_tabs { BrowserTab, css }
-import ./player { drawn, open_puzzle, place }
+import ./player { drawn, open_puzzle, pencil, place }
 
 with test_tabs
 
@@ -93,4 +93,55 @@ test "a drag that goes around the outside of the table crosses nothing on the wa
   tab.hover(css("#cell-D2"))
   tab.pointer_up()
   expect drawn(tab) == "o.o. x..x .... o.o."
+}
+
+test "a drag adds its note to each cell that has no mark, as one move, and Blank's replaces notes" {
+  (tool, expected) = each(
+    ("north", "o.o. nNxx ...n o.on"),
+    ("south", "o.o. sNsx ...x o.os"),
+    ("blank", "o.o. xNxx ...x o.ox"),
+  )
+  tab = open_puzzle("lesson-4")
+  place(tab, "north", "B2")
+  pencil(tab, "south", "C2")
+  place(tab, "blank", "D2")
+  pencil(tab, "north", "D3")
+  tab.click("Pencil")
+  place(tab, tool, "")
+  drag_over(tab, "A2 D2 D4")
+  expect drawn(tab) == expected
+  tab.pointer_up()
+  expect drawn(tab) == expected
+  tab.click("Undo")
+  expect drawn(tab) == "o.o. .Nsx ...n o.o."
+}
+
+test "a drag that comes back to the note where it began doesn't take that back" {
+  tab = open_puzzle("lesson-4")
+  tab.click("Pencil")
+  place(tab, "north", "A2")
+  drag_over(tab, "A2 B2 A2")
+  tab.pointer_up()
+  expect drawn(tab) == "o.o. nn.. .... o.o."
+}
+
+test "switching Pencil off abandons a drag, and doesn't turn it into blanks" {
+  tab = open_puzzle("lesson-4")
+  tab.click("Pencil")
+  drag_over(tab, "A2 B2")
+  tab.press("p")
+  tab.pointer_up()
+  expect drawn(tab) == "o.o. .... .... o.o." and tab.is_disabled("Undo")
+}
+
+test "a finished table takes no notes from a drag" {
+  tab = open_puzzle("lesson-1")
+  place(tab, "north", "B1")
+  place(tab, "south", "B3")
+  tab.click("Pencil")
+  drag_over(tab, "A2 C2")
+  expect drawn(tab) == "oNo ... oSo"
+  tab.pointer_up()
+  tab.click("Undo")
+  expect drawn(tab) == "oNo ... o.o"
 }
