@@ -232,7 +232,7 @@ pub fn advance_hint() {
   match @hint {
     none => @hint = hint_for(@puzzle, @position)
     some(_) if not @is_hint_revealed => @is_hint_revealed = true
-    some(:mistake(cell)) => mark([cell], none)
+    some(:mistake(cell)) | some(:wrong_note(cell)) => mark([cell], none)
     some(:step(step)) => mark([step.cell], step.piece)
   }
 }

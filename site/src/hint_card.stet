@@ -15,6 +15,8 @@ pub view HintCard(hint: Hint) {
     match (hint, game.is_hint_revealed) {
       (:mistake(_), false) => <h3>"One of your marks is wrong"</h3>
       (:mistake(cell), true) => <h3>"Your mark at {cell.name()} is wrong"</h3>
+      (:wrong_note(_), false) => <h3>"One of your notes is wrong"</h3>
+      (:wrong_note(cell), true) => <h3>"Your note at {cell.name()} is wrong"</h3>
       (:step(step), false) => <p>{nudge(step, game.puzzle.clues.size())}</p>
       (:step(step), true) => <Argument step={step}/>
     }
@@ -22,10 +24,10 @@ pub view HintCard(hint: Hint) {
       <button class="primary" on.click={game.advance_hint()}>
         if not game.is_hint_revealed {
           "Show me"
-        } else if hint is :mistake(_) {
-          "Remove it"
-        } else {
+        } else if hint is :step(_) {
           "Mark it"
+        } else {
+          "Remove it"
         }
       </button>
       <button class="ghost" on.click={game.dismiss_hint()}>"Close hint"</button>

@@ -1,5 +1,5 @@
 import test_tabs { css }
-import ./player { drawn, open_puzzle, place }
+import ./player { drawn, open_puzzle, pencil, place }
 
 with test_tabs
 
@@ -172,4 +172,40 @@ test "a pole that would help, but not enough, isn't said to add a force to make 
     "Look at the needle at D1. Where would a pole supply part of a force, and leave nothing to supply the rest?",
     "D5 must be blank",
   ]
+}
+
+test "hints remove wrong marks, then wrong notes in reading order, and then go on as without notes" {
+  tab = open_puzzle("lesson-4")
+  for _ in 0..2 { tab.press("h") }
+  without_notes = tab.texts(css(".hint h3, .hint p"))
+  pencil(tab, "south", "B1 B4")
+  pencil(tab, "north", "D1")
+  place(tab, "north", "A2")
+  for (kind, cell, left) in [
+    ("mark", "A2", "oson .... .... oso."),
+    ("note", "D1", "oso. .... .... oso."),
+    ("note", "B4", "oso. .... .... o.o."),
+  ] {
+    tab.click("Hint")
+    expect tab.is_visible("One of your {kind}s is wrong") and tab.count(css(".hinted")) == 0
+    tab.click("Show me")
+    expect tab.is_visible("Your {kind} at {cell} is wrong")
+    expect tab.attribute(css(".hinted"), "id") == "cell-{cell}"
+    tab.click("Remove it")
+    expect drawn(tab) == left
+  }
+
+  for _ in 0..2 { tab.press("h") }
+  expect tab.is_visible("A2 must be blank") and tab.texts(css(".hint h3, .hint p")) == without_notes
+}
+
+test "a note closes a hint, and a hinted mark replaces a note" {
+  tab = open_puzzle("lesson-1")
+  tab.click("Hint")
+  pencil(tab, "south", "B1")
+  expect tab.count(css(".hint")) == 0
+  for _ in 0..3 { tab.press("h") }
+  expect drawn(tab) == "oNo ... o.o"
+  place(tab, "north", "B1")
+  expect drawn(tab) == "o.o ... o.o"
 }

@@ -12,7 +12,7 @@ import ./proofs/supposing { rest_is_supplied }
 import ./puzzle { Puzzle }
 import ./reasoning { Reasoner }
 
-pub type Hint = mistake(Cell) | step(Step)
+pub type Hint = mistake(Cell) | wrong_note(Cell) | step(Step)
 
 // A cell's piece, and what would go wrong with each of the other two. A blank has no request.
 pub data Step { cell: Cell, piece: Piece, request: Request?, dead_ends: List<(Piece, DeadEnd)> }
@@ -31,7 +31,7 @@ pub fn Request.target(self) -> (Cell, Axis) {
 
 pub fn Hint.cell(self) -> Cell {
   match self {
-    :mistake(cell) => cell
+    :mistake(cell) | :wrong_note(cell) => cell
     :step(step) => step.cell
   }
 }
@@ -52,7 +52,8 @@ pub fn Step.needles(self) -> List<Cell> {
   needles
 }
 
-// A wrong mark comes first, since nothing that followed from it could be trusted.
+// A wrong mark comes first, since nothing that followed from it could be trusted, and then a wrong
+// note. A step never rests on the notes.
 pub fn hint_for(puzzle: Puzzle, position: Position) -> Hint? {
   require position.clues == puzzle.clues
   claim never panics
@@ -63,6 +64,14 @@ pub fn hint_for(puzzle: Puzzle, position: Position) -> Hint? {
     position.layout.has(cell)
       and position.mark(cell) is some(piece)
       and piece != puzzle.solution.at(cell)
+  }
+
+  claim (result is some(:wrong_note(_)))
+    == (position.leads_to(puzzle.solution) and not position.has_right_notes(puzzle.solution))
+  claim if result is some(:wrong_note(cell)) {
+    position.layout.has(cell)
+      and position.note(cell) is some(pole)
+      and pole == puzzle.solution.at(cell)
   }
 
   claim if result is some(:step(step)) {
@@ -77,6 +86,7 @@ pub fn hint_for(puzzle: Puzzle, position: Position) -> Hint? {
   }
 
   if first_mistake(puzzle, position) is some(cell) { return :mistake(cell) }
+  if first_wrong_note(puzzle, position) is some(cell) { return :wrong_note(cell) }
   deduction = easiest_deduction(Reasoner(position)) else {
     proof stuck_only_at_the_end(puzzle, position)
     return none
@@ -134,6 +144,13 @@ fn first_mistake(puzzle: Puzzle, position: Position) -> Cell? {
 
   position.layout.cells()
     .first_where(cell => position.mark(cell) is some(piece) and piece != puzzle.solution.at(cell))
+}
+
+fn first_wrong_note(puzzle: Puzzle, position: Position) -> Cell? {
+  require position.clues == puzzle.clues
+
+  position.layout.cells()
+    .first_where(cell => position.note(cell) is some(pole) and pole == puzzle.solution.at(cell))
 }
 
 fn easiest_deduction(reasoner: Reasoner) -> Deduction? {

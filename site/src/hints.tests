@@ -1,7 +1,7 @@
 import random
 import ./catalog { Level, PuzzleId }
 import ./grid { Axis }
-import ./physics { total }
+import ./physics { poles, total }
 import ./sketches { cell }
 
 test "a wrong mark is pointed out before any step, whether it's a pole or a blank" {
@@ -37,6 +37,32 @@ test "hints finish a puzzle from any right marks, and each of them names a force
       position.set(step.cell, step.piece)
     }
   }
+}
+
+test "wrong notes are hinted in reading order, and right ones never change a hint" {
+  set_time_limit(120s)
+  id = PuzzleId { level: Level.all[each(0..5)], number: each(1..=3) }
+  hidden = id.puzzle()
+  var rng = random.new(id.number), wrong = List<Cell>()
+  var plain = Position(hidden.clues), noted = Position(hidden.clues)
+  for at in hidden.solution.cells().filter(it => plain.is_open(it)) {
+    pole = poles[rng.below(2)]
+    noted.add_note(at, pole)
+    if pole == hidden.solution.at(at) { wrong.push(at) }
+  }
+
+  for at in wrong.sorted_by(it => (it.row, it.column)) {
+    expect hint_for(hidden, noted) == :wrong_note(at)
+    noted.set(at, none)
+  }
+
+  while hint_for(hidden, plain) is some(:step(step)) {
+    expect hint_for(hidden, noted) == :step(step)
+    plain.set(step.cell, step.piece)
+    noted.set(step.cell, step.piece)
+  }
+
+  expect noted.is_solved()
 }
 
 // Every total that legal moves in the open cells of a needle's line could give it.
