@@ -143,7 +143,7 @@ pub fn demands_on(position: Position, line: Line) -> List<Demand> {
   demands
 }
 
-fn ways_to_finish(position: Position, line: Line) -> List<List<Piece>> {
+pub fn ways_to_finish(position: Position, line: Line) -> List<List<Piece>> {
   require 0 <= line.index < position.clues.size()
   claim every way: List<Piece> { result.has(way) == is_legal(position, line, way) }
 
