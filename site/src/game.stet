@@ -10,6 +10,7 @@ import ./hints { Hint, hint_for }
 import ./physics { Piece, Pole }
 import ./position { Position }
 import ./progress { Progress, Tabletop }
+import ./ruling_out { ruled_out_by }
 import ./wording { describe_refusal, listed }
 
 const save_key = "needles"
@@ -36,6 +37,7 @@ pub var is_pencil_on = false
 
 // The compass whose forces are showing.
 pub var inspected: Cell? = none
+pub live can_rule_out = @inspected is not none and not @is_solved
 
 // The cell where a mark has just been refused.
 pub var refused: Cell? = none
@@ -177,6 +179,16 @@ pub fn mark(cells: [Cell], piece: Piece?) {
   }
 
   move_to(Tabletop { position: next })
+}
+
+pub fn rule_out() {
+  if @is_solved { return }
+  needle = @inspected else return
+  match ruled_out_by(@position, needle) {
+    none => refuse(needle, "Your marks and notes leave no way to satisfy the needle at {needle.name()}.")
+    some(next) if next == @position => toasts.show("The needle at {needle.name()} rules out nothing more.")
+    some(next) => move_to(Tabletop { position: next })
+  }
 }
 
 action refuse(cell: Cell, reason: Text) {

@@ -4,7 +4,7 @@ import ./game
 import ./grid { Cell }
 import ./physics { Piece }
 
-pub type Action = place(Piece) | erase | pencil | hint | undo | redo
+pub type Action = place(Piece) | erase | pencil | rule_out | hint | undo | redo
 
 pub const commands: List<Command<Action>> = [
   Command { id: Action.place(:north), label: "North pole", keys: "n" },
@@ -12,6 +12,7 @@ pub const commands: List<Command<Action>> = [
   Command { id: Action.place(:blank), label: "Blank", keys: "x" },
   Command { id: Action.erase, label: "Erase", keys: "backspace" },
   Command { id: Action.pencil, label: "Pencil", keys: "p" },
+  Command { id: Action.rule_out, label: "Rule out", keys: "r" },
   Command { id: Action.hint, label: "Hint", keys: "h" },
   Command { id: Action.undo, label: "Undo", keys: "mod+z" },
   Command { id: Action.redo, label: "Redo", keys: "mod+shift+z" },
@@ -44,6 +45,7 @@ pub fn run_shortcut(event: KeyEvent) {
       game.mark([@cursor], none)
     }
     :pencil => game.switch_pencil()
+    :rule_out => game.rule_out()
     :hint => game.advance_hint()
     :undo => game.undo_move()
     :redo => game.redo_move()

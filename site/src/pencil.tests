@@ -113,3 +113,48 @@ test "unsaved notes are saved once there's room, unless another tab has pencille
   )
   expect drawn(open_puzzle("lesson-1")) == kept
 }
+
+test "Rule out pencils what the selected needle tells, as one move, and builds on the notes" {
+  tab = open_puzzle("lesson-4")
+  tab.press("r")
+  expect tab.is_disabled("Rule out") and tab.is_disabled("Undo")
+  tab.click(css("#cell-A1"))
+  tab.click("Rule out")
+  expect drawn(tab) == "oso. x... x... o.o." and tab.count(css(".toast")) == 0
+  tab.click("Rule out")
+  expect tab.is_visible("The needle at A1 rules out nothing more.")
+  tab.click(css("#cell-C1"))
+  tab.press("r")
+  expect drawn(tab) == "osos x.x. x.x. o.o."
+  for _ in 0..2 { tab.click("Undo") }
+  expect drawn(tab) == "o.o. .... .... o.o." and tab.is_disabled("Undo")
+  tab.click("Rule out")
+  expect drawn(tab) == "o.o. ..x. ..x. o.o."
+}
+
+test "Rule out keeps like poles apart, even from one in another line" {
+  tab = open_puzzle("lesson-5")
+  place(tab, "north", "B1 A2")
+  if each(false, true) { tab.click("Pencil") }
+  tab.click("Rule out")
+  expect drawn(tab) == "oNo. oxs. x... o.o."
+}
+
+test "if one of a needle's lines can't be finished, Rule out says so, and leaves the other alone" {
+  tab = open_puzzle("lesson-4")
+  if each(true, false) { place(tab, "south", "B1") } else { pencil(tab, "north", "B1 D1") }
+  before = drawn(tab)
+  tab.click(css("#cell-A1"))
+  tab.click("Rule out")
+  expect tab.is_visible("Your marks and notes leave no way to satisfy the needle at A1.")
+  expect drawn(tab) == before and before.ends_with(" .... .... o.o.")
+}
+
+test "a finished table can't be ruled out from, even with a compass selected" {
+  tab = open_puzzle("lesson-1")
+  place(tab, "north", "A1 B1")
+  place(tab, "south", "B3")
+  expect tab.count(css(".inspected")) == 1 and tab.is_disabled("Rule out")
+  tab.press("r")
+  expect drawn(tab) == "oNo ... oSo" and tab.count(css(".toast")) == 0
+}

@@ -16,10 +16,11 @@
 }
 
 .pencil-case > * { gap: 0.5rem; min-height: 2.5rem; padding: 0 }
-.tool:hover, .pencil:hover { background: rgb(255 255 255 / 10%) }
+.tool:hover, .pencil:hover, .rule-out:enabled:hover { background: rgb(255 255 255 / 10%) }
 .tool[aria-pressed="true"] { background: var(--cream); color: var(--ink); box-shadow: 0 0 0 2px var(--brass) }
 .tool small { display: block; color: inherit; opacity: 0.8 }
 .pencil { cursor: pointer }
+.rule-out:disabled { opacity: 0.5 }
 .sample { flex: 0 1 3.2rem; min-width: 0 }
 
 /* A note is shown on a scrap of paper, which takes just the room of a pole. */

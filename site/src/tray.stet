@@ -39,6 +39,9 @@ view PencilCase() {
       <input type="checkbox" role="switch" checked={game.is_pencil_on} on.change={game.switch_pencil()}/>
       <b>"Pencil"</b>
     </label>
+    <button class="plain rule-out" disabled={not game.can_rule_out} on.click={game.rule_out()}>
+      <Icon name={icons.ban}/><b>"Rule out"</b>
+    </button>
   </div>
 }
 
