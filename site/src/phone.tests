@@ -1,12 +1,13 @@
-import test_tabs { BrowserTab, css }
-import ./player { open_on_touch_screen, open_puzzle, place }
+import test_tabs { BrowserTab, css, wait }
+import ./player { drawn, open_on_touch_screen, open_puzzle, place }
 
 with test_tabs
 
-// Whether the table, both totals and the pieces are all in the window, and clear of each other.
+// Whether the table, both totals, the pieces, Pencil and Rule out are all in the window, and clear
+// of each other.
 fn is_all_in_view(tab: BrowserTab, width: Int, height: Int) -> Bool {
-  boxes = tab.bounding_boxes(css(".paper, .totals p, .tray"))
-  boxes.size == 4 and boxes.all(box => {
+  boxes = tab.bounding_boxes(css(".paper, .totals p, .tray, .pencil, .rule-out"))
+  boxes.size == 6 and boxes.all(box => {
     0.0 <= box.x <= F64(width) - box.width
       and 0.0 <= box.y <= F64(height) - box.height
       and boxes.count(other => other.overlaps(box)) == 1
@@ -75,5 +76,55 @@ test "on a page that's scrolled down, the table stays put as the longest list of
   for cell in "F5 G7 F5 G7 G7".words() {
     tab.tap(css("#cell-{cell}"))
     expect tab.bounding_box(css(".paper")) == paper
+  }
+}
+
+// The notes are large enough to read, and none touches a strength.
+fn check_notes(tab: BrowserTab) {
+  strengths = tab.bounding_boxes(css(".strength"))
+  for note in tab.bounding_boxes(css(".cell > .pencilled")) {
+    expect note.height >= 24.0 and not strengths.any(strength => strength.overlaps(note))
+  }
+}
+
+test "on a phone, notes can be read beside the strengths, and Pencil and Rule out shift nothing" {
+  set_time_limit(120s)
+  width = each(390, 360)
+  tab = open_on_touch_screen("fiendish-103", width, 700)
+  fixtures = css(".paper, .totals, .tool, .pencil, .rule-out")
+  before = tab.bounding_boxes(fixtures)
+  tab.tap(css("#cell-G1"))
+  expect is_all_in_view(tab, width, 700)
+  tab.tap("Rule out")
+  expect drawn(tab) == ".ooo.so o...o.. ....o.. ..oo... .....o. .oo..o. ......o"
+  expect tab.texts(css("#cell-F1 .strength")) == ["6"]
+  check_notes(tab)
+
+  tab.tap(css("#cell-F6"))
+  tab.tap("Rule out")
+  expect drawn(tab) == ".ooo.so o...on. ....os. ..oo.n. .....o. .oo..o. ......o"
+  check_notes(tab)
+  for button in ["Rule out", "Pencil"] {
+    tab.tap(button)
+    wait(500ms)
+    expect tab.bounding_boxes(fixtures) == before
+    expect not before.any(box => box.overlaps(tab.bounding_box(css(".toast"))))
+    expect not tab.overflows_horizontally(css("html, .tool, .pencil, .rule-out"))
+  }
+
+  expect tab.is_checked("Pencil")
+}
+
+test "on any other screen too, Pencil's longer names fit, and shift nothing" {
+  set_time_limit(120s)
+  tab = open_puzzle("fiendish-103")
+  fixtures = css(".paper, .tool, .pencil, .rule-out, .actions")
+  for (width, height) in [(320, 568), (768, 1024), (1366, 650)] {
+    tab.resize(width, height)
+    before = tab.bounding_boxes(fixtures)
+    tab.press("p")
+    expect tab.is_checked("Pencil") and tab.bounding_boxes(fixtures) == before
+    expect not tab.overflows_horizontally(css(".tool, .pencil, .rule-out"))
+    tab.press("p")
   }
 }
