@@ -38,6 +38,13 @@ test "the rules show how a pole weakens, and keys don't reach the table behind t
   expect tab.count(css("dialog, .hint")) == 0
 }
 
+test "the rules explain Pencil and Rule out, and list their keys" {
+  tab = open_tab("/")
+  tab.click("How to play")
+  expect tab.is_visible("Pencil and Rule out") and tab.count(css("dialog .not-north")) == 1
+  expect tab.has_text(css("dialog dl"), "Pencil") and tab.has_text(css("dialog dl"), "Rule out")
+}
+
 test "the largest table fits on a phone, and a hint comes into view" {
   set_time_limit(120s)
   tab = open_puzzle("fiendish-1")

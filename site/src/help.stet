@@ -5,7 +5,7 @@ import widgets/shortcuts
 import ./compass { Compass }
 import ./keys
 import ./physics { Needle, Piece, force, sign }
-import ./token { Token }
+import ./token { Note, Token }
 import ./wording { describe_force }
 
 pub view Help() {
@@ -20,7 +20,7 @@ pub view Help() {
         <h2>"How to play"</h2>
         <button class="primary" on.click={@is_open = false}>"Back to the table"</button>
       </header>
-      <div class="pages"><Physics/><Play/></div>
+      <div class="pages"><Physics/><Play/><Keys/></div>
     </Dialog>
   }
 }
@@ -61,6 +61,28 @@ view Play() {
     <Legend needle={right} marked={right}>
       "A green tick means that they agree with it, so far."
     </Legend>
+    <Pencil/>
+  </div>
+}
+
+view Pencil() {
+  <h3>"Pencil and Rule out"</h3>
+  <div class="legend">
+    <Note pole={:north}/>
+    <p>
+      "This note says “not north”. Turn Pencil on, and North and South write notes, in a cell that you select or all along a mouse drag."
+    </p>
+  </div>
+  <p>
+    "Pencil a note again to take it back. A blank counts as both notes. Notes exert no force and use no pole, and any mark replaces one."
+  </p>
+  <p>
+    "Select a compass, and Rule out pencils all that its needle tells by itself about its row and column. It trusts your marks and notes, so it's right if they are."
+  </p>
+}
+
+view Keys() {
+  <div class="keys">
     <h3>"Keys"</h3>
     <p>"The arrows move between cells, and Enter selects one."</p>
     <shortcuts.Sheet commands={keys.commands}/>
