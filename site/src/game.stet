@@ -185,8 +185,10 @@ pub fn rule_out() {
   if @is_solved { return }
   needle = @inspected else return
   match ruled_out_by(@position, needle) {
-    none => refuse(needle, "Your marks and notes leave no way to satisfy the needle at {needle.name()}.")
-    some(next) if next == @position => toasts.show("The needle at {needle.name()} rules out nothing more.")
+    none =>
+      refuse(needle, "Your marks and notes leave no way to satisfy the needle at {needle.name()}.")
+    some(next) if next == @position =>
+      toasts.show("The needle at {needle.name()} rules out nothing more.")
     some(next) => move_to(Tabletop { position: next })
   }
 }

@@ -198,7 +198,9 @@ pub spec fn Position.leads_to(self, solution: Layout) -> Bool {
 // Whether no note rules out a pole that this layout has.
 pub spec fn Position.has_right_notes(self, solution: Layout) -> Bool {
   every cell: Cell {
-    if @layout.has(cell) and solution.has(cell) and @note(cell) is some(pole) { solution.at(cell) != pole }
+    if @layout.has(cell) and solution.has(cell) and @note(cell) is some(pole) {
+      solution.at(cell) != pole
+    }
   }
 }
 

@@ -3,7 +3,7 @@ import ./physics { Piece, Pole }
 
 table letter(pole: Pole) -> Str {
   :north => "M-11 14V-14L11 14V-14"
-  else => "M10-10C6-18-11-17-10-7S10-2 10 7S-7 18-11 10"
+  else   => "M10-10C6-18-11-17-10-7S10-2 10 7S-7 18-11 10"
 }
 
 pub view Token(piece: Piece) {

@@ -36,7 +36,12 @@ pub view Tray() {
 view PencilCase() {
   <div class="pencil-case">
     <label class="pencil">
-      <input type="checkbox" role="switch" checked={game.is_pencil_on} on.change={game.switch_pencil()}/>
+      <input
+        type="checkbox"
+        role="switch"
+        checked={game.is_pencil_on}
+        on.change={game.switch_pencil()}
+      />
       <b>"Pencil"</b>
     </label>
     <button class="plain rule-out" disabled={not game.can_rule_out} on.click={game.rule_out()}>
