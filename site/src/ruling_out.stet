@@ -2,6 +2,7 @@
 import ./grid { Axis, Cell, Line }
 import ./physics { Layout, Piece, Pole, exact_total, has_sign, line_total, poles, sign }
 import ./position { Position }
+import ./proofs/solutions { line_is_legal }
 import ./survey { ways_to_finish }
 import ./ways { is_legal }
 
@@ -51,6 +52,9 @@ pub fn ruled_out_by(position: Position, needle: Cell) -> Position? {
     if position.leads_to(solution) and position.has_right_notes(solution) {
       result is some(next) and next.leads_to(solution) and next.has_right_notes(solution)
     }
+  } by {
+    solution_suits(position, solution, needle, :across)
+    solution_suits(position, solution, needle, :down)
   }
 
   (row, column) = (ways_for(position, needle, :across), ways_for(position, needle, :down))
@@ -62,6 +66,8 @@ pub fn ruled_out_by(position: Position, needle: Cell) -> Position? {
 }
 
 fn ways_for(position: Position, needle: Cell, axis: Axis) -> List<List<Piece>> {
+  claim every way: List<Piece> { result.has(way) == suits(position, needle, axis, way) }
+
   line = needle.line(axis)
   shown = position.clues.needles.at(needle) else panic("only a compass can rule poles out")
   ways_to_finish(position, line).filter(way => {
@@ -79,9 +85,50 @@ fn keeps_notes(position: Position, line: Line, way: [Piece]) -> Bool {
 }
 
 fn pencil_line(edit position: Position, line: Line, ways: [List<Piece>]) {
+  require 0 <= line.index < position.clues.size()
+  claim identical(position.clues, old position.clues)
+    and identical(position.layout, old position.layout)
+  claim is_pencilled(position, old position, line, ways, position.clues.size())
+
   for place in 0..position.clues.size() {
+    invariant identical(position.clues, old position.clues)
+      and identical(position.layout, old position.layout)
+    invariant is_pencilled(position, old position, line, ways, place)
+
     for pole in poles {
       if ways.all(way => way[place] != pole) { position.add_note(line.cell(place), pole) }
     }
   }
+}
+
+// Whether the first cells of a line have gained just the notes that these ways call for.
+spec fn is_pencilled(
+  after: Position,
+  before: Position,
+  line: Line,
+  ways: [List<Piece>],
+  count: Int,
+) -> Bool {
+  every cell: Cell, pole: Pole {
+    after.denies(cell, pole)
+      == (before.denies(cell, pole)
+        or (before.layout.has(cell)
+          and before.is_open(cell)
+          and cell.line(line.axis) == line
+          and cell.place(line.axis) < count
+          and every way in ways { way.get(cell.place(line.axis)) != pole }))
+  }
+}
+
+proof fn solution_suits(position: Position, solution: Layout, needle: Cell, axis: Axis) {
+  require position.clues.needles.has(needle), position.clues.has_compass(needle)
+  require position.leads_to(solution), position.has_right_notes(solution), solution.has(needle)
+  claim suits(position, needle, axis, solution.line_values(axis, needle.line(axis).index))
+  claim every cell: Cell, pole: Pole {
+    if solution.has(cell) and is_ruled_out(position, needle, axis, cell, pole) {
+      solution.at(cell) != pole
+    }
+  }
+
+  line_is_legal(position, solution, needle.line(axis))
 }
