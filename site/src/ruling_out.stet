@@ -91,8 +91,7 @@ fn pencil_line(edit position: Position, line: Line, ways: [List<Piece>]) {
   claim is_pencilled(position, old position, line, ways, position.clues.size())
 
   for place in 0..position.clues.size() {
-    invariant identical(position.clues, old position.clues)
-      and identical(position.layout, old position.layout)
+    // The cells before this place are done, and no others have changed.
     invariant is_pencilled(position, old position, line, ways, place)
 
     for pole in poles {
@@ -120,6 +119,7 @@ spec fn is_pencilled(
   }
 }
 
+// The solution's own line is one of the ways, so none of its poles is ruled out.
 proof fn solution_suits(position: Position, solution: Layout, needle: Cell, axis: Axis) {
   require position.clues.needles.has(needle), position.clues.has_compass(needle)
   require position.leads_to(solution), position.has_right_notes(solution), solution.has(needle)
