@@ -95,9 +95,16 @@ Working out a hint never panics, and always ends. The other claims hold for ever
 They cover tables up to 26 wide, and they stop at values: none is about a sentence or a drawing.
 Those about hints take the marks to be for the same puzzle, which is checked on every call.
 
-- No set of marks has like poles side by side, a pole under a compass, or too many poles. A move
+- No set of marks has like poles side by side, a pole under a compass, or too many poles. A mark
   is refused just when it's on a compass or would break one of those, and it changes no other cell.
   The reason for a refusal is true.
+- No cell has two notes, or a note with a mark or a compass. A mark replaces its cell's note, and a
+  refused one leaves it. Pencilling adds or takes back just that note, with a blank counted as both,
+  and is refused just on a pole. It moves no pole, and only the poles decide the totals, which marks
+  are refused, and whether the table is solved.
+- Rule out finds no way just when the needle's row or column has none. Otherwise it adds all that
+  rule 8 calls for and nothing else, and takes nothing back. If your marks and notes are right,
+  there's always a way, and all that it writes is right.
 - Strength falls by one with each cell, only a needle's row and column matter, and its direction
   has the signs of the exact totals.
 - A needle agrees just when your poles give both of its totals the right signs. A table counts as
@@ -105,8 +112,9 @@ Those about hints take the marks to be for the same puzzle, which is checked on 
 - Every puzzle has exactly one solution. No step of the solver can rule out a real solution, and
   clues only become a puzzle once those steps have settled every cell.
 - Whatever you've marked, there's a hint unless the table is solved. If any mark is wrong, the hint
-  points to one that is. Otherwise it suggests a mark for an open cell, which is right, follows
-  from the clues and your marks, and won't be refused.
+  points to one that is. Failing that, if any note is wrong, it points to one that is. Otherwise it
+  suggests a mark for an open cell, which is right, follows from the clues and your marks, and won't
+  be refused.
 - If a nudge asks for a force, that's just what the needle lacks, and the suggested pole supplies
   it. If it says that a line takes two more poles, the suggested one is in that line, it acts on a
   needle there but alone leaves it wrong, and the line does hide another that you haven't marked.
@@ -140,11 +148,14 @@ On all 4,002 puzzles, as native code:
 
 On examples or generated input:
 
-- Which needles light up, and which hint is chosen of those that are true.
-- Everything else that's drawn or worded: all nine kinds of needle, the inspector and the filings.
-- Clicks, keys, a finished table's lock, old and damaged saves, and the fit on a phone.
-- Drags, Undo after a Clear, and two tabs that play while storage fills and empties. Each of these
-  is compared with a plain model.
+- Which needles light up, and which hint is chosen of those that are true. That includes taking
+  wrong notes in reading order, and giving the same hint with right notes as without them.
+- Everything else that's drawn or worded: all nine kinds of needle, the notes, the inspector and
+  the filings.
+- Clicks, keys, the Pencil switch and its drags, the Rule out button, a finished table's lock, old
+  and damaged saves, and the fit on a phone.
+- Blank's drags, Undo after a Clear, and two tabs that play while storage fills and empties. Each of
+  these is compared with a plain model.
 - That the marks, the hint and the address belong to the open puzzle, that the marks are the ones
   last recorded, and that the hint isn't stale. Those are the `tested claim`s in game.stet, which
   page tests try after every event.
@@ -157,7 +168,7 @@ It's all in site/src, apart from the two scripts in test/ and their referee.
 | Part | Files |
 |-|-|
 | The rules | grid, physics, clues, position, forces |
-| Solving | survey, objections, reasoning, puzzle, dead_ends, hints |
+| Solving | survey, objections, reasoning, puzzle, dead_ends, hints, ruling_out |
 | What a hint must mean | ways, argument, and the lemmas in proofs/ |
 | The puzzles | generator, lessons, catalog |
 | Words, filings and saves | wording, hint_text, field, progress |
