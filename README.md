@@ -12,6 +12,14 @@ It's written in Stet, whose pages are experimental. It has only been tried in Ch
     stet prove           # proves the claims
     stet release         # writes the site to site/dist
 
+## A question for the owner
+
+What should Put it right do when other wrong poles leave no room for the right one? In Lesson 1,
+with south on B1 and north on B3, the only north pole is in use. Rule 1 outranks the ticket, and a
+refusal would leave H stuck for ever. So it takes back the wrong poles that are in the way, and says
+so (rule 9), although the ticket has it touch just one mistake. It could instead only remove the
+named mark, which would leave that mistake unmended.
+
 ## How to play
 
 - Choose North, South or Blank, and select a cell. Select it again to take the mark back. Blanks
@@ -34,6 +42,10 @@ It's written in Stet, whose pages are experimental. It has only been tried in Ch
   shrinks to keep the totals, the pieces, Pencil and Rule out in view, but a window under 700 pixels
   high may still need scrolling.
 - Hint gives a nudge, then the whole argument, and then makes the move if you want it to.
+- Once a hint has named a wrong mark or note, Put it right replaces that with what's really there
+  (rule 9), whichever piece is chosen and even with Pencil on. That's what the third press of H
+  does. The page then says what the cell holds, until the next move, hint or change of puzzle.
+  Remove it only empties the cell.
 - By keyboard, the arrows move, N, S and X mark, Backspace erases, P switches Pencil, R rules out,
   H hints and Ctrl+Z undoes. With Pencil on, N and S write notes. The arrows need the focus to be on
   the table, since they also scroll the page.
@@ -88,6 +100,11 @@ The save is one value in the browser's storage, which sets two limits:
    marks would be refused. Other needles' directions don't count, and nor does the solution. In each
    of the line's cells that has no mark, it rules out just the poles that no way puts there. It
    never places a pole, and if your marks and notes are right, so is all that it writes.
+9. Put it right marks the named cell as the solution has it, in one ordinary move. It changes no
+   other cell, unless rule 1 would refuse that pole. Then the same move takes back the like poles
+   that share a side with it, or if there are none, the first wrong like pole in reading order.
+   Those are always wrong. Their cells are left empty, and the page names them. So a right mark is
+   never lost, and pressing H over and over ends in a win.
 
 ## What's proved
 
