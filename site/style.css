@@ -64,7 +64,7 @@ body {
 
 .note > * { margin: 0 }
 .note h3 { font: 700 1.25rem/1.2 var(--font-heading) }
-.hint { border-left: 6px solid var(--hint) }
+.hint, .mend { border-left: 6px solid var(--hint) }
 .finish { border-left: 6px solid var(--agrees) }
 .unsaved, .unreadable { border-left: 6px solid var(--north) }
 .unreadable { grid-template-columns: 1fr auto; align-items: center; margin-bottom: 0.6rem; padding: 0.4rem 0.5rem 0.4rem 1rem }

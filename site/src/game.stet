@@ -7,6 +7,7 @@ import widgets/toasts
 import ./catalog { PuzzleId }
 import ./grid { Cell }
 import ./hints { Hint, hint_for }
+import ./mending { Mend, put_right }
 import ./physics { Piece, Pole }
 import ./position { Position }
 import ./progress { Progress, Tabletop }
@@ -44,6 +45,9 @@ pub var refused: Cell? = none
 
 pub var hint: Hint? = none
 pub var is_hint_revealed = false
+
+// What Put it right has just done. A toast would linger over the next puzzle, where it's untrue.
+pub var mend: Mend? = none
 
 // What's proved of a hint only holds for the puzzle and the marks that it was worked out from.
 tested claim @position.clues == @puzzle.clues
@@ -244,11 +248,20 @@ fn save_and_show(next: Tabletop) {
 pub fn advance_hint() {
   if @is_solved { return }
   match @hint {
-    none => @hint = hint_for(@puzzle, @position)
+    none => (@hint, @mend) = (hint_for(@puzzle, @position), none)
     some(_) if not @is_hint_revealed => @is_hint_revealed = true
-    some(:mistake(cell)) | some(:wrong_note(cell)) => mark([cell], none)
+    some(:mistake(cell)) | some(:wrong_note(cell)) => mend_mistake(cell)
     some(:step(step)) => mark([step.cell], step.piece)
   }
 }
 
-pub fn dismiss_hint() { (@hint, @is_hint_revealed) = (none, false) }
+fn mend_mistake(cell: Cell) {
+  var next = copy @position
+  done = put_right(@puzzle, edit next, cell)
+  move_to(Tabletop { position: next })
+
+  // The move is refused if another tab has just changed the table.
+  if @position == next { @mend = done }
+}
+
+pub fn dismiss_hint() { (@hint, @is_hint_revealed, @mend) = (none, false, none) }

@@ -1,7 +1,10 @@
 // Shows a hint in two stages: a nudge, and then the whole argument.
 import ./game
-import ./hint_text { describe_dead_end, nudge, supplied_force, verdict }
+import ./hint_text {
+  describe_dead_end, describe_mend, describe_taken_back, nudge, supplied_force, verdict,
+}
 import ./hints { Hint, Step }
+import ./mending { Mend }
 
 pub view HintCard(hint: Hint) {
   // On a phone, the card may be below the bottom of the window.
@@ -27,9 +30,12 @@ pub view HintCard(hint: Hint) {
         } else if hint is :step(_) {
           "Mark it"
         } else {
-          "Remove it"
+          "Put it right"
         }
       </button>
+      if game.is_hint_revealed and hint is not :step(_) {
+        <button class="ghost" on.click={game.mark([hint.cell()], none)}>"Remove it"</button>
+      }
       <button class="ghost" on.click={game.dismiss_hint()}>"Close hint"</button>
     </div>
   </section>
@@ -39,4 +45,12 @@ view Argument(step: Step) {
   <h3>{verdict(step)}</h3>
   if supplied_force(step, game.puzzle.clues.size()) is some(sentence) { <p><b>{sentence}</b></p> }
   for (piece, dead_end) in step.dead_ends key piece { <p>{describe_dead_end(piece, dead_end)}</p> }
+}
+
+// Takes a hint's place once its mistake has been put right.
+pub view MendCard(mend: Mend) {
+  <div class="mend note light">
+    <p><b>{describe_mend(mend)}</b></p>
+    if describe_taken_back(mend) is some(sentence) { <p>{sentence}</p> }
+  </div>
 }

@@ -3,6 +3,7 @@ import ./dead_ends { Budget, DeadEnd }
 import ./forces { Force, Shortfall }
 import ./grid { Axis, Cell }
 import ./hints { Step }
+import ./mending { Mend }
 import ./physics { Piece, sign }
 import ./wording { capitalized, heading, listed, noun }
 
@@ -40,6 +41,18 @@ fn nudge_for_blank(step: Step, size: Int) -> Text {
 }
 
 pub fn verdict(step: Step) -> Text { "{step.cell.name()} must be {with_article(step.piece)}" }
+
+pub fn describe_mend(mend: Mend) -> Text { "{mend.cell.name()} is {with_article(mend.piece)}." }
+
+pub fn describe_taken_back(mend: Mend) -> Text? {
+  if mend.taken_back.is_empty() { return none }
+  (pole, cells) = (noun(mend.piece), listed(mend.taken_back.map(cell => cell.name())))
+  if mend.taken_back.size == 1 {
+    "Your {pole} at {cells} was wrong too, and was taken back to make room."
+  } else {
+    "Your {pole}s at {cells} were wrong too, and were taken back to make room."
+  }
+}
 
 // Names the force with which a pole answers its nudge.
 pub fn supplied_force(step: Step, size: Int) -> Text? {

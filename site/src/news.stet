@@ -1,10 +1,12 @@
-// What the page has to say about the game: a hint, a near miss, a win or trouble with the save.
+// What the page has to say about the game: a hint, a mended mistake, a near miss, a win or trouble
+// with the save.
 import ./game
-import ./hint_card { HintCard }
+import ./hint_card { HintCard, MendCard }
 import ./keys
 
 pub view News() {
   <div id="news" class="news" aria-live="polite" tabindex="-1">
+    if game.mend is some(mend) { <MendCard mend={mend}/> }
     if game.is_solved {
       <Finish/>
     } else if game.hint is some(hint) {
