@@ -49,6 +49,9 @@ view Argument(step: Step) {
 
 // Takes a hint's place once its mistake has been put right.
 pub view MendCard(mend: Mend) {
+  // With a win's card below it, it takes more room than the hint did.
+  task come_into_view { Window.scroll_into_view("news") }
+
   <div class="mend note light">
     <p><b>{describe_mend(mend)}</b></p>
     if describe_taken_back(mend) is some(sentence) { <p>{sentence}</p> }

@@ -128,3 +128,36 @@ test "on any other screen too, Pencil's longer names fit, and shift nothing" {
     tab.press("p")
   }
 }
+
+fn is_in_window(tab: BrowserTab, selector: Literal, width: Int, height: Int) -> Bool {
+  tab.bounding_boxes(css(selector)).all(box => {
+    0.0 <= box.x <= F64(width) - box.width and 0.0 <= box.y <= F64(height) - box.height
+  })
+}
+
+test "on a phone, a mistake and its card's three buttons come into view, with nothing cut off" {
+  set_time_limit(120s)
+  (width, height) = each((390, 700), (360, 700), (320, 568))
+  tab = open_on_touch_screen("fiendish-103", width, height)
+  place(tab, "blank", "A7")
+  for button in ["Hint", "Show me"] { tab.tap(button) }
+
+  expect tab.texts(css(".hint button")) == ["Put it right", "Remove it", "Close hint"]
+  expect is_in_window(tab, "#cell-A7, .hint, .hint button", width, height)
+  expect not tab.overflows_horizontally(css("html, .hint, .hint .row, .hint button"))
+  tab.tap("Put it right")
+  expect tab.is_visible("A7, south pole") and tab.texts(css(".tool-south small")) == ["4 to place"]
+  expect tab.is_visible("A7 is a south pole.")
+    and is_in_window(tab, "#cell-A7, .mend", width, height)
+}
+
+test "on a phone, if Put it right wins, the way on to the next puzzle is in view too" {
+  set_time_limit(120s)
+  tab = open_on_touch_screen("lesson-1", 390, 700)
+  place(tab, "north", "B1")
+  place(tab, "blank", "B3")
+  for button in ["Hint", "Show me", "Put it right"] { tab.tap(button) }
+
+  expect tab.count(css(".mend, .finish")) == 2
+  expect is_in_window(tab, ".cells, .mend, .finish", 390, 700)
+}
