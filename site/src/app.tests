@@ -45,6 +45,12 @@ test "the rules explain Pencil and Rule out, and list their keys" {
   expect tab.has_text(css("dialog dl"), "Pencil") and tab.has_text(css("dialog dl"), "Rule out")
 }
 
+test "the rules explain Put it right" {
+  tab = open_tab("/")
+  tab.click("How to play")
+  expect tab.has_text(css("dialog"), "Put it right replaces it with what's really there")
+}
+
 test "the largest table fits on a phone, and a hint comes into view" {
   set_time_limit(120s)
   tab = open_puzzle("fiendish-1")

@@ -61,6 +61,9 @@ view Play() {
     <Legend needle={right} marked={right}>
       "A green tick means that they agree with it, so far."
     </Legend>
+    <p>
+      "If a hint finds a wrong mark or note, Put it right replaces it with what's really there, and takes back any wrong poles that are in the way. Remove it just empties the cell."
+    </p>
     <Pencil/>
   </div>
 }
