@@ -74,6 +74,11 @@ pub fn hint_for(puzzle: Puzzle, position: Position) -> Hint? {
       and pole == puzzle.solution.at(cell)
   }
 
+  // A hint's cell can always be marked.
+  claim if result is some(hint) {
+    position.clues.needles.has(hint.cell()) and not position.clues.has_compass(hint.cell())
+  }
+
   claim if result is some(:step(step)) {
     position.forces(step.cell, step.piece)
       and step.piece == puzzle.solution.at(step.cell)

@@ -1,5 +1,5 @@
 // Lemmas about counting the poles in a layout, line by line.
-import ../grid { Axis }
+import ../grid { Axis, Cell }
 import ../physics { Layout, Piece }
 
 pub spec fn line_counts(layout: Layout, axis: Axis, pole: Piece) -> List<Int> {
@@ -55,6 +55,36 @@ pub proof fn added_poles_count(before: [Piece], after: [Piece], pole: Piece) {
   if before.size > 0 {
     added_poles_count(before[..before.size - 1], after[..after.size - 1], pole)
   }
+}
+
+// If a later layout keeps all of one kind of pole, and has another at this cell, then it has more.
+pub proof fn has_more_poles(earlier: Layout, later: Layout, added: Cell) {
+  require earlier.size() == later.size(), later.has(added)
+
+  spec pole = later.at(added)
+
+  require earlier.at(added) != pole
+  require every cell: Cell {
+    if later.has(cell) and earlier.at(cell) == pole { later.at(cell) == pole }
+  }
+
+  claim earlier.exact_count(pole) < later.exact_count(pole)
+
+  spec before = line_counts(earlier, :across, pole)
+  spec after = line_counts(later, :across, pole)
+  prove every row in 0..later.size() {
+    before[row] <= after[row] and (row != added.row or before[row] < after[row])
+  } by {
+    prove every column in 0..later.size() {
+      earlier.rows[row][column] != pole or later.rows[row][column] == pole
+    } by {
+      prove earlier.at(Cell { row, column }) != pole or later.at(Cell { row, column }) == pole
+    }
+
+    added_poles_count(earlier.rows[row], later.rows[row], pole)
+  }
+
+  gains_add_up(before, after)
 }
 
 pub proof fn within_both(needs: [Int], a: [Int], b: [Int]) {
