@@ -72,6 +72,8 @@ pub proof fn has_more_poles(earlier: Layout, later: Layout, added: Cell) {
 
   spec before = line_counts(earlier, :across, pole)
   spec after = line_counts(later, :across, pole)
+
+  // No row has fewer, and the cell's own row has more.
   prove every row in 0..later.size() {
     before[row] <= after[row] and (row != added.row or before[row] < after[row])
   } by {
@@ -80,11 +82,7 @@ pub proof fn has_more_poles(earlier: Layout, later: Layout, added: Cell) {
     } by {
       prove earlier.at(Cell { row, column }) != pole or later.at(Cell { row, column }) == pole
     }
-
-    added_poles_count(earlier.rows[row], later.rows[row], pole)
   }
-
-  gains_add_up(before, after)
 }
 
 pub proof fn within_both(needs: [Int], a: [Int], b: [Int]) {
