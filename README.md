@@ -108,9 +108,10 @@ The save is one value in the browser's storage, which sets two limits:
 
 ## What's proved
 
-Working out a hint never panics, and always ends. The other claims hold for every call that returns.
-They cover tables up to 26 wide, and they stop at values: none is about a sentence or a drawing.
-Those about hints take the marks to be for the same puzzle, which is checked on every call.
+Working out a hint, or how to put its mistake right, never panics, and always ends. The other claims
+hold for every call that returns. They cover tables up to 26 wide, and they stop at values: none is
+about a sentence or a drawing. Those about hints take the marks to be for the same puzzle, which is
+checked on every call.
 
 - No set of marks has like poles side by side, a pole under a compass, or too many poles. A mark
   is refused just when it's on a compass or would break one of those, and it changes no other cell.
@@ -132,6 +133,11 @@ Those about hints take the marks to be for the same puzzle, which is checked on 
   points to one that is. Failing that, if any note is wrong, it points to one that is. Otherwise it
   suggests a mark for an open cell, which is right, follows from the clues and your marks, and won't
   be refused.
+- Whatever else is marked, Put it right leaves its cell as the solution has it. It loses no right
+  mark, and adds no wrong one. If rule 1 allows the new mark, no other cell changes. Otherwise it
+  only takes back wrong poles of that kind, which are all beside the cell or else just one, and it
+  lists just those. So each hint that's followed adds a right mark. That H does follow them, up to
+  a win, and that one Undo takes the move back, are only tested.
 - If a nudge asks for a force, that's just what the needle lacks, and the suggested pole supplies
   it. If it says that a line takes two more poles, the suggested one is in that line, it acts on a
   needle there but alone leaves it wrong, and the line does hide another that you haven't marked.
@@ -167,10 +173,11 @@ On examples or generated input:
 
 - Which needles light up, and which hint is chosen of those that are true. That includes taking
   wrong notes in reading order, and giving the same hint with right notes as without them.
+- Which wrong pole Put it right takes back when there's none left to place.
 - Everything else that's drawn or worded: all nine kinds of needle, the notes, the inspector and
   the filings.
-- Clicks, keys, the Pencil switch and its drags, the Rule out button, a finished table's lock, old
-  and damaged saves, and the fit on a phone.
+- Clicks, keys, the Pencil switch and its drags, the Rule out button, a hint's buttons, a finished
+  table's lock, old and damaged saves, and the fit on a phone.
 - Blank's drags, Undo after a Clear, and two tabs that play while storage fills and empties. Each of
   these is compared with a plain model.
 - That the marks, the hint and the address belong to the open puzzle, that the marks are the ones
@@ -185,7 +192,7 @@ It's all in site/src, apart from the two scripts in test/ and their referee.
 | Part | Files |
 |-|-|
 | The rules | grid, physics, clues, position, forces |
-| Solving | survey, objections, reasoning, puzzle, dead_ends, hints, ruling_out |
+| Solving | survey, objections, reasoning, puzzle, dead_ends, hints, mending, ruling_out |
 | What a hint must mean | ways, argument, and the lemmas in proofs/ |
 | The puzzles | generator, lessons, catalog |
 | Words, filings and saves | wording, hint_text, field, progress |
@@ -199,4 +206,5 @@ happens. Mend the change, and not its digests.
 The page uses Stet's look, icons, dialog, tabs, toasts, tooltips, shortcuts and extra/undo. It
 leaves extra/data_table, since the board isn't a list of records and a needle's forces are a sum of
 a few lines, with nothing to sort or filter. It leaves widgets/list_keys, which moves along one
-axis, where the board has two. It leaves widgets/menus, since the five levels fit in tabs.
+axis, where the board has two. It leaves widgets/menus, since the five levels fit in tabs. What Put
+it right says isn't a toast, since one can't be withdrawn, and would be untrue of the next puzzle.
