@@ -108,56 +108,75 @@ The save is one value in the browser's storage, which sets two limits:
 
 ## What's proved
 
-Working out a hint, or how to put its mistake right, never panics, and always ends. The other claims
-hold for every call that returns. They cover tables up to 26 wide, and they stop at values: none is
-about a sentence or a drawing. Those about hints take the marks to be for the same puzzle, which is
-checked on every call.
+The proofs are about what the game works out, on any table up to 26 wide. They don't cover the page
+around that. So it's only tested that a click or a key makes the right move, and that the words,
+numbers and drawings show what was worked out.
 
-- No set of marks has like poles side by side, a pole under a compass, or too many poles. A mark
-  is refused just when it's on a compass or would break one of those, and it changes no other cell.
-  The reason for a refusal is true.
-- No cell has two notes, or a note with a mark or a compass. A mark replaces its cell's note, and a
-  refused one leaves it. Pencilling adds or takes back just that note, with a blank counted as both,
-  and is refused just on a pole. It moves no pole, and only the poles decide the totals, which marks
-  are refused, and whether the table is solved.
-- Rule out finds no way just when the needle's row or column has none. Otherwise it adds all that
-  rule 8 calls for and nothing else, and takes nothing back. If your marks and notes are right,
-  there's always a way, and all that it writes is right.
-- Strength falls by one with each cell, only a needle's row and column matter, and its direction
-  has the signs of the exact totals.
-- A needle agrees just when your poles give both of its totals the right signs. A table counts as
-  solved just when every pole is placed and every needle agrees.
-- Every puzzle has exactly one solution. No step of the solver can rule out a real solution, and
-  clues only become a puzzle once those steps have settled every cell.
-- Whatever you've marked, there's a hint unless the table is solved. If any mark is wrong, the hint
-  points to one that is. Failing that, if any note is wrong, it points to one that is. Otherwise it
-  suggests a mark for an open cell, which is right, follows from the clues and your marks, and won't
-  be refused.
-- Whatever else is marked, Put it right leaves its cell as the solution has it. It loses no right
-  mark, and adds no wrong one. If rule 1 allows the new mark, no other cell changes. Otherwise it
-  only takes back wrong poles of that kind, which are all beside the cell or else just one, and it
-  lists just those. So each hint that's followed adds a right mark. That H does follow them, up to
-  a win, and that one Undo takes the move back, are only tested.
-- If a nudge asks for a force, that's just what the needle lacks, and the suggested pole supplies
-  it. If it says that a line takes two more poles, the suggested one is in that line, it acts on a
-  needle there but alone leaves it wrong, and the line does hide another that you haven't marked.
-- A hint argues against both of the other pieces, and names a force for at least one. Each force
-  that its argument names is just what that needle would lack.
-- If it says that nothing else in a line could supply a force, then no legal way to finish that line
-  satisfies the needles that it names, whether there's one or several.
-- If it counts poles, the number left is right, no line is counted twice, each line does need at
-  least the number given, and together they need more than are left.
-- A needle's list of forces has each pole in its row and column once, with that pole's own force,
-  and adds up to its total. The force that a needle is worked out to lack is just what would put it
-  right.
-- Recording a move changes no other puzzle's marks, cleared or not, and loses no win. It makes its
-  puzzle a win just if the table is solved. It's refused just when the marks or the Clear that are
-  read from the save aren't those that this tab had. Writing the marks and reading them back is
-  only tested.
-- Merging a tab's unsaved progress with the save keeps just the wins of both. A puzzle that has
-  changed in the save keeps its saved marks, and any other gets the tab's. A puzzle is listed as
-  replaced just when unsaved marks there gave way. Knowing what the save held before, writing the
-  result and telling the player are only tested.
+Working out a hint, and Put it right, are proved to finish without crashing. Both check on every
+call that the marks belong to the puzzle. The other rules are proved of any answer that's given, and
+it's only tested that one always is.
+
+**Needles and puzzles**
+
+- A pole acts only along its row and column, and its strength falls by one with each cell. A needle
+  shows the signs of its exact totals.
+- A needle's list of forces has each pole in its row and column once, with the right force, and
+  adds up to its totals.
+- A needle agrees exactly when your poles give both of its totals the right signs. A table is solved
+  exactly when every pole is placed and every needle agrees.
+- Every puzzle has exactly one solution, which the hints' kinds of argument reach without guessing.
+  How hard a puzzle is for its level isn't proved.
+
+**Marks and notes**
+
+- Your marks never have like poles side by side, a pole under a compass, or too many poles. A mark
+  is refused exactly when it would break that or is on a compass, and the reason given is true. A
+  mark changes no other cell.
+- A cell has at most one note, and none if it has a mark or a compass. A mark replaces its cell's
+  note, unless it's refused.
+- Pencilling adds or takes back that one note, with a blank counted as both notes. It's refused on a
+  pole, and in no other cell that's free of a compass. Notes never change a total, which marks are
+  refused, or whether the table is solved.
+- Rule out adds all that rule 8 calls for and nothing else, and takes nothing back. It gives up
+  exactly when there's no way to finish the needle's row, or none to finish its column. If your
+  marks and notes are right, it never gives up, and all that it writes is right.
+
+**Hints**
+
+- There's always a hint until the table is solved. It points to a wrong mark if there is one, or
+  else to a wrong note. With neither, it suggests a step: the right mark for a cell that has none,
+  which won't be refused.
+- If a step's nudge asks for a force, the needle lacks that force, and the suggested pole supplies
+  it. If it says that a line takes at least two more poles, the suggested pole is one, and the line
+  hides another. The suggested one then acts on a needle there, but can't satisfy it alone. What the
+  nudge for a blank asks is only tested.
+- A step's argument tries each of the other two pieces in the cell, and names a force for at least
+  one. With the piece that it's trying in that cell, these are true:
+  - If it says that rule 1 forbids the piece, it does.
+  - If it says that a needle would need a force, that's just what the needle would lack.
+  - If it says that nothing else in a line could supply that, then no legal way to finish the line
+    satisfies all the needles that it names.
+  - If it counts poles, the number left is right. Each line that it lists needs at least the number
+    given, none is listed twice, and together they need more than are left.
+- Put it right marks its cell as the solution has it, loses no right mark, and adds no wrong one.
+  Other cells change only if rule 1 would refuse the new pole. Then it takes back wrong poles of
+  that kind, either those beside the cell or a single one elsewhere, and lists what it took.
+- So following a hint always adds a right mark. It's only tested that H follows them to a win, and
+  that one Undo takes each back.
+
+**Saving**
+
+These are about what a tab decides to save. It's only tested that marks are written and read back
+unchanged, under the right puzzle's name, and that a tab knows what the save held when it last
+looked. A killed browser or a second tab can still lose a save, as Saving says above.
+
+- Saving a move keeps every win, and all that's saved for other puzzles, including the marks that a
+  Clear took away. It adds a win for this puzzle only if the table is solved, and always does then.
+- A move is refused exactly when the save has other marks for that puzzle than this tab had, or
+  other cleared marks.
+- When a tab saves what it couldn't before, the wins of both the tab and the save are kept, and no
+  others are added. A puzzle that has changed in the save keeps its saved marks, and any other gets
+  the tab's. The puzzles listed as replaced are exactly those whose unsaved marks were lost.
 
 ## What's only tested
 
