@@ -48,3 +48,46 @@ The first two are gaps that README.md names.
 - **On a phone, the lasting warning that moves aren't being saved is out of sight.** In Fiendish at
   390 × 700, with storage full, it starts 56 pixels below the window. A first notice does show, but
   it covers the pieces, and once it's dismissed nothing in view says that later moves will be lost.
+
+## 2027-01-08, a second look, at 82c823c
+
+No new bug. The code hasn't changed since the review above, so its bug and its questions stand.
+
+### What I tried
+
+All on the built site in Chromium, in places that the review above left.
+
+- Read some 25,000 hints off the page, in 677 puzzles, from empty and partly marked tables. A referee
+  of my own checked the forces, counts and lit needles, and tried every way to finish the lines that
+  they name. All were true. Of a blank's nudge, it checked only the needles that are named.
+- Selected some 7,000 compasses among random poles. The strengths, forces, totals, the dot and its
+  green, the needle, the orange pointer and the tick all matched my own physics.
+- Made 4,800 random clicks, right clicks, drags, keys, Undos, Redos, Clears and reloads, with and
+  without Pencil. The table always matched a model written from README.md.
+- Played two tabs with storage a few bytes from full. In 23 runs of 60 steps, each table was saved
+  or warned of, and every win was kept. Three of 38 hurried runs lost a win or a mark, while my
+  script was writing megabytes to fill the storage. Replayed with a wait for both tabs to see the
+  same storage, they lost nothing, so I take that for the race that README.md names.
+- A save with all 3,996 numbered puzzles (a move takes about 0.1 s), saves that are JSON of the wrong
+  shape, and Back to a cached page after another tab has played.
+- Keys after the focused button has gone or been disabled, Caps Lock, Enter held down, a Russian
+  keyboard, an Arabic locale, high contrast, large text, and windows from 320 to 2,560 pixels wide.
+
+### For the owner to decide
+
+- **Going on from the last lesson loses your place in Gentle.** Open Gentle 250, choose Learn, and
+  press Next puzzle past Lesson 6. The Gentle tab now opens Gentle 1, and Back doesn't help. Marks
+  and wins are kept, but nothing says where you were, and getting there takes 249 presses or an
+  edited address.
+- **On a phone, a hint can scroll its own cell out of sight.** At 390 × 700, Gentle 1's "A1 must be a
+  south pole" shows with row 1 and the column letters above the window. That hid the cell in 8 of
+  97 hints, and in none at 390 × 844.
+- **On a phone, the next puzzle opens where the page was scrolled.** At 390 × 700, win Lesson 1 by
+  hints, and tap On to Lesson 2. Its title and all of its advice are above the window. Win without
+  hints, and that button is below the window instead.
+- **In high contrast, a hint lights nothing.** With forced colors, neither its needles nor its cell
+  are marked, although the card still names them.
+- **The letter keys do nothing on a Russian keyboard.** The S key, which types ы there, marked
+  nothing. Ctrl+Z works.
+- **Large text overflows a phone.** With the browser's font at 24 pixels and a window 390 wide, the
+  Fiendish tab and Next puzzle are cut off at the right edge.
