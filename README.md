@@ -12,14 +12,6 @@ It's written in Stet, whose pages are experimental. It has only been tried in Ch
     stet prove           # proves the claims
     stet release         # writes the site to site/dist
 
-## A question for the owner
-
-What should Put it right do when other wrong poles leave no room for the right one? In Lesson 1,
-with south on B1 and north on B3, the only north pole is in use. Rule 1 outranks the ticket, and a
-refusal would leave H stuck for ever. So it takes back the wrong poles that are in the way, and says
-so (rule 9), although the ticket has it touch just one mistake. It could instead only remove the
-named mark, which would leave that mistake unmended.
-
 ## How to play
 
 - Choose North, South or Blank, and select a cell. Select it again to take the mark back. Blanks
