@@ -1,6 +1,7 @@
 // A save that's damaged or wiped while tabs are open.
-import test_tabs { BrowserTab, css }
-import ./player { drawn, open_puzzle, place }
+import random
+import test_tabs { BrowserTab, css, open_tab }
+import ./player { drawn, open_puzzle, place, read_and_dismiss_toasts, read_save, symbol }
 
 with test_tabs
 
@@ -41,4 +42,75 @@ test "the first tab's games are saved again along with what the second has playe
   expect drawn(second) == "..o. o.o. ..o. oox."
   first.click("Previous puzzle")
   expect drawn(first) == "oNo ... oSo"
+}
+
+// The right marks for lessons 1 and 2. A move only ever adds one, so none should go unannounced.
+const moves = [
+  [("north", "B1"), ("south", "B3"), ("blank", "A2"), ("blank", "B2")],
+  [("north", "B1"), ("south", "C3"), ("blank", "A2"), ("blank", "B2")],
+]
+
+data Player { tab: BrowserTab, lesson: Int }
+
+fn Player.marked(self) -> List<Text> {
+  moves[@lesson].map(move => Text(move.1)).filter(cell => symbol(@tab, cell) != ".")
+}
+
+fn Player.wins(self) -> Int {
+  @tab.texts(css(".tally"))[0].cut(' ').0.to_int() else panic("the tally starts with a number")
+}
+
+// Makes a move, or if the table is finished, leaves it and comes back. Either one saves.
+fn Player.play(self, choice: Int) {
+  if @tab.is_visible(css(".finish")) {
+    for button in ["Next puzzle", "Previous puzzle"] { @tab.click(button) }
+  } else {
+    marked = @marked()
+    left = moves[@lesson].filter(move => not marked.has(move.1))
+    (piece, cell) = left[choice % left.size]
+    place(@tab, piece, cell)
+  }
+}
+
+test "however a save is damaged, no tab loses a win, or loses a mark without saying so" {
+  set_time_limit(120s)
+  var rng = random.new(each(0..8))
+
+  // Each tab has a browser of its own, and the test carries the save between them. So a tab may
+  // hear of it late, as a frozen one does, or not at all.
+  players = List.filled_by(3, index => Player {
+    tab: open_tab("/?puzzle=lesson-{1 + index / 2}", browser: "{index}"),
+    lesson: index / 2,
+  })
+
+  var save = players[0].tab.stored(:local, "needles") else ""
+  for player in players {
+    player.tab.store(:local, "needles", save)
+    player.tab.reload()
+  }
+
+  for _ in 0..30 {
+    if rng.chance(0.25) { save.truncate(rng.below(max(save.size, 1))) }
+    player = players[rng.below(3)]
+    (tab, marked, wins) = (player.tab, player.marked(), player.wins())
+    tab.set_storage_full(false)
+    tab.store(:local, "needles", save, is_heard: rng.chance(0.5))
+    tab.set_storage_full(rng.chance(0.15))
+    if rng.chance(0.2) {
+      tab.reload()
+    } else {
+      player.play(rng.below(12))
+      (now_marked, said) = (player.marked(), read_and_dismiss_toasts(tab))
+      expect player.wins() >= wins
+      expect marked.all(cell => now_marked.has(cell)) or said.contains("Lesson {player.lesson + 1}")
+      if not tab.is_visible(css(".unsaved")) {
+        letters = drawn(tab).replace(" ", "").replace("o", "x")
+        expect read_save(tab).solved.size == player.wins()
+        expect now_marked.is_empty()
+          or read_save(tab).marks.get("lesson-{player.lesson + 1}") == letters
+      }
+    }
+
+    save = tab.stored(:local, "needles") else ""
+  }
 }

@@ -35,6 +35,16 @@ pub fn read_save(tab: BrowserTab) -> Progress {
   json.decode<Progress>(tab.stored(:local, "needles") else panic("a visit is saved"))
 }
 
+pub fn read_and_dismiss_toasts(tab: BrowserTab) -> Text {
+  var said = ""
+  while tab.is_visible(css(".toast")) {
+    said.add(tab.texts(css(".toast")).join(" "))
+    tab.click(css(".toast button"))
+  }
+
+  said
+}
+
 pub fn label(tab: BrowserTab, cell: Str) -> Text? {
   tab.attribute(css("#cell-{cell}"), "aria-label")
 }

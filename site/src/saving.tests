@@ -1,6 +1,6 @@
 import random
 import test_tabs { BrowserTab, css, wait }
-import ./player { drawn, open_puzzle, place, read_save, save_elsewhere, symbol }
+import ./player { drawn, open_puzzle, place, read_and_dismiss_toasts, read_save, save_elsewhere, symbol }
 
 with test_tabs
 
@@ -137,16 +137,6 @@ fn ModelTab.play(edit self, shown: Stage) {
   if @own.stages[@open] != shown { return }
   @own.stages[@open] = Stage.all[shown.next]
   if shown == :begun { @own.wins[@open] = true }
-}
-
-fn read_and_dismiss_toasts(tab: BrowserTab) -> Text {
-  var said = ""
-  while tab.is_visible(css(".toast")) {
-    said.add(tab.texts(css(".toast")).join(" "))
-    tab.click(css(".toast button"))
-  }
-
-  said
 }
 
 test "however two tabs play as storage fills and empties, all is saved once there's room" {
