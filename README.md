@@ -57,13 +57,16 @@ other tabs have saved meanwhile. If both changed a puzzle, and left it different
 win, and a toast names the puzzle until it's dismissed. Both tabs' wins are always kept.
 
 If the save can't be read when the page opens, you start afresh, and the page says so until you
-dismiss that or leave. A tab that was already open just writes its own copy with its next move.
+dismiss that or leave. A tab that was already open keeps its marks and wins, and saves them again
+with its next move, or as soon as it hears that another tab has started afresh. All of its marks then
+count as unsaved, and are merged as above. Clearing the browser's data empties an open tab, unless
+its saves are failing. To tell the two apart, a save notes whether it was begun on nothing or on damage.
 
 The save is one value in the browser's storage, which sets two limits:
 
 - A browser that's killed can lose the last minute of moves and wins.
-- If two tabs save within a few milliseconds of each other, one of those saves can be lost, with no
-  warning.
+- If two tabs save within a few milliseconds of each other, one of those moves can be lost, with no
+  warning. A win is saved again by the tab that made it.
 
 ## The rules
 
@@ -168,7 +171,11 @@ looked. A killed browser or a second tab can still lose a save, as Saving says a
   other cleared marks.
 - When a tab saves what it couldn't before, the wins of both the tab and the save are kept, and no
   others are added. A puzzle that has changed in the save keeps its saved marks, and any other gets
-  the tab's. The puzzles listed as replaced are exactly those whose unsaved marks were lost.
+  the tab's. The puzzles listed as replaced are exactly those whose unsaved marks were lost. If the
+  save was begun afresh, that holds with all the marks in both counted as changes.
+- A tab decides to save its games again if the save has been begun afresh on damage, or lacks one of
+  its wins or puzzles. It never does if the save has been begun afresh on nothing. It's only tested
+  that a save notes rightly how it began.
 
 ## What's only tested
 
@@ -191,6 +198,8 @@ On examples or generated input:
   table's lock, old and damaged saves, and the fit on a phone.
 - Blank's drags, Undo after a Clear, and two tabs that play while storage fills and empties. Each of
   these is compared with a plain model.
+- That no tab loses a win, or loses a mark without saying so, as three play on a save that's damaged
+  at random.
 - That the marks, the hint and the address belong to the open puzzle, that the marks are the ones
   last recorded, and that the hint isn't stale. Those are the `tested claim`s in game.stet, which
   page tests try after every event.

@@ -1,6 +1,6 @@
 // A save that's damaged or wiped while tabs are open.
 import random
-import test_tabs { BrowserTab, css, open_tab }
+import test_tabs { BrowserTab, css, open_blank_tab, open_tab }
 import ./player { drawn, open_puzzle, place, read_and_dismiss_toasts, read_save, symbol }
 
 with test_tabs
@@ -42,6 +42,92 @@ test "the first tab's games are saved again along with what the second has playe
   expect drawn(second) == "..o. o.o. ..o. oox."
   first.click("Previous puzzle")
   expect drawn(first) == "oNo ... oSo"
+}
+
+const clash = "Another tab has changed Lesson 2, so your unsaved marks there were replaced."
+
+// Has a second tab play on a tab's save, in such a way that the first hears only of the outcome.
+fn while_frozen(tab: BrowserTab, slug: Str, is_heard: Bool, play: fn(BrowserTab)) {
+  other = open_blank_tab(browser: "other")
+  other.store(:local, "needles", tab.stored(:local, "needles"))
+  other.visit("/?puzzle={slug}")
+  play(other)
+  tab.store(:local, "needles", other.stored(:local, "needles"), is_heard: is_heard)
+}
+
+test "if both tabs have marks in one puzzle, the saved ones win, and the page names it" {
+  tab = open_puzzle("lesson-2")
+  place(tab, "north", "B1")
+  cut_save_short(tab, false)
+  while_frozen(tab, "lesson-2", true, other => place(other, "south", "C3"))
+  expect drawn(tab) == "o.o ... o.S" and tab.is_visible(clash)
+  tab.reload()
+  expect drawn(tab) == "o.o ... o.S"
+}
+
+test "a tab that's behind doesn't silently put its older marks in place of a damaged save's" {
+  tab = open_puzzle("lesson-2")
+  place(tab, "north", "B1")
+  older = tab.stored(:local, "needles")
+  place(tab, "blank", "A2")
+  behind = open_blank_tab(browser: "other")
+  behind.store(:local, "needles", older)
+  behind.visit("/?puzzle=lesson-2")
+  cut_save_short(behind, false)
+  behind.click("Next puzzle")
+  tab.store(:local, "needles", behind.stored(:local, "needles"))
+  expect drawn(tab) == "oNo ... o.." and tab.is_visible(clash)
+}
+
+test "the second tab's places are the later ones, and the first tab's others are kept" {
+  first = open_puzzle("steady-40")
+  first.visit("/?puzzle=gentle-250")
+  first.click("Learn")
+  cut_save_short(first, false)
+  _ = open_puzzle("gentle-3")
+  expect read_save(first).recent == ["steady-40", "lesson-1", "gentle-3"]
+}
+
+test "a tab that finds no room to save its games again warns, and saves them once there is" {
+  tab = win_one_lesson_and_begin_the_next()
+  cut_save_short(tab, false)
+  fresh = open_tab("/?puzzle=gentle-1", browser: "other")
+  fresh.store(:local, "needles", "garbage")
+  fresh.reload()
+  tab.set_storage_full(true)
+  tab.store(:local, "needles", fresh.stored(:local, "needles"))
+  expect drawn(tab) == "oNo ... o.." and tab.is_visible(css(".unsaved"))
+  tab.set_storage_full(false)
+  place(tab, "blank", "A2")
+  expect read_save(tab).marks.values() == ["xNx...xSx", "xNxx..x.."]
+  expect read_save(tab).solved == ["lesson-1"] and tab.count(css(".toast, .unsaved")) == 0
+}
+
+test "a win is saved again if another tab's save crosses it" {
+  tab = open_puzzle("lesson-1")
+  place(tab, "north", "B1")
+  before = tab.stored(:local, "needles")
+  place(tab, "south", "B3")
+  tab.store(:local, "needles", before)
+  expect read_save(tab).solved == ["lesson-1"] and tab.is_visible("1 solved at this level")
+}
+
+test "clearing the browser's data empties an open tab" {
+  tab = win_one_lesson_and_begin_the_next()
+  tab.store(:local, "needles", none)
+  expect drawn(tab) == "o.o ... o.." and tab.is_visible("0 solved at this level")
+  _ = open_puzzle("gentle-1")
+  place(tab, "blank", "A2")
+  expect read_save(tab).marks.values() == ["x.xx..x.."] and read_save(tab).solved.is_empty()
+}
+
+test "it does so even if the tab only finds out after another has begun a new save" {
+  tab = win_one_lesson_and_begin_the_next()
+  tab.store(:local, "needles", none, is_heard: false)
+  while_frozen(tab, "gentle-1", each(true, false), other => place(other, "blank", "C4"))
+  tab.click("Previous puzzle")
+  expect drawn(tab) == "o.o ... o.o" and tab.is_visible("0 solved at this level")
+  expect read_save(tab).marks.keys() == ["gentle-1"]
 }
 
 // The right marks for lessons 1 and 2. A move only ever adds one, so none should go unannounced.

@@ -10,7 +10,7 @@ import ./hints { Hint, hint_for }
 import ./mending { Mend, put_right }
 import ./physics { Piece, Pole }
 import ./position { Position }
-import ./progress { Progress, Tabletop }
+import ./progress { Origin, Progress, Tabletop }
 import ./ruling_out { ruled_out_by }
 import ./wording { describe_refusal, listed }
 
@@ -23,8 +23,8 @@ pub live is_unsaved = @saved.has_failed
 // The slot forgets this at the first save, which comes as soon as the page opens.
 pub var was_unreadable = @saved.is_unreadable
 
-// What was in storage when this tab last tried to save.
-var last_stored = Progress {}
+// What was in storage when this tab last looked.
+var last_stored = @progress
 
 pub var id = PuzzleId.parse(router.query("puzzle") else "") else @progress.latest()
 pub live puzzle = @id.puzzle()
@@ -86,24 +86,65 @@ task remember_place {
   restart on @id
 
   current = @id
-  prepare_to_save()
-  @saved.change(it => it.visit(current))
+  save(it => it.visit(current))
   catch_up()
+}
+
+fn save<R: Owned>(make_change: pure fn(edit Progress) -> R) -> R {
+  if @saved.has_failed {
+    save_again(@progress)
+  } else {
+    @saved.read_again()
+    restore_lost_games()
+  }
+
+  is_new = @saved.is_unreadable or stored_text() is none
+  origin = if is_new { new_origin() } else { @progress.origin }
+  outcome = @saved.change(it => {
+    it.origin = origin
+    make_change(edit it)
+  })
+
+  note_stored()
+  outcome
+}
+
+fn stored_text() -> Text? { Storage.get(:local, save_key) }
+
+// For a save that's about to be written where none can be read.
+fn new_origin() -> Origin {
+  number = Random.below(1_000_000_000)
+  if stored_text() is none { :empty(number) } else { :damaged(number) }
+}
+
+fn note_stored() {
+  if not @saved.has_failed { @last_stored = @progress }
+}
+
+// Another tab may have started afresh on a damaged save, and left this one with the only good copy.
+fn restore_lost_games() {
+  if @saved.has_failed { return }
+  if @saved.found is some(stored) and stored.has_lost(@last_stored) {
+    save_again(@last_stored)
+  } else {
+    note_stored()
+  }
 }
 
 // Once a save has failed, the slot keeps its own value and stops hearing other tabs. If one of them
 // then saves, only `set` gets it going again.
-fn prepare_to_save() {
-  if @saved.has_failed { merge_unsaved() } else { @saved.read_again() }
-  if not @saved.has_failed { @last_stored = @progress }
-}
+fn save_again(own: Progress) {
+  stored = json.try_decode<Progress>(stored_text() else "") else {
+    @saved.set(Progress { ..own, origin: new_origin() })
+    note_stored()
+    return
+  }
 
-fn merge_unsaved() {
-  stored = json.try_decode<Progress>(Storage.get(:local, save_key) else "") else @last_stored
   var merged = copy stored
-  replaced = merged.merge(@last_stored, @progress).filter_map(slug => PuzzleId.parse(slug)?.title())
+  replaced = merged.take_in(@last_stored, own).filter_map(slug => PuzzleId.parse(slug)?.title())
   @last_stored = stored
   @saved.set(merged)
+  note_stored()
   if replaced.is_empty() { return }
 
   // It stays until it's dismissed, since a refusal may hide it for a while.
@@ -115,6 +156,7 @@ fn merge_unsaved() {
 
 // Another tab may have made a move in the same puzzle.
 fn catch_up() {
+  restore_lost_games()
   if @progress.tabletop(@id, @puzzle.clues) != @tabletop { restore_marks() }
 }
 
@@ -229,8 +271,7 @@ fn move_to(next: Tabletop) {
 // The save comes first, since it may be how this tab hears of another's move.
 fn save_and_show(next: Tabletop) {
   (played, seen) = (@id, @tabletop)
-  prepare_to_save()
-  if not @saved.change(it => it.record(played, seen, next)) {
+  if not save(it => it.record(played, seen, next)) {
     restore_marks()
     toasts.show("Another tab has just changed this table, so your move wasn't made.")
     return

@@ -9,14 +9,19 @@ import ./position { Position }
 // What's kept of one puzzle. If its last move was a Clear, `cleared` has the marks from before it.
 pub data Tabletop { position: Position, cleared: Position? = none }
 
+// What was in storage when a save was begun. The number is random, and tells such saves apart.
+pub type Origin = unknown | empty(Int) | damaged(Int)
+
 pub data Progress {
   marks: Map<Text, Text> = Map(),
   cleared: Map<Text, Text> = Map(),
   solved: List<Text> = [],
   // The puzzle that was last open at each level, with the latest of them last.
   recent: List<Text> = [],
+  origin: Origin = :unknown,
 }
 
+pub Origin is Json
 pub Progress is Json
 
 pub fn Progress.visit(edit self, id: PuzzleId) {
@@ -46,9 +51,60 @@ fn Progress.set_marks(edit self, slug: Str, marks: Str, cleared: Text?) {
   if cleared is some(letters) { @cleared[slug] = letters } else { _ = @cleared.swap_remove(slug) }
 }
 
-// Adds a tab's `own` progress to the save, which was `base` when that tab last looked. Where both
-// have changed a puzzle, the save's marks win. Returns the puzzles whose unsaved marks gave way.
-pub fn Progress.merge(edit self, base: Progress, own: Progress) -> List<Text> {
+// Whether this save grew out of `seen`. No tab ever removes a puzzle or a win.
+fn Progress.follows(self, seen: Progress) -> Bool {
+  wins = Set.of(@solved)
+  (@origin == seen.origin or @origin == :unknown)
+    and seen.marks.all((slug, _) => @marks.has(slug))
+    and seen.solved.all(slug => wins.has(slug))
+}
+
+// Whether a tab that last saw `seen` has to save its games again. It lets them go only if the
+// browser's data has been cleared since.
+pub fn Progress.has_lost(self, seen: Progress) -> Bool {
+  spec was_cleared = @origin is :empty(_) and @origin != seen.origin
+  claim if was_cleared { not result }
+  claim if @origin is :damaged(_) and @origin != seen.origin { result }
+  claim result or was_cleared or every slug in seen.solved { @solved.has(slug) }
+  claim result or was_cleared or every slug, _ in seen.marks { @marks.has(slug) }
+
+  if @origin is :empty(_) and @origin != seen.origin { return false }
+  not @follows(seen)
+}
+
+// Adds a tab's `own` progress to the save, which was `seen` when that tab last looked. Returns the
+// puzzles whose unsaved marks gave way. If the save didn't grow out of `seen`, all were unsaved.
+pub fn Progress.take_in(edit self, seen: Progress, own: Progress) -> List<Text> {
+  spec base = if (old self).follows(seen) { seen } else { Progress {} }
+  claim every slug: Text {
+    @solved.has(slug) == (old @solved.has(slug) or own.solved.has(slug))
+  }
+
+  claim every slug: Text {
+    if (old self).has_changed(base, slug) { @has_same_marks(old self, slug) }
+  }
+
+  claim every slug, _ in own.marks {
+    (old self).has_changed(base, slug) or @has_same_marks(own, slug)
+  }
+
+  claim every slug: Text {
+    result.has(slug) == (own.has_changed(base, slug) and not @has_same_marks(own, slug))
+  }
+
+  if @follows(seen) { return @merge(seen, own) }
+
+  // The new save's places are later than those that the tab saw.
+  visits = @recent_ids()
+  @recent = seen.recent
+  for id in visits { @visit(id) }
+
+  @merge(Progress { ..seen, marks: Map(), cleared: Map() }, own)
+}
+
+// The save and `own` both grew out of `base`. Where both have changed a puzzle, the save's marks
+// win.
+fn Progress.merge(edit self, base: Progress, own: Progress) -> List<Text> {
   claim every slug: Text {
     @solved.has(slug) == (old @solved.has(slug) or own.solved.has(slug))
   }
@@ -97,7 +153,7 @@ pub fn Progress.merge(edit self, base: Progress, own: Progress) -> List<Text> {
   replaced
 }
 
-// No tab removes a puzzle, so one that's missing was wiped with the browser's data.
+// A puzzle that's missing was lost along with the save, and not changed.
 fn Progress.has_changed(self, base: Progress, slug: Str) -> Bool {
   @marks.has(slug) and not @has_same_marks(base, slug)
 }

@@ -1,6 +1,8 @@
 import random
 import test_tabs { BrowserTab, css, wait }
-import ./player { drawn, open_puzzle, place, read_and_dismiss_toasts, read_save, save_elsewhere, symbol }
+import ./player {
+  drawn, open_puzzle, place, read_and_dismiss_toasts, read_save, save_elsewhere, symbol,
+}
 
 with test_tabs
 
