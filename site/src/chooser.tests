@@ -1,4 +1,4 @@
-import test_tabs { css, open_tab }
+import test_tabs { BrowserTab, css, open_tab }
 import ./player { drawn, open_puzzle, place }
 
 with test_tabs
@@ -40,6 +40,42 @@ test "each level keeps its place and its marks, even after the page is closed" {
   expect tab.texts(css("h2")) == ["Gentle 2"]
   tab.click("Learn")
   expect drawn(tab) == "oNo. S... ...x o.o."
+}
+
+fn win_lesson_6(tab: BrowserTab) {
+  place(tab, "north", "A1")
+  place(tab, "south", "D4")
+}
+
+test "going on from the lessons leads back to the Gentle puzzle that was last open" {
+  tab = open_puzzle("gentle-250")
+  tab.click("Learn")
+  for _ in 0..6 { tab.click("Next puzzle") }
+  expect tab.texts(css("h2")) == ["Gentle 250"] and tab.address() == "/?puzzle=gentle-250"
+  tab.click("Learn")
+  expect tab.texts(css("h2")) == ["Lesson 6"]
+  win_lesson_6(tab)
+  tab.click("On to Gentle 250")
+  expect tab.texts(css("h2")) == ["Gentle 250"]
+}
+
+test "going on to a level that has never been open leads to its first puzzle" {
+  tab = open_puzzle("lesson-6")
+  win_lesson_6(tab)
+  tab.click("On to Gentle 1")
+  expect tab.texts(css("h2")) == ["Gentle 1"]
+}
+
+test "going on from the end of a level keeps both places, and a link moves one" {
+  tab = open_puzzle("steady-40")
+  tab.visit("/?puzzle=gentle-999")
+  tab.click("Next puzzle")
+  expect tab.texts(css("h2")) == ["Steady 40"]
+  tab.click("Gentle")
+  expect tab.texts(css("h2")) == ["Gentle 999"]
+  tab.visit("/?puzzle=steady-1")
+  for level in ["Gentle", "Steady"] { tab.click(level) }
+  expect tab.texts(css("h2")) == ["Steady 1"]
 }
 
 test "choosing the level that's already open keeps the moves to undo" {
