@@ -1,5 +1,7 @@
+import json
+import random
 import test_tabs { BrowserTab, css, open_tab }
-import ./player { drawn, open_puzzle, place }
+import ./player { drawn, open_puzzle, place, read_save }
 
 with test_tabs
 
@@ -76,6 +78,57 @@ test "going on from the end of a level keeps both places, and a link moves one" 
   tab.visit("/?puzzle=steady-1")
   for level in ["Gentle", "Steady"] { tab.click(level) }
   expect tab.texts(css("h2")) == ["Steady 1"]
+}
+
+// Each level's tab, its name in a title, and its last number.
+const levels = [
+  ("Learn", "Lesson", 6), ("Gentle", "Gentle", 999), ("Steady", "Steady", 999),
+  ("Tricky", "Tricky", 999), ("Fiendish", "Fiendish", 999),
+]
+
+fn slug(level: Int, number: Int) -> Text { "{levels[level].1.lower_ascii()}-{number}" }
+
+test "however you move about, only a link or a step within a level moves your place there" {
+  set_time_limit(120s)
+  var rng = random.new(each(0..6))
+  tab = open_puzzle("lesson-6")
+  var places = [6, 1, 1, 1, 1], level = 0
+  for _ in 0..25 {
+    other = rng.below(5)
+    last = levels[other].2
+    number = [2, last, last][rng.below(3)]
+    match rng.below(7) {
+      0 => {
+        tab.visit("/?puzzle={slug(other, number)}")
+        (level, places[other]) = (other, number)
+      }
+      1 if other != level => {
+        // Another tab follows a link, and this one may not hear of it.
+        var save = read_save(tab)
+        save.recent.retain(it => not it.starts_with(levels[other].1.lower_ascii()))
+        save.recent.push(slug(other, number))
+        tab.store(:local, "needles", json.encode(save), is_heard: rng.chance(0.5))
+        places[other] = number
+      }
+      2 | 3 if tab.is_enabled("Next puzzle") => {
+        tab.click("Next puzzle")
+        if places[level] == levels[level].2 { level += 1 } else { places[level] += 1 }
+      }
+      4 if places[level] > 1 => {
+        tab.click("Previous puzzle")
+        places[level] -= 1
+      }
+      else => {
+        tab.click(levels[other].0)
+        level = other
+      }
+    }
+
+    expect tab.texts(css("h2")) == ["{levels[level].1} {places[level]}"]
+    for index, saved in Level.all {
+      expect read_save(tab).latest_at(saved).number == places[index]
+    }
+  }
 }
 
 test "choosing the level that's already open keeps the moves to undo" {
