@@ -45,6 +45,9 @@ It's written in Stet, whose pages are experimental. It has only been tried in Ch
 A finished table hides its notes, and takes no more marks or notes until you undo or clear it. The
 address is always a link to the puzzle.
 
+Each level keeps your place: the puzzle that was last open there, or else number 1. Its tab opens
+that one. So does going on from the end of the level before, by Next puzzle or the winning card.
+
 Notes count as marks for Undo, Redo and Clear, and in all of the next section.
 
 ## Saving
@@ -196,8 +199,8 @@ On examples or generated input:
   the filings.
 - Clicks, keys, the Pencil switch and its drags, the Rule out button, a hint's buttons, a finished
   table's lock, old and damaged saves, and the fit on a phone.
-- Blank's drags, Undo after a Clear, and two tabs that play while storage fills and empties. Each of
-  these is compared with a plain model.
+- Blank's drags, Undo after a Clear, your place at each level, and two tabs that play while storage
+  fills and empties. Each of these is compared with a plain model.
 - That no tab loses a win, or loses a mark without saying so, as three play on a save that's damaged
   at random.
 - That the marks, the hint and the address belong to the open puzzle, that the marks are the ones

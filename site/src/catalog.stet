@@ -23,10 +23,7 @@ pub fn PuzzleId.of(level: Level, number: Int) -> PuzzleId? {
 
 pub fn PuzzleId.previous(self) -> PuzzleId? { PuzzleId.of(@level, @number - 1) }
 
-// The end of one level leads to the start of the next.
-pub fn PuzzleId.next(self) -> PuzzleId? {
-  PuzzleId.of(@level, @number + 1) else PuzzleId.of(try Level.all.get(Int(@level) + 1), 1)
-}
+pub fn PuzzleId.next(self) -> PuzzleId? { PuzzleId.of(@level, @number + 1) }
 
 // A name such as "tricky-12", for links and saved games.
 pub fn PuzzleId.slug(self) -> Text { "{@level.name}-{@number}" }

@@ -3,8 +3,6 @@ import ./sketches { layout }
 
 expect PuzzleId.parse("tricky-12") == PuzzleId { level: :tricky, number: 12 }
 expect PuzzleId.parse(each("", "tricky", "tricky-0", "tricky-1000", "tricky--1", "hard-1")) is none
-expect PuzzleId { level: :lesson, number: 6 }.next() == PuzzleId { level: :gentle, number: 1 }
-expect PuzzleId { level: :fiendish, number: 999 }.next() is none
 
 test "a puzzle's name reads back" (id: PuzzleId) { expect PuzzleId.parse(id.slug()) == id }
 

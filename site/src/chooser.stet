@@ -11,7 +11,7 @@ pub view LevelTabs() {
     aria-label="Level"
     items={Level.all}
     selected={game.id.level}
-    on.select={if value != game.id.level { game.open(game.progress.latest_at(value)) }}
+    on.select={if value != game.id.level { game.open_level(value) }}
   >
     view label(level) {
       if level == :lesson { "Learn" } else { {level.title} }
@@ -28,18 +28,22 @@ pub view PuzzleHeading() {
       </span>
     }
     <small class="tally">"{game.progress.solved_count(game.id.level)} solved at this level"</small>
-    <Step label="Previous puzzle" to={game.id.previous()}><Icon name={icons.chevron_left}/></Step>
-    <Step label="Next puzzle" to={game.id.next()}><Icon name={icons.chevron_right}/></Step>
+    <Step label="Previous puzzle" to={game.id.previous()} on.go={game.open(value)}>
+      <Icon name={icons.chevron_left}/>
+    </Step>
+    <Step label="Next puzzle" to={game.next_id} on.go={game.open_next()}>
+      <Icon name={icons.chevron_right}/>
+    </Step>
   </div>
 }
 
-view Step(label: Str, to: PuzzleId?, children: view()) {
+view Step(label: Str, to: PuzzleId?, children: view(), on.go: PuzzleId) {
   <button
     class="ghost icon"
     aria-label={label}
     data-tip={label}
     disabled={to is none}
-    on.click={if to is some(id) { game.open(id) }}
+    on.click={if to is some(id) { on.go(id) }}
   >
     children()
   </button>

@@ -4,7 +4,7 @@ import router
 import storage
 import extra/undo { History }
 import widgets/toasts
-import ./catalog { PuzzleId }
+import ./catalog { Level, PuzzleId }
 import ./grid { Cell }
 import ./hints { Hint, hint_for }
 import ./mending { Mend, put_right }
@@ -28,6 +28,7 @@ var last_stored = @progress
 
 pub var id = PuzzleId.parse(router.query("puzzle") else "") else @progress.latest()
 pub live puzzle = @id.puzzle()
+pub live next_id = @progress.after(@id)
 var tabletop = @progress.tabletop(@id, @puzzle.clues)
 pub live position = @tabletop.position
 pub live is_solved = @position.is_solved()
@@ -73,6 +74,17 @@ pub fn open(chosen: PuzzleId) {
   restore_marks()
 }
 
+// These two read the save first, since a place that's out of date would replace another tab's.
+pub fn open_level(level: Level) {
+  look_at_save()
+  open(@progress.latest_at(level))
+}
+
+pub fn open_next() {
+  look_at_save()
+  open(@next_id else return)
+}
+
 // The address is always a link to the puzzle.
 tested claim router.query("puzzle") == @id.slug()
 
@@ -90,14 +102,17 @@ task remember_place {
   catch_up()
 }
 
-fn save<R: Owned>(make_change: pure fn(edit Progress) -> R) -> R {
+fn look_at_save() {
   if @saved.has_failed {
     save_again(@progress)
   } else {
     @saved.read_again()
     restore_lost_games()
   }
+}
 
+fn save<R: Owned>(make_change: pure fn(edit Progress) -> R) -> R {
+  look_at_save()
   is_new = @saved.is_unreadable or stored_text() is none
   origin = if is_new { new_origin() } else { @progress.origin }
   outcome = @saved.change(it => {

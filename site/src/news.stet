@@ -52,9 +52,9 @@ view Finish() {
   <section class="finish note light" aria-label="Solved">
     <h3>"Every needle agrees"</h3>
     <p>"A pinch of iron filings shows the field that was there all along."</p>
-    if game.id.next() is some(next) {
+    if game.next_id is some(next) {
       <div class="row">
-        <button class="primary" on.click={game.open(next)}>"On to {next.title()}"</button>
+        <button class="primary" on.click={game.open_next()}>"On to {next.title()}"</button>
       </div>
     }
   </section>

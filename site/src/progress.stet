@@ -222,4 +222,9 @@ pub fn Progress.latest_at(self, level: Level) -> PuzzleId {
   @recent_ids().last_where(id => id.level == level) else PuzzleId { level, number: 1 }
 }
 
+// The end of one level leads to the player's place in the next.
+pub fn Progress.after(self, id: PuzzleId) -> PuzzleId? {
+  id.next() else @latest_at(try Level.all.get(Int(id.level) + 1))
+}
+
 fn Progress.recent_ids(self) -> List<PuzzleId> { @recent.filter_map(slug => PuzzleId.parse(slug)) }

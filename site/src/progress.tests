@@ -5,6 +5,11 @@ type Choice = Int where 0 <= it < 3
 type Change = mark(Piece?) | note(Pole)
 data Move { choice: Choice, row: Place, column: Place, change: Change, is_then_cleared: Bool }
 
+expect Progress {}.after(PuzzleId { level: :lesson, number: 6 })
+  == PuzzleId { level: :gentle, number: 1 }
+
+expect Progress {}.after(PuzzleId { level: :fiendish, number: 999 }) is none
+
 test "each puzzle's marks and notes come back from a save just as they were left" (
   moves: List<Move>,
 ) {
