@@ -1,5 +1,5 @@
 import test_tabs { BrowserTab, css, wait }
-import ./player { drawn, open_on_touch_screen, open_puzzle, place }
+import ./player { drawn, is_in_window, open_on_touch_screen, open_puzzle, place }
 
 with test_tabs
 
@@ -127,12 +127,6 @@ test "on any other screen too, Pencil's longer names fit, and shift nothing" {
     expect not tab.overflows_horizontally(css(".tool, .pencil, .rule-out"))
     tab.press("p")
   }
-}
-
-fn is_in_window(tab: BrowserTab, selector: Literal, width: Int, height: Int) -> Bool {
-  tab.bounding_boxes(css(selector)).all(box => {
-    0.0 <= box.x <= F64(width) - box.width and 0.0 <= box.y <= F64(height) - box.height
-  })
 }
 
 test "on a phone, a mistake and its card's three buttons come into view, with nothing cut off" {
