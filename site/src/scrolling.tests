@@ -1,6 +1,7 @@
 // What a phone has in view as the page scrolls.
+import random
 import test_tabs { BrowserTab, css }
-import ./player { drawn, is_in_window, open_on_touch_screen }
+import ./player { drawn, is_in_window, open_on_touch_screen, save_elsewhere }
 
 with test_tabs
 
@@ -21,4 +22,67 @@ test "a hint's cell in the top row is in view with its heading and its buttons" 
   expect tab.texts(css(".hint :is(h3, button)"))
     == ["A1 must be a south pole", "Mark it", "Close hint"]
   expect is_in_view(tab, "#cell-A1, .hint h3, .hint button")
+}
+
+// Every cell that the cards name is in view and uncovered, and so are their headings and buttons.
+// An argument also names needles, but it's about the cell in its heading.
+fn check_cards(tab: BrowserTab) {
+  words = tab.texts(css(".hint h3, .hint:not(:has(h3)) p, .mend")).join(" ").words().list()
+  toasts = if tab.is_visible(css(".toast")) { tab.bounding_boxes(css(".toast")) } else { [] }
+  var wanted: List<Text> = [".news h3", ".news button", ".mend"]
+  for word in words {
+    if word.size >= 2 and word[0] is 'A'..='G' and word[1].is_digit() {
+      wanted.push("#cell-{word[..2]}")
+    }
+  }
+
+  expect is_in_view(tab, wanted.join(", "))
+  for box in tab.bounding_boxes(css(wanted.join(", "))) {
+    expect not toasts.any(toast => toast.overlaps(box))
+  }
+}
+
+test "all the way to a win, each hint's cell is in view with its heading and its buttons" {
+  set_time_limit(120s)
+  tab = open_on_phone("fiendish-103")
+  var verdicts = List<Text>()
+  while not tab.is_visible(css(".finish")) {
+    for _ in 0..2 {
+      tab.press("h")
+      check_cards(tab)
+    }
+
+    verdicts += tab.texts(css(".hint h3"))
+    tab.press("h")
+  }
+
+  expect verdicts[1] == "G2 must be a north pole" and verdicts[6] == "A1 must be a north pole"
+}
+
+test "so it is on any table, with any mistakes, wherever the page was scrolled, and under a toast" {
+  set_time_limit(120s)
+  (seed, slug) =
+    each((0, "lesson-5"), (1, "gentle-2"), (2, "steady-3"), (3, "tricky-4"), (4, "fiendish-5"))
+  var rng = random.new(seed)
+  tab = open_on_phone(slug)
+  letters = drawn(tab).replace(" ", "").bytes.map(_ => "....xxNSns"[rng.below(10)])
+  save_elsewhere(tab, slug, letters.utf8_lossy())
+  for _ in 0..30 {
+    if tab.is_visible(css(".finish")) { break }
+    if rng.chance(0.3) { tab.right_click(css(".cell:nth-child(1 of :has(.compass))")) }
+    if rng.chance(0.5) { tab.scroll_by(css(".tray"), 0.0, F64(rng.below(1200) - 600)) }
+    tab.press("h")
+    if tab.is_visible(css(".hint, .mend")) { check_cards(tab) }
+  }
+}
+
+test "so it is if Put it right wins in the top row, and takes a pole back to do so" {
+  set_time_limit(120s)
+  tab = open_on_phone("fiendish-103")
+  while not tab.is_visible(css(".finish")) { tab.press("h") }
+  solution = drawn(tab).replace(" ", "").replace("o", "x")
+  save_elsewhere(tab, "fiendish-103", "x" + solution[1..43] + "N" + solution[44..])
+  for _ in 0..3 { tab.press("h") }
+  expect tab.count(css(".mend p, .finish")) == 3 and tab.is_visible("A1 is a north pole.")
+  check_cards(tab)
 }
