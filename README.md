@@ -34,6 +34,9 @@ It's written in Stet, whose pages are experimental. It has only been tried in Ch
   shrinks to keep the totals, the pieces, Pencil and Rule out in view, but a window under 700 pixels
   high may still need scrolling.
 - Hint gives a nudge, then the whole argument, and then makes the move if you want it to.
+- On a phone (390 × 700), the page scrolls to show a hint's card along with the table, or at least
+  from the row of the cell that it names. An argument that doesn't fit as well scrolls within the
+  card, and says "More". While a card shows, toasts go below the table's cells.
 - Once a hint has named a wrong mark or note, Put it right replaces that with what's really there
   (rule 9), whichever piece is chosen and even with Pencil on. That's what the third press of H
   does. The page then says what the cell holds, until the next move, hint or change of puzzle.

@@ -85,14 +85,29 @@ body {
   .play { grid-template: "brief" "tabletop" "desk" / minmax(0, 1fr); row-gap: 0.45rem }
 
   /* The table shrinks to keep its totals and the pieces in view, while its cells still fit a finger. */
-  .tabletop { --rest-of-page: calc(22.5rem + var(--advice, 0rem) + var(--notice, 0rem)) }
-  .tabletop.lesson { --advice: 3rem }
+  .play {
+    --rest-of-page: calc(22.5rem + var(--advice, 0rem) + var(--notice, 0rem));
+    --paper-width: min(min(100vw, 36rem) - 1.2rem, max(100svh - var(--rest-of-page), 7rem + var(--size) * 1.45rem));
+  }
+
+  .play.lesson { --advice: 3rem }
   .unreadable ~ .play { --notice: 4rem }
-  .tabletop .paper { max-width: max(100svh - var(--rest-of-page), 7rem + var(--size) * 1.45rem); margin-inline: auto }
+  .tabletop .paper { max-width: var(--paper-width); margin-inline: auto }
+
+  /* The long cards leave room for the table above them, even when a win follows Put it right. */
+  .news:has(.argument, .mend) { gap: 0.4rem; scroll-margin: 0.3rem }
+  .news:has(.argument, .mend) .note { padding-block: 0.6rem }
+  .mend:has(p + p) + .finish p { display: none }
 
   /* There's always room for the longest list of forces, since a page that got shorter would scroll. */
   .forces { min-height: 29rem }
 
   /* The pieces are at the bottom of a narrow window. */
   .toasts { --toasts-inset: 0.5rem 1rem auto auto }
+
+  /* A card scrolls the table to the top of the window, so toasts then go just below its cells. */
+  @supports (top: anchor(bottom)) {
+    .cells { anchor-name: --cells }
+    .page:has(.hint, .mend) .toasts { position-anchor: --cells; --toasts-inset: calc(anchor(bottom) + 0.2rem) 1rem auto auto }
+  }
 }

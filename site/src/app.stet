@@ -20,9 +20,14 @@ view Page() {
     </header>
     <main>
       <UnreadableNotice/>
-      <Panel id="levels" class="play">
+      <Panel
+        id="levels"
+        class="play"
+        class.lesson={game.id.level == :lesson}
+        style.--size="{game.position.clues.size()}"
+      >
         <div class="brief"><PuzzleHeading/><Brief/></div>
-        <div class="tabletop" class.lesson={game.id.level == :lesson}>
+        <div id="tabletop" class="tabletop">
           <Board key={game.id.slug()}/>
           <Totals/>
         </div>

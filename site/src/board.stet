@@ -12,7 +12,7 @@ import ./tray { Sample }
 import ./wording { arrow, describe_needle, describe_note, noun }
 
 pub view Board() {
-  <div class="paper" style.--size="{game.position.clues.size()}">
+  <div class="paper">
     for axis in Axis.all {
       <div class="labels labels-{axis.name}" aria-hidden="true">
         for index in 0..game.position.clues.size() { <span>{Line { axis, index }.label()}</span> }

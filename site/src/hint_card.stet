@@ -6,12 +6,18 @@ import ./hint_text {
 import ./hints { Hint, Step }
 import ./mending { Mend }
 
+// On a phone the card is below the table, so this shows all of the card and as much of the table as
+// fits. The styles keep the card short enough for that to include the cell that it names.
+fn show_card_and_table() {
+  Window.scroll_into_view("tabletop")
+  Window.scroll_into_view("news")
+}
+
 pub view HintCard(hint: Hint) {
-  // On a phone, the card may be below the bottom of the window.
   task come_into_view {
     restart on game.is_hint_revealed
 
-    Window.scroll_into_view("news")
+    show_card_and_table()
   }
 
   <section class="hint note light" aria-label="Your hint">
@@ -43,14 +49,18 @@ pub view HintCard(hint: Hint) {
 
 view Argument(step: Step) {
   <h3>{verdict(step)}</h3>
-  if supplied_force(step, game.puzzle.clues.size()) is some(sentence) { <p><b>{sentence}</b></p> }
-  for (piece, dead_end) in step.dead_ends key piece { <p>{describe_dead_end(piece, dead_end)}</p> }
+  <div class="argument" style.--row="{step.cell.row}">
+    if supplied_force(step, game.puzzle.clues.size()) is some(sentence) { <p><b>{sentence}</b></p> }
+    for (piece, dead_end) in step.dead_ends key piece {
+      <p>{describe_dead_end(piece, dead_end)}</p>
+    }
+  </div>
 }
 
 // Takes a hint's place once its mistake has been put right.
 pub view MendCard(mend: Mend) {
   // With a win's card below it, it takes more room than the hint did.
-  task come_into_view { Window.scroll_into_view("news") }
+  task come_into_view { show_card_and_table() }
 
   <div class="mend note light">
     <p><b>{describe_mend(mend)}</b></p>

@@ -22,6 +22,16 @@ test "a hint's cell in the top row is in view with its heading and its buttons" 
   expect tab.texts(css(".hint :is(h3, button)"))
     == ["A1 must be a south pole", "Mark it", "Close hint"]
   expect is_in_view(tab, "#cell-A1, .hint h3, .hint button")
+
+  // The argument scrolls from its first paragraph to its last, and then the page does.
+  (frame, cell) = (tab.bounding_box(css(".argument")), tab.bounding_box(css("#cell-A1")))
+  expect tab.bounding_boxes(css(".argument p"))[0].y == frame.y and frame.height >= 80.0
+  tab.scroll_by(css(".argument"), 0.0, 500.0)
+  [_, _, last] = tab.bounding_boxes(css(".argument p")) else panic("it has three paragraphs")
+  expect frame.y <= last.y <= frame.y + frame.height - last.height
+  expect tab.bounding_box(css("#cell-A1")) == cell
+  tab.scroll_by(css(".hint h3"), 0.0, -500.0)
+  expect is_in_view(tab, "h1")
 }
 
 // Every cell that the cards name is in view and uncovered, and so are their headings and buttons.
