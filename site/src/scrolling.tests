@@ -96,3 +96,11 @@ test "so it is if Put it right wins in the top row, and takes a pole back to do 
   expect tab.count(css(".mend p, .finish")) == 3 and tab.is_visible("A1 is a north pole.")
   check_cards(tab)
 }
+
+test "the next lesson opens with its title, its advice and its table in view" {
+  set_time_limit(120s)
+  tab = open_on_phone("lesson-1")
+  while not tab.is_visible(css(".finish")) { follow_hint(tab) }
+  tab.tap("On to Lesson 2")
+  expect tab.texts(css("h2")) == ["Lesson 2"] and is_in_view(tab, "h2, .goal, .paper")
+}
