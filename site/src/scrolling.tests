@@ -1,7 +1,7 @@
 // What a phone has in view as the page scrolls.
 import random
 import test_tabs { BrowserTab, css }
-import ./player { drawn, is_in_window, open_on_touch_screen, save_elsewhere }
+import ./player { drawn, is_in_window, open_on_touch_screen, open_puzzle, place, save_elsewhere }
 
 with test_tabs
 
@@ -103,4 +103,33 @@ test "the next lesson opens with its title, its advice and its table in view" {
   while not tab.is_visible(css(".finish")) { follow_hint(tab) }
   tab.tap("On to Lesson 2")
   expect tab.texts(css("h2")) == ["Lesson 2"] and is_in_view(tab, "h2, .goal, .paper")
+}
+
+test "however another puzzle is opened, and from wherever, its title and advice are in view" {
+  set_time_limit(120s)
+  tab = open_on_phone("lesson-5")
+  var rng = random.new(each(0..2))
+  for control in [
+    "Next puzzle", "Next puzzle", "Next puzzle", "Previous puzzle", "Steady", "Learn",
+  ] {
+    tab.focus(control)
+    tab.scroll_by(css("h2"), 0.0, F64(150 + rng.below(400)))
+    expect not is_in_view(tab, "h2")
+    tab.press("enter")
+    expect is_in_view(tab, "h2, .goal")
+  }
+}
+
+test "another tab's moves don't scroll this one, even if they close its hint or win" {
+  set_time_limit(120s)
+  tab = open_on_phone("lesson-1")
+  for button in ["Hint", "Show me"] { tab.tap(button) }
+  tab.scroll_by(css(".tray"), 0.0, each(-500.0, 0.0, 100.0))
+  paper = tab.bounding_box(css(".paper"))
+  other = open_puzzle("lesson-1")
+  place(other, "north", "B1")
+  expect tab.count(css(".hint")) == 0 and tab.bounding_box(css(".paper")) == paper
+  place(other, "south", "B3")
+  other.click("On to Lesson 2")
+  expect tab.is_visible(css(".finish")) and tab.bounding_box(css(".paper")) == paper
 }
