@@ -50,6 +50,7 @@ address is always a link to the puzzle.
 
 Each level keeps your place: the puzzle that was last open there, or else number 1. Its tab opens
 that one. So does going on from the end of the level before, by Next puzzle or the winning card.
+Opening a puzzle scrolls the page to its top, where the title and the advice are.
 
 Notes count as marks for Undo, Redo and Clear, and in all of the next section.
 

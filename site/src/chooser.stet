@@ -20,6 +20,12 @@ pub view LevelTabs() {
 }
 
 pub view PuzzleHeading() {
+  task come_into_view {
+    restart on game.id
+
+    Window.scroll("html", 0, 0)
+  }
+
   <div class="heading">
     <h2>{game.id.title()}</h2>
     if game.progress.has_solved(game.id) {
