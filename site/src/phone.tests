@@ -155,3 +155,31 @@ test "on a phone, if Put it right wins, the way on to the next puzzle is in view
   expect tab.count(css(".mend, .finish")) == 2
   expect is_in_window(tab, ".cells, .mend, .finish", 390, 700)
 }
+
+const warning = "Your moves aren't being saved, and will be lost if you leave this page."
+
+// Whether the warning, the table and the pieces are all in the window, with nothing over them or
+// over any button.
+fn is_warning_in_view(tab: BrowserTab, width: Int, height: Int) -> Bool {
+  notices = tab.bounding_boxes(css("[role='alert'], .unsaved, .toast"))
+  controls = tab.bounding_boxes(css("button:not([role='alert'] *), .pencil"))
+  tab.is_visible(warning)
+    and is_in_window(tab, ".unsaved, .cell, .tool", width, height)
+    and not notices.any(notice => controls.any(control => control.overlaps(notice)))
+}
+
+test "on a phone, a warning is in view for as long as saves fail, and covers nothing" {
+  set_time_limit(120s)
+  tab = open_on_touch_screen("fiendish-103", 390, 700)
+  tab.set_storage_full(true)
+  for cell in ["A7", "B7"] {
+    place(tab, "blank", cell)
+    expect is_warning_in_view(tab, 390, 700)
+  }
+
+  tab.set_storage_full(false)
+  place(tab, "blank", "C7")
+  expect not tab.is_visible(warning)
+  tab.reload()
+  expect drawn(tab).ends_with(" xxx...o")
+}
