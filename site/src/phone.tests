@@ -183,3 +183,18 @@ test "on a phone, a warning is in view for as long as saves fail, and covers not
   tab.reload()
   expect drawn(tab).ends_with(" xxx...o")
 }
+
+test "so it is in every lesson and at every level, even beside the notice of an unreadable save" {
+  set_time_limit(120s)
+  (width, height, save) =
+    each((390, 700, "garbage"), (390, 700, `{}`), (360, 700, `{}`), (1366, 650, `{}`))
+  tab = open_on_touch_screen("lesson-1", width, height)
+  tab.store(:local, "needles", save)
+  tab.set_storage_full(true)
+  tab.reload()
+  expect is_warning_in_view(tab, width, height)
+  for button in List.filled(6, Text("Next puzzle")) + ["Steady", "Tricky", "Fiendish"] {
+    tab.tap(button)
+    expect is_warning_in_view(tab, width, height)
+  }
+}
