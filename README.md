@@ -56,8 +56,9 @@ Notes count as marks for Undo, Redo and Clear, and in all of the next section.
 
 ## Saving
 
-The browser keeps your marks and your wins, and the page says so for as long as it can't. Tabs share
-their marks, and a move is refused if another tab has just changed that table.
+The browser keeps your marks and your wins. For as long as it can't, a warning shows under the
+puzzle's advice, and on a phone the table shrinks to make room. Tabs share their marks, and a move is
+refused if another tab has just changed that table.
 
 Once there's room, a tab's next move or change of puzzle saves all that it couldn't, and keeps what
 other tabs have saved meanwhile. If both changed a puzzle, and left it differently, the saved marks

@@ -46,7 +46,7 @@ body {
 .tabletop { grid-area: tabletop }
 .brief { grid-area: brief; display: grid; gap: 0.4rem }
 .desk { grid-area: desk; display: grid; gap: 0.7rem }
-.goal { color: #d3dfd3; font-size: 0.95rem; line-height: 1.45 }
+.goal { margin: 0; color: #d3dfd3; font-size: 0.95rem; line-height: 1.45 }
 .goal b { color: var(--brass) }
 
 /* A slip of paper beside the board. */
@@ -86,12 +86,15 @@ body {
 
   /* The table shrinks to keep its totals and the pieces in view, while its cells still fit a finger. */
   .play {
-    --rest-of-page: calc(22.5rem + var(--advice, 0rem) + var(--notice, 0rem));
-    --paper-width: min(min(100vw, 36rem) - 1.2rem, max(100svh - var(--rest-of-page), 7rem + var(--size) * 1.45rem));
+    --rest-of-page: calc(22.5rem + var(--advice, 0rem) + var(--notice, 0rem) + var(--unsaved, 0rem));
+    --paper-width: min(min(100vw, 36rem) - 1.2rem, max(100svh - var(--rest-of-page), var(--least, 7rem) + var(--size) * 1.45rem));
   }
 
   .play.lesson { --advice: 3rem }
   .unreadable ~ .play { --notice: 4rem }
+  .play:has(.unsaved) { --unsaved: 3rem }
+  .unreadable ~ .play:has(.unsaved) { --least: 4rem }
+  .unsaved { padding: 0.25rem 0.6rem; font-size: 0.85rem; line-height: 1.25 }
   .tabletop .paper { max-width: var(--paper-width); margin-inline: auto }
 
   /* The long cards leave room for the table above them, even when a win follows Put it right. */

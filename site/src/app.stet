@@ -8,7 +8,7 @@ import ./game
 import ./help { Help }
 import ./inspector { Inspector, Totals }
 import ./keys
-import ./news { News, UnreadableNotice }
+import ./news { News, UnreadableNotice, UnsavedWarning }
 import ./tray { Tray }
 
 view Page() {
@@ -26,7 +26,7 @@ view Page() {
         class.lesson={game.id.level == :lesson}
         style.--size="{game.position.clues.size()}"
       >
-        <div class="brief"><PuzzleHeading/><Brief/></div>
+        <div class="brief"><PuzzleHeading/><Brief/><UnsavedWarning/></div>
         <div id="tabletop" class="tabletop">
           <Board key={game.id.slug()}/>
           <Totals/>

@@ -16,7 +16,7 @@ import ./wording { describe_refusal, listed }
 
 const save_key = "needles"
 
-live saved = storage.slot(save_key, Progress {}, on.outside_change: catch_up())
+live saved = storage.slot(save_key, Progress {}, shows_notice: false, on.outside_change: catch_up())
 pub live progress = @saved.value
 pub live is_unsaved = @saved.has_failed
 

@@ -57,7 +57,6 @@ test "a tab that can't save goes on saying so, until there's room" {
   tab = open_puzzle("lesson-1")
   tab.set_storage_full(true)
   place(tab, "north", "B1")
-  tab.click("Dismiss")
   place(tab, "blank", "A2 B2")
   expect read_save(tab).marks.is_empty()
   expect tab.has_text(css("main"), "Your moves aren't being saved")
@@ -75,7 +74,6 @@ test "however storage fills and empties, a move is either saved or warned of" {
   for cell in "B1 D1 A2 B2 C2 D2 A3 B3".words() {
     tab.set_storage_full(rng.chance(0.3))
     if rng.chance(0.2) { open_puzzle("lesson-{1 + rng.below(3)}").close() }
-    if tab.is_visible("Dismiss") { tab.click("Dismiss") }
     place(tab, "blank", cell)
     letters = drawn(tab).replace(" ", "").replace("o", "x")
     expect tab.is_visible(css(".unsaved")) == (read_save(tab).marks.get("lesson-4") != letters)

@@ -14,16 +14,18 @@ pub view News() {
     } else if game.position.left(:north) == 0 and game.position.left(:south) == 0 {
       <NearMiss/>
     }
-    // The slot's own notice comes only once, however long its saves go on failing.
-    if game.is_unsaved {
-      <p class="unsaved note light">
-        "Your moves aren't being saved, and will be lost if you leave this page."
-      </p>
-    }
   </div>
 }
 
-// It goes above the table, since on a phone the other news is out of sight.
+// These two go above the table, since on a phone the other news is out of sight.
+pub view UnsavedWarning() {
+  if game.is_unsaved {
+    <p class="unsaved note light" role="alert">
+      "Your moves aren't being saved, and will be lost if you leave this page."
+    </p>
+  }
+}
+
 pub view UnreadableNotice() {
   fn dismiss() {
     game.dismiss_unreadable()

@@ -15,14 +15,14 @@ test "once there's room, a move saves all that was waiting, and keeps what anoth
   place(first, "south", "B3")
   for _ in 0..3 { first.click("Next puzzle") }
   place(first, "north", "B1")
-  expect is_warning(first) and first.is_visible("Dismiss")
+  expect is_warning(first) and first.count(css("[role='alert']")) == 1
   first.set_storage_full(false)
 
   second = open_puzzle("lesson-2")
   place(second, "north", "B1")
   place(second, "south", "C3")
   place(first, "north", "D1")
-  expect not is_warning(first) and not first.is_visible("Dismiss")
+  expect not is_warning(first) and first.count(css("[role='alert']")) == 0
 
   first.reload()
   expect drawn(first) == "oNoN .... .... o.o."

@@ -80,6 +80,7 @@ test "so it is on any table, with any mistakes, wherever the page was scrolled, 
   for _ in 0..30 {
     if tab.is_visible(css(".finish")) { break }
     if rng.chance(0.3) { tab.right_click(css(".cell:nth-child(1 of :has(.compass))")) }
+    tab.set_storage_full(rng.chance(0.3))
     if rng.chance(0.5) { tab.scroll_by(css(".tray"), 0.0, F64(rng.below(1200) - 600)) }
     tab.press("h")
     if tab.is_visible(css(".hint, .mend")) { check_cards(tab) }
