@@ -57,8 +57,8 @@ Notes count as marks for Undo, Redo and Clear, and in all of the next section.
 ## Saving
 
 The browser keeps your marks and your wins. For as long as it can't, a warning shows under the
-puzzle's advice, and on a phone the table shrinks to make room. Tabs share their marks, and a move is
-refused if another tab has just changed that table.
+puzzle's advice, and on a phone the table shrinks to make room. Tabs share their marks, and a move
+is refused if another tab has just changed that table.
 
 Once there's room, a tab's next move or change of puzzle saves all that it couldn't, and keeps what
 other tabs have saved meanwhile. If both changed a puzzle, and left it differently, the saved marks
@@ -66,9 +66,10 @@ win, and a toast names the puzzle until it's dismissed. Both tabs' wins are alwa
 
 If the save can't be read when the page opens, you start afresh, and the page says so until you
 dismiss that or leave. A tab that was already open keeps its marks and wins, and saves them again
-with its next move, or as soon as it hears that another tab has started afresh. All of its marks then
-count as unsaved, and are merged as above. Clearing the browser's data empties an open tab, unless
-its saves are failing. To tell the two apart, a save notes whether it was begun on nothing or on damage.
+with its next move, or as soon as it hears that another tab has started afresh. All of its marks
+then count as unsaved, and are merged as above. Clearing the browser's data empties an open tab,
+unless its saves are failing. To tell the two apart, a save notes whether it was begun on nothing or
+on damage.
 
 The save is one value in the browser's storage, which sets two limits:
 
@@ -180,10 +181,11 @@ looked. A killed browser or a second tab can still lose a save, as Saving says a
 - When a tab saves what it couldn't before, the wins of both the tab and the save are kept, and no
   others are added. A puzzle that has changed in the save keeps its saved marks, and any other gets
   the tab's. The puzzles listed as replaced are exactly those whose unsaved marks were lost. If the
-  save was begun afresh, that holds with all the marks in both counted as changes.
-- A tab decides to save its games again if the save has been begun afresh on damage, or lacks one of
-  its wins or puzzles. It never does if the save has been begun afresh on nothing. It's only tested
-  that a save notes rightly how it began.
+  tab takes the save for a new one, that holds with all the marks in both counted as changes.
+- A tab whose saves are working decides to save its games again if a new save has been begun on
+  damage, or if the save lacks one of its wins or puzzles. The exception is a new save that was begun
+  on nothing, when it never does. It's only tested that a save notes rightly how it began, and that
+  another tab's ordinary move isn't taken for a new save.
 
 ## What's only tested
 
@@ -203,7 +205,9 @@ On examples or generated input:
 - Everything else that's drawn or worded: all nine kinds of needle, the notes, the inspector and
   the filings.
 - Clicks, keys, the Pencil switch and its drags, the Rule out button, a hint's buttons, a finished
-  table's lock, old and damaged saves, and the fit on a phone.
+  table's lock, old and damaged saves, and the fit on a phone. That includes having a hint's cell,
+  a new puzzle's advice and the warning of failed saves in view. An argument's "More" has only been
+  checked by eye.
 - Blank's drags, Undo after a Clear, your place at each level, and two tabs that play while storage
   fills and empties. Each of these is compared with a plain model.
 - That no tab loses a win, or loses a mark without saying so, as three play on a save that's damaged

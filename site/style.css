@@ -93,9 +93,11 @@ body {
   .play.lesson { --advice: 3rem }
   .unreadable ~ .play { --notice: 4rem }
   .play:has(.unsaved) { --unsaved: 3rem }
-  .unreadable ~ .play:has(.unsaved) { --least: 4rem }
   .unsaved { padding: 0.25rem 0.6rem; font-size: 0.85rem; line-height: 1.25 }
   .tabletop .paper { max-width: var(--paper-width); margin-inline: auto }
+
+  /* Under both notices, the largest table's cells have to be smaller than that. */
+  .unreadable ~ .play:has(.unsaved) { --least: 4rem }
 
   /* The long cards leave room for the table above them, even when a win follows Put it right. */
   .news:has(.argument, .mend) { gap: 0.4rem; scroll-margin: 0.3rem }
