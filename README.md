@@ -71,11 +71,18 @@ then count as unsaved, and are merged as above. Clearing the browser's data empt
 unless its saves are failing. To tell the two apart, a save notes whether it was begun on nothing or
 on damage.
 
-The save is one value in the browser's storage, which sets two limits:
+## Known limits
 
 - A browser that's killed can lose the last minute of moves and wins.
 - If two tabs save within a few milliseconds of each other, one of those moves can be lost, with no
   warning. A win is saved again by the tab that made it.
+- After a save is damaged, a tab may say that it's starting afresh, or that its marks were replaced,
+  when nothing was lost.
+- On a phone, the toast that says marks were replaced can cover buttons until it's dismissed.
+- A double tap on Show me can also press the button that takes its place.
+- With 24-pixel text in a window 390 wide, the Fiendish tab is cut off.
+- In high contrast, a hint lights no needle or cell.
+- The letter keys need a Latin keyboard layout.
 
 ## The rules
 
