@@ -172,3 +172,20 @@ test "undoing and redoing are saved like any other move" {
   tab.click("Redo")
   expect drawn(watcher) == "oNo ... o.o"
 }
+
+test "the last puzzle of all leads nowhere, and nothing comes before a level's first" {
+  set_time_limit(120s)
+  tab = open_puzzle("fiendish-999")
+  expect tab.is_disabled("Next puzzle")
+  place(tab, "north", "C4 F4 A6 E7 G7")
+  place(tab, "south", "E2 C3 D4 G5 F6")
+  expect tab.is_visible("Every needle agrees") and tab.count(css(".finish button")) == 0
+  tab.click("Gentle")
+  expect tab.texts(css("h2")) == ["Gentle 1"] and tab.is_disabled("Previous puzzle")
+}
+
+test "a link to a puzzle that doesn't exist opens the last one that was open" {
+  tab = open_puzzle("steady-40")
+  tab.visit("/?puzzle=steady-1000")
+  expect tab.texts(css("h2")) == ["Steady 40"] and tab.address() == "/?puzzle=steady-40"
+}

@@ -200,3 +200,16 @@ test "however a save is damaged, no tab loses a win, or loses a mark without say
     save = tab.stored(:local, "needles") else ""
   }
 }
+
+test "a second tab that opens the same puzzle on a damaged save gets the first tab's games" {
+  first = win_one_lesson_and_begin_the_next()
+  cut_save_short(first, each(false, true))
+  second = open_puzzle("lesson-2")
+  for tab in [first, second] {
+    expect drawn(tab) == "oNo ... o.." and tab.is_visible("1 solved at this level")
+    expect tab.count(css(".toast")) == 0
+  }
+
+  notice = "Your saved games couldn't be read, so you're starting afresh."
+  expect second.is_visible(notice) and not first.is_visible(notice)
+}

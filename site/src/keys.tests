@@ -32,3 +32,14 @@ test "H steps through a hint, but not by being held down" {
   tab.press("h")
   expect drawn(tab) == "oNo ... o.o"
 }
+
+test "Enter selects a compass, marks a cell, and takes the mark back" {
+  tab = open_puzzle("lesson-1")
+  tab.focus(css("#cell-A1"))
+  tab.press("enter")
+  expect tab.is_visible("The needle at A1 points left")
+  for key in ["right", "enter"] { tab.press(key) }
+  expect drawn(tab) == "oNo ... o.o" and tab.texts(css(".sum-across .total b")) == ["2 left ✓"]
+  tab.press("enter")
+  expect drawn(tab) == "o.o ... o.o"
+}

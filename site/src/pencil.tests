@@ -158,3 +158,15 @@ test "a finished table can't be ruled out from, even with a compass selected" {
   tab.press("r")
   expect drawn(tab) == "oNo ... oSo" and tab.count(css(".toast")) == 0
 }
+
+test "the chosen piece and Pencil outlast a change of puzzle, but not a reload" {
+  tab = open_puzzle("lesson-1")
+  tab.click(css(".tool-south"))
+  tab.click("Pencil")
+  tab.click("Next puzzle")
+  tab.click(css("#cell-B2"))
+  expect drawn(tab) == "o.o .s. o.."
+  tab.reload()
+  tab.click(css("#cell-B2"))
+  expect drawn(tab) == "o.o .N. o.."
+}

@@ -198,3 +198,18 @@ test "so it is in every lesson and at every level, even beside the notice of an 
     expect is_warning_in_view(tab, width, height)
   }
 }
+
+test "on a phone, the totals under the table match the inspector's, before and after a Clear" {
+  set_time_limit(120s)
+  tab = open_puzzle("lesson-4")
+  tab.resize(390, 700)
+  place(tab, "north", "B1 D1")
+  place(tab, "south", "B4")
+  tab.click(css("#cell-C4"))
+  expect tab.texts(css(".totals p")) == ["Row 4: 3 left", "Column C: 0"]
+  expect tab.texts(css(".sum .total b")) == ["3 left", "0 ✓"]
+  tab.click("Clear")
+  expect tab.attribute(css(".inspected"), "id") == "cell-C4"
+  expect tab.texts(css(".totals p")) == ["Row 4: 0", "Column C: 0"]
+  expect tab.texts(css(".sum .total b")) == ["0 ✓", "0 ✓"]
+}

@@ -1,5 +1,5 @@
 import random
-import test_tabs { BrowserTab, css, wait }
+import test_tabs { BrowserTab, css, open_blank_tab, wait }
 import ./player {
   drawn, open_puzzle, place, read_and_dismiss_toasts, read_save, save_elsewhere, symbol,
 }
@@ -175,5 +175,50 @@ test "however two tabs play as storage fills and empties, all is saved once ther
       expect stored.solved.count(it => it == slug) == Int(save.wins[lesson])
       expect said.contains("Lesson {lesson + 1}") == lost.has(lesson)
     }
+  }
+}
+
+test "a save with every field opens where it was left, and opening it changes nothing" {
+  save = `{"marks":{"lesson-1":"xNx...xSx","lesson-2":"xsxn..x..","lesson-4":""},`
+    + `"cleared":{"lesson-4":"xNxN........x.x."},"solved":["lesson-1"],`
+    + `"recent":["gentle-250","lesson-4"],"origin":{"damaged":7}}`
+  tab = open_blank_tab()
+  tab.store(:local, "needles", save)
+  tab.visit("/")
+  expect tab.texts(css("h2, .tally")) == ["Lesson 4", "1 solved at this level"]
+  expect drawn(tab) == "o.o. .... .... o.o." and tab.count(css("[role='alert'], .toast")) == 0
+  expect tab.stored(:local, "needles") == save
+  tab.click("Undo")
+  expect drawn(tab) == "oNoN .... .... o.o."
+  for _ in 0..2 { tab.click("Previous puzzle") }
+  expect drawn(tab) == "oso n.. o.."
+  tab.click("Gentle")
+  expect tab.texts(css("h2")) == ["Gentle 250"]
+}
+
+test "one toast names every puzzle whose unsaved marks were replaced" {
+  first = open_puzzle("lesson-1")
+  first.set_storage_full(true)
+  for _ in 0..2 {
+    place(first, "north", "B1")
+    first.click("Next puzzle")
+  }
+
+  first.set_storage_full(false)
+  second = open_puzzle("lesson-1")
+  place(second, "blank", "A2")
+  second.click("Next puzzle")
+  place(second, "blank", "A2")
+  expect is_warning(first)
+  place(first, "blank", "A3")
+  expect not is_warning(first)
+  expect first.is_visible(
+    "Another tab has changed Lesson 1 and Lesson 2, so your unsaved marks there were replaced."
+  )
+  first.reload()
+  expect drawn(first) == "o... .o.o x... ...."
+  for sketch in ["o.o x.. o..", "o.o x.. o.o"] {
+    first.click("Previous puzzle")
+    expect drawn(first) == sketch
   }
 }
