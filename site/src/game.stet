@@ -1,7 +1,5 @@
 // The game that's being played, and the moves that a player can make in it.
-import json
 import router
-import storage
 import extra/undo { History }
 import widgets/toasts
 import ./catalog { Level, PuzzleId }
@@ -10,21 +8,13 @@ import ./hints { Hint, hint_for }
 import ./mending { Mend, put_right }
 import ./physics { Piece, Pole }
 import ./position { Position }
-import ./progress { Origin, Progress, Tabletop }
+import ./progress { Tabletop }
 import ./ruling_out { ruled_out_by }
-import ./wording { describe_refusal, listed }
+import ./saving { shared_save }
+import ./wording { describe_refusal }
 
-const save_key = "needles"
-
-live saved = storage.slot(save_key, Progress {}, shows_notice: false, on.outside_change: catch_up())
-pub live progress = @saved.value
-pub live is_unsaved = @saved.has_failed
-
-// The slot forgets this at the first save, which comes as soon as the page opens.
-pub var was_unreadable = @saved.is_unreadable
-
-// What was in storage when this tab last looked.
-var last_stored = @progress
+pub live save = shared_save(on.outside_change: catch_up())
+pub live progress = @save.progress
 
 pub var id = PuzzleId.parse(router.query("puzzle") else "") else @progress.latest()
 pub live puzzle = @id.puzzle()
@@ -74,14 +64,14 @@ pub fn open(chosen: PuzzleId) {
   restore_marks()
 }
 
-// These two read the save first, since a place that's out of date would replace another tab's.
+// These two sync first, since a place that's out of date would replace another tab's.
 pub fn open_level(level: Level) {
-  look_at_save()
+  @save.sync()
   open(@progress.latest_at(level))
 }
 
 pub fn open_next() {
-  look_at_save()
+  @save.sync()
   open(@next_id else return)
 }
 
@@ -98,80 +88,12 @@ task remember_place {
   restart on @id
 
   current = @id
-  save(it => it.visit(current))
+  @save.change(it => it.visit(current))
   catch_up()
-}
-
-fn look_at_save() {
-  if @saved.has_failed {
-    save_again(@progress)
-  } else {
-    @saved.read_again()
-    restore_lost_games()
-  }
-}
-
-fn save<R: Owned>(make_change: pure fn(edit Progress) -> R) -> R {
-  look_at_save()
-  is_new = @saved.is_unreadable or stored_text() is none
-  origin = if is_new { new_origin() } else { @progress.origin }
-  outcome = @saved.change(it => {
-    it.origin = origin
-    make_change(edit it)
-  })
-
-  note_stored()
-  outcome
-}
-
-fn stored_text() -> Text? { Storage.get(:local, save_key) }
-
-// For a save that's about to be written where none can be read.
-fn new_origin() -> Origin {
-  number = Random.below(1_000_000_000)
-  if stored_text() is none { :empty(number) } else { :damaged(number) }
-}
-
-fn note_stored() {
-  if not @saved.has_failed { @last_stored = @progress }
-}
-
-// Another tab may have started afresh on a damaged save, and left this one with the only good copy.
-fn restore_lost_games() {
-  if @saved.has_failed { return }
-  if @saved.found is some(stored) and stored.has_lost(@last_stored) {
-    save_again(@last_stored)
-  } else {
-    note_stored()
-  }
-}
-
-// Once a save has failed, the slot keeps its own value and stops hearing other tabs. If one of them
-// then saves, only `set` gets it going again.
-fn save_again(own: Progress) {
-  stored = json.try_decode<Progress>(stored_text() else "") else {
-    @saved.set(Progress { ..own, origin: new_origin() })
-    note_stored()
-    return
-  }
-
-  var merged = copy stored
-  replaced = merged.take_in(@last_stored, own).filter_map(slug => PuzzleId.parse(slug)?.title())
-  @last_stored = stored
-  @saved.set(merged)
-  note_stored()
-  if replaced.is_empty() { return }
-
-  // It stays until it's dismissed, since a refusal may hide it for a while.
-  toasts.show(
-    "Another tab has changed {listed(replaced)}, so your unsaved marks there were replaced.",
-    duration: 0s,
-  )
 }
 
 // Another tab may have made a move in the same puzzle.
 fn catch_up() {
-  restore_lost_games()
   if @progress.tabletop(@id, @puzzle.clues) != @tabletop { restore_marks() }
 }
 
@@ -180,8 +102,6 @@ fn restore_marks() {
   @history = lasting_history(@tabletop)
   dismiss_hint()
 }
-
-pub fn dismiss_unreadable() { @was_unreadable = false }
 
 pub fn pick_up(piece: Piece) { @tool = piece }
 
@@ -286,7 +206,7 @@ fn move_to(next: Tabletop) {
 // The save comes first, since it may be how this tab hears of another's move.
 fn save_and_show(next: Tabletop) {
   (played, seen) = (@id, @tabletop)
-  if not save(it => it.record(played, seen, next)) {
+  if not @save.change(it => it.record(played, seen, next)) {
     restore_marks()
     toasts.show("Another tab has just changed this table, so your move wasn't made.")
     return

@@ -19,7 +19,7 @@ pub view News() {
 
 // These two go above the table, since on a phone the other news is out of sight.
 pub view UnsavedWarning() {
-  if game.is_unsaved {
+  if game.save.is_failing {
     <p class="unsaved note light" role="alert">
       "Your moves aren't being saved, and will be lost if you leave this page."
     </p>
@@ -27,12 +27,14 @@ pub view UnsavedWarning() {
 }
 
 pub view UnreadableNotice() {
+  var is_dismissed = false
+
   fn dismiss() {
-    game.dismiss_unreadable()
+    @is_dismissed = true
     keys.focus(keys.cursor)
   }
 
-  if game.was_unreadable {
+  if game.save.was_unreadable and not @is_dismissed {
     <div class="unreadable note light" role="alert">
       <p>"Your saved games couldn't be read, so you're starting afresh."</p>
       <button class="ghost" on.click={dismiss()}>"Dismiss"</button>
