@@ -4,6 +4,7 @@ import ./grid { Axis, Cell, Line }
 import ./filings { Filings }
 import ./forces { Force, shared_axis }
 import ./game
+import ./hinting
 import ./keys
 import ./physics { Pole, opposite, reading }
 import ./sweep
@@ -40,8 +41,8 @@ view Square(cell: Cell) {
     id="cell-{cell.name()}"
     aria-label="{cell.name()}, {describe(cell)}"
     class.inspected={game.inspected == cell}
-    class.cited={game.hint is some(:step(step)) and step.needles().has(cell)}
-    class.hinted={game.is_hint_revealed and game.hint?.cell() == cell}
+    class.cited={hinting.hint is some(:step(step)) and step.needles().has(cell)}
+    class.hinted={hinting.is_revealed and hinting.hint?.cell() == cell}
     class.refused={game.refused == cell}
     tabindex={if keys.cursor == cell { 0 } else { -1 }}
     on.focus={keys.note_focus(cell)}

@@ -4,8 +4,7 @@ import extra/undo { History }
 import widgets/toasts
 import ./catalog { Level, PuzzleId }
 import ./grid { Cell }
-import ./hints { Hint, hint_for }
-import ./mending { Mend, put_right }
+import ./hinting
 import ./physics { Piece, Pole }
 import ./position { Position }
 import ./progress { Tabletop }
@@ -34,17 +33,8 @@ pub live can_rule_out = @inspected is not none and not @is_solved
 // The cell where a mark has just been refused.
 pub var refused: Cell? = none
 
-pub var hint: Hint? = none
-pub var is_hint_revealed = false
-
-// What Put it right has just done. A toast would linger over the next puzzle, where it's untrue.
-pub var mend: Mend? = none
-
-// What's proved of a hint only holds for the puzzle and the marks that it was worked out from.
+// The marks belong to the open puzzle, and are those that a player would come back to.
 tested claim @position.clues == @puzzle.clues
-tested claim @hint is none or @hint == hint_for(@puzzle, @position)
-
-// The table shows the marks that a player would come back to.
 tested claim @tabletop == @progress.tabletop(@id, @puzzle.clues)
 
 var history = lasting_history(@tabletop)
@@ -100,7 +90,7 @@ fn catch_up() {
 fn restore_marks() {
   @tabletop = @progress.tabletop(@id, @puzzle.clues)
   @history = lasting_history(@tabletop)
-  dismiss_hint()
+  hinting.close()
 }
 
 pub fn pick_up(piece: Piece) { @tool = piece }
@@ -133,7 +123,7 @@ fn toggle_note(cell: Cell, pole: Pole) {
   if @is_solved { return }
   var next = copy @position
   if next.toggle_note(cell, pole) {
-    move_to(Tabletop { position: next })
+    move_to(next)
   } else {
     refuse(cell, "Take that pole back first.")
   }
@@ -145,7 +135,7 @@ pub fn add_notes(cells: [Cell], pole: Pole) {
   var next = copy @position
   for cell in cells { next.add_note(cell, pole) }
 
-  move_to(Tabletop { position: next })
+  move_to(next)
 }
 
 // Marks some cells as one move, or else tells the player why the rules forbid it.
@@ -159,7 +149,7 @@ pub fn mark(cells: [Cell], piece: Piece?) {
     }
   }
 
-  move_to(Tabletop { position: next })
+  move_to(next)
 }
 
 pub fn rule_out() {
@@ -170,7 +160,7 @@ pub fn rule_out() {
       refuse(needle, "Your marks and notes leave no way to satisfy the needle at {needle.name()}.")
     some(next) if next == @position =>
       toasts.show("The needle at {needle.name()} rules out nothing more.")
-    some(next) => move_to(Tabletop { position: next })
+    some(next) => move_to(next)
   }
 }
 
@@ -184,7 +174,7 @@ action refuse(cell: Cell, reason: Text) {
 }
 
 pub fn start_over() {
-  move_to(Tabletop { position: Position(@puzzle.clues), cleared: @position })
+  make_move(Tabletop { position: Position(@puzzle.clues), cleared: @position })
 }
 
 pub fn undo_move() {
@@ -197,7 +187,9 @@ pub fn redo_move() {
   if @history.redo(edit later) { save_and_show(later) }
 }
 
-fn move_to(next: Tabletop) {
+pub fn move_to(next: Position) { make_move(Tabletop { position: next }) }
+
+fn make_move(next: Tabletop) {
   if next.position == @position { return }
   @history.record(@tabletop)
   save_and_show(next)
@@ -213,31 +205,9 @@ fn save_and_show(next: Tabletop) {
   }
 
   @tabletop = next
-  dismiss_hint()
+  hinting.close()
 
   // The filings get a clear table, except in a lesson, where the last pole completes a sum to
   // watch.
   if @is_solved and @id.level != :lesson { @inspected = none }
 }
-
-// The first call gives a nudge, the second reveals the answer, and the third makes the move.
-pub fn advance_hint() {
-  if @is_solved { return }
-  match @hint {
-    none => (@hint, @mend) = (hint_for(@puzzle, @position), none)
-    some(_) if not @is_hint_revealed => @is_hint_revealed = true
-    some(:mistake(cell)) | some(:wrong_note(cell)) => mend_mistake(cell)
-    some(:step(step)) => mark([step.cell], step.piece)
-  }
-}
-
-fn mend_mistake(cell: Cell) {
-  var next = copy @position
-  done = put_right(@puzzle, edit next, cell)
-  move_to(Tabletop { position: next })
-
-  // The move is refused if another tab has just changed the table.
-  if @position == next { @mend = done }
-}
-
-pub fn dismiss_hint() { (@hint, @is_hint_revealed, @mend) = (none, false, none) }

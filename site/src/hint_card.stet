@@ -3,6 +3,7 @@ import ./game
 import ./hint_text {
   describe_dead_end, describe_mend, describe_taken_back, nudge, supplied_force, verdict,
 }
+import ./hinting
 import ./hints { Hint, Step }
 import ./mending { Mend }
 
@@ -15,13 +16,13 @@ fn show_card_and_table() {
 
 pub view HintCard(hint: Hint) {
   task come_into_view {
-    restart on game.is_hint_revealed
+    restart on hinting.is_revealed
 
     show_card_and_table()
   }
 
   <section class="hint note light" aria-label="Your hint">
-    match (hint, game.is_hint_revealed) {
+    match (hint, hinting.is_revealed) {
       (:mistake(_), false) => <h3>"One of your marks is wrong"</h3>
       (:mistake(cell), true) => <h3>"Your mark at {cell.name()} is wrong"</h3>
       (:wrong_note(_), false) => <h3>"One of your notes is wrong"</h3>
@@ -30,8 +31,8 @@ pub view HintCard(hint: Hint) {
       (:step(step), true) => <Argument step={step}/>
     }
     <div class="row">
-      <button class="primary" on.click={game.advance_hint()}>
-        if not game.is_hint_revealed {
+      <button class="primary" on.click={hinting.advance()}>
+        if not hinting.is_revealed {
           "Show me"
         } else if hint is :step(_) {
           "Mark it"
@@ -39,10 +40,10 @@ pub view HintCard(hint: Hint) {
           "Put it right"
         }
       </button>
-      if game.is_hint_revealed and hint is not :step(_) {
+      if hinting.is_revealed and hint is not :step(_) {
         <button class="ghost" on.click={game.mark([hint.cell()], none)}>"Remove it"</button>
       }
-      <button class="ghost" on.click={game.dismiss_hint()}>"Close hint"</button>
+      <button class="ghost" on.click={hinting.close()}>"Close hint"</button>
     </div>
   </section>
 }

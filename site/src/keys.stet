@@ -2,6 +2,7 @@
 import widgets/shortcuts { Command, Listener }
 import ./game
 import ./grid { Cell }
+import ./hinting
 import ./physics { Piece }
 
 pub type Action = place(Piece) | erase | pencil | rule_out | hint | undo | redo
@@ -46,7 +47,7 @@ pub fn run_shortcut(event: KeyEvent) {
     }
     :pencil => game.switch_pencil()
     :rule_out => game.rule_out()
-    :hint => game.advance_hint()
+    :hint => hinting.advance()
     :undo => game.undo_move()
     :redo => game.redo_move()
   }

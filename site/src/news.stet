@@ -2,14 +2,15 @@
 // with the save.
 import ./game
 import ./hint_card { HintCard, MendCard }
+import ./hinting
 import ./keys
 
 pub view News() {
   <div id="news" class="news" aria-live="polite" tabindex="-1">
-    if game.mend is some(mend) { <MendCard mend={mend}/> }
+    if hinting.stage is :mended(mend) { <MendCard mend={mend}/> }
     if game.is_solved {
       <Finish/>
-    } else if game.hint is some(hint) {
+    } else if hinting.hint is some(hint) {
       <HintCard hint={hint}/>
     } else if game.position.left(:north) == 0 and game.position.left(:south) == 0 {
       <NearMiss/>

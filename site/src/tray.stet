@@ -1,6 +1,7 @@
 // The pieces that a player can pick up, the pencil, and the buttons that take moves back.
 import icons { Icon }
 import ./game
+import ./hinting
 import ./physics { Piece }
 import ./token { Note, Token }
 import ./wording { capitalized, describe_note }
@@ -15,9 +16,9 @@ pub view Tray() {
   <div class="actions">
     <button
       class="ghost"
-      aria-expanded={game.hint is not none}
+      aria-expanded={hinting.hint is not none}
       disabled={game.is_solved}
-      on.click={if game.hint is none { game.advance_hint() } else { game.dismiss_hint() }}
+      on.click={if hinting.hint is none { hinting.advance() } else { hinting.close() }}
     >
       <Icon name={icons.lightbulb}/>"Hint"
     </button>
