@@ -6,6 +6,7 @@ import ./forces { Force, shared_axis }
 import ./game
 import ./hinting
 import ./keys
+import ./moves
 import ./physics { Pole, opposite, reading }
 import ./sweep
 import ./token { Note, Token }
@@ -43,13 +44,13 @@ view Square(cell: Cell) {
     class.inspected={game.inspected == cell}
     class.cited={hinting.hint is some(:step(step)) and step.needles().has(cell)}
     class.hinted={hinting.is_revealed and hinting.hint?.cell() == cell}
-    class.refused={game.refused == cell}
+    class.refused={moves.refused == cell}
     tabindex={if keys.cursor == cell { 0 } else { -1 }}
     on.focus={keys.note_focus(cell)}
     on.pointerdown={sweep.begin(cell, event)}
     on.pointerenter={sweep.enter(cell)}
     on.click={sweep.click(cell, event)}
-    on.contextmenu.prevent={game.toggle(cell, :blank)}
+    on.contextmenu.prevent={moves.toggle(cell, :blank)}
   >
     if game.position.clues.needles.at(cell) is some(needle) {
       <Compass needle={needle} marked={reading(game.position.layout, cell)}/>
@@ -60,7 +61,7 @@ view Square(cell: Cell) {
     } else if shown_note(cell) is some(pole) {
       <Note pole={pole}/>
     } else if not game.is_solved {
-      <span class="preview"><Sample piece={game.tool}/></span>
+      <span class="preview"><Sample piece={moves.tool}/></span>
     }
     if game.inspected is some(needle) and shared_axis(cell, needle) is some(axis) {
       <Strength cell={cell} needle={needle} axis={axis}/>

@@ -6,6 +6,7 @@ import ./hint_text {
 import ./hinting
 import ./hints { Hint, Step }
 import ./mending { Mend }
+import ./moves
 
 // On a phone the card is below the table, so this shows all of the card and as much of the table as
 // fits. The styles keep the card short enough for that to include the cell that it names.
@@ -41,7 +42,7 @@ pub view HintCard(hint: Hint) {
         }
       </button>
       if hinting.is_revealed and hint is not :step(_) {
-        <button class="ghost" on.click={game.mark([hint.cell()], none)}>"Remove it"</button>
+        <button class="ghost" on.click={moves.mark([hint.cell()], none)}>"Remove it"</button>
       }
       <button class="ghost" on.click={hinting.close()}>"Close hint"</button>
     </div>

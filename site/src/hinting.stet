@@ -3,6 +3,7 @@ import ./game
 import ./grid { Cell }
 import ./hints { Hint, hint_for }
 import ./mending { Mend, put_right }
+import ./moves
 
 // Following a step closes its hint, while putting a mistake right leaves a word on what was done.
 // That isn't a toast, which would linger over the next puzzle, where it's untrue.
@@ -25,7 +26,7 @@ pub fn advance() {
   match @stage {
     :closed | :mended(_) => @stage = :nudging(hint_for(game.puzzle, game.position) else return)
     :nudging(shown) => @stage = :revealed(shown)
-    :revealed(:step(step)) => game.mark([step.cell], step.piece)
+    :revealed(:step(step)) => moves.mark([step.cell], step.piece)
     :revealed(:mistake(cell)) | :revealed(:wrong_note(cell)) => mend_mistake(cell)
   }
 }

@@ -3,6 +3,7 @@ import widgets/shortcuts { Command, Listener }
 import ./game
 import ./grid { Cell }
 import ./hinting
+import ./moves
 import ./physics { Piece }
 
 pub type Action = place(Piece) | erase | pencil | rule_out | hint | undo | redo
@@ -39,14 +40,14 @@ pub fn run_shortcut(event: KeyEvent) {
   match action {
     :place(piece) => {
       focus(@cursor)
-      game.toggle(@cursor, piece)
+      moves.toggle(@cursor, piece)
     }
     :erase => {
       focus(@cursor)
-      game.mark([@cursor], none)
+      moves.mark([@cursor], none)
     }
-    :pencil => game.switch_pencil()
-    :rule_out => game.rule_out()
+    :pencil => moves.switch_pencil()
+    :rule_out => moves.rule_out()
     :hint => hinting.advance()
     :undo => game.undo_move()
     :redo => game.redo_move()

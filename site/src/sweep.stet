@@ -1,6 +1,7 @@
 // Dragging the mouse across cells, to mark them all blank or pencil them all, in one move.
 import ./game
 import ./grid { Cell }
+import ./moves
 
 // The cells that the mouse has crossed since its button went down.
 var trail: List<Cell> = []
@@ -12,7 +13,7 @@ var latest: Cell? = none
 var has_left_first_cell = false
 
 // The note that a sweep adds, unless it marks blanks.
-pub live note = game.note_for(game.tool)
+pub live note = moves.note_for(moves.tool)
 
 // The cells that will be marked or pencilled if the button is let go now.
 pub live swept = @trail.filter(
@@ -20,7 +21,7 @@ pub live swept = @trail.filter(
 )
 
 pub fn begin(cell: Cell, event: PointerEvent) {
-  has_tool = game.tool == :blank or @note is not none
+  has_tool = moves.tool == :blank or @note is not none
   can_sweep = has_tool and event.button == 0 and not event.touch and not game.is_solved
   @trail = if can_sweep { [cell] } else { [] }
   @latest = cell
@@ -40,7 +41,7 @@ pub fn leave_table() { @latest = none }
 
 pub fn click(cell: Cell, event: PointerEvent) {
   is_from_keyboard = event.click_count == 0
-  if is_from_keyboard or not @has_left_first_cell { game.press(cell) }
+  if is_from_keyboard or not @has_left_first_cell { moves.press(cell) }
 }
 
 // The button may be let go anywhere in the window.
@@ -48,7 +49,7 @@ task finish {
   run while not @trail.is_empty()
 
   await Window.wait_for(["pointerup"])
-  if @note is some(pole) { game.add_notes(@swept, pole) } else { game.mark(@swept, :blank) }
+  if @note is some(pole) { moves.add_notes(@swept, pole) } else { moves.mark(@swept, :blank) }
   @trail = []
 }
 

@@ -2,6 +2,7 @@
 import icons { Icon }
 import ./game
 import ./hinting
+import ./moves
 import ./physics { Piece }
 import ./token { Note, Token }
 import ./wording { capitalized, describe_note }
@@ -28,7 +29,7 @@ pub view Tray() {
     <button class="ghost" disabled={not game.can_redo} on.click={game.redo_move()}>
       <Icon name={icons.redo_2}/>"Redo"
     </button>
-    <button class="ghost" disabled={not game.has_marks} on.click={game.start_over()}>
+    <button class="ghost" disabled={not game.has_marks} on.click={game.clear()}>
       <Icon name={icons.eraser}/>"Clear"
     </button>
   </div>
@@ -40,12 +41,12 @@ view PencilCase() {
       <input
         type="checkbox"
         role="switch"
-        checked={game.is_pencil_on}
-        on.change={game.switch_pencil()}
+        checked={moves.is_pencil_on}
+        on.change={moves.switch_pencil()}
       />
       <b>"Pencil"</b>
     </label>
-    <button class="plain rule-out" disabled={not game.can_rule_out} on.click={game.rule_out()}>
+    <button class="plain rule-out" disabled={not moves.can_rule_out} on.click={moves.rule_out()}>
       <Icon name={icons.ban}/><b>"Rule out"</b>
     </button>
   </div>
@@ -53,18 +54,18 @@ view PencilCase() {
 
 // What a piece would put in a cell.
 pub view Sample(piece: Piece) {
-  if game.note_for(piece) is some(pole) { <Note pole={pole}/> } else { <Token piece={piece}/> }
+  if moves.note_for(piece) is some(pole) { <Note pole={pole}/> } else { <Token piece={piece}/> }
 }
 
 view Tool(piece: Piece) {
   <button
     class="plain tool tool-{piece.name}"
-    aria-pressed={game.tool == piece}
-    on.click={game.pick_up(piece)}
+    aria-pressed={moves.tool == piece}
+    on.click={moves.pick_up(piece)}
   >
     <span class="sample"><Sample piece={piece}/></span>
     <span>
-      if game.note_for(piece) is some(pole) {
+      if moves.note_for(piece) is some(pole) {
         <b>{capitalized(describe_note(pole))}</b>
         <small>"a note"</small>
       } else {
