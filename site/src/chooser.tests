@@ -1,6 +1,7 @@
 import json
 import random
 import test_tabs { BrowserTab, css, open_tab }
+import ./places { latest_at }
 import ./player { drawn, open_puzzle, place, read_save }
 
 with test_tabs
@@ -126,7 +127,7 @@ test "however you move about, only a link or a step within a level moves your pl
 
     expect tab.texts(css("h2")) == ["{levels[level].1} {places[level]}"]
     for index, saved in Level.all {
-      expect read_save(tab).latest_at(saved).number == places[index]
+      expect latest_at(read_save(tab).recent, saved).number == places[index]
     }
   }
 }

@@ -6,6 +6,7 @@ import widgets/toasts
 import ./catalog { Level, PuzzleId }
 import ./grid { Cell }
 import ./hinting
+import ./places
 import ./position { Position }
 import ./progress { Tabletop }
 import ./saving { shared_save }
@@ -13,9 +14,9 @@ import ./saving { shared_save }
 pub live save = shared_save(on.outside_change: catch_up())
 pub live progress = @save.progress
 
-pub var id = PuzzleId.parse(router.query("puzzle") else "") else @progress.latest()
+pub var id = PuzzleId.parse(router.query("puzzle") else "") else places.latest(@progress.recent)
 pub live puzzle = @id.puzzle()
-pub live next_id = @progress.after(@id)
+pub live next_id = places.after(@progress.recent, @id)
 var tabletop = @progress.tabletop(@id, @puzzle.clues)
 pub live position = @tabletop.position
 pub live is_solved = @position.is_solved()
@@ -47,7 +48,7 @@ pub fn open(chosen: PuzzleId) {
 // These two sync first, since a place that's out of date would replace another tab's.
 pub fn open_level(level: Level) {
   @save.sync()
-  open(@progress.latest_at(level))
+  open(places.latest_at(@progress.recent, level))
 }
 
 pub fn open_next() {
@@ -68,7 +69,7 @@ task remember_place {
   restart on @id
 
   current = @id
-  @save.change(it => it.visit(current))
+  @save.change(it => places.visit(edit it.recent, current))
   catch_up()
 }
 

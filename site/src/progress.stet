@@ -3,7 +3,8 @@
 import json { Json }
 import ./catalog { Level, PuzzleId }
 import ./clues { Clues }
-import ./physics { Piece, Pole, poles }
+import ./letters { replay, spell }
+import ./places
 import ./position { Position }
 
 // What's kept of one puzzle. If its last move was a Clear, `cleared` has the marks from before it.
@@ -16,18 +17,13 @@ pub data Progress {
   marks: Map<Text, Text> = Map(),
   cleared: Map<Text, Text> = Map(),
   solved: List<Text> = [],
-  // The puzzle that was last open at each level, with the latest of them last.
+  // The player's place at each level, which places.stet looks after.
   recent: List<Text> = [],
   origin: Origin = :unknown,
 }
 
 pub Origin is Json
 pub Progress is Json
-
-pub fn Progress.visit(edit self, id: PuzzleId) {
-  @recent.retain(slug => PuzzleId.parse(slug)?.level != id.level)
-  @recent.push(id.slug())
-}
 
 // Records a move, unless the player made it without seeing the marks that are saved.
 pub fn Progress.record(edit self, id: PuzzleId, seen: Tabletop, next: Tabletop) -> Bool {
@@ -95,9 +91,9 @@ pub fn Progress.take_in(edit self, seen: Progress, own: Progress) -> List<Text> 
   if @follows(seen) { return @merge(seen, own) }
 
   // The new save's places are later than those that the tab saw.
-  visits = @recent_ids()
+  visits = places.ids(@recent)
   @recent = seen.recent
-  for id in visits { @visit(id) }
+  for id in visits { places.visit(edit @recent, id) }
 
   @merge(Progress { ..seen, marks: Map(), cleared: Map() }, own)
 }
@@ -149,7 +145,7 @@ fn Progress.merge(edit self, base: Progress, own: Progress) -> List<Text> {
 
   wins = Set.of(@solved)
   @solved += own.solved.filter(slug => not wins.has(slug))
-  for id in own.visits_since(base) { @visit(id) }
+  for id in places.visits_since(own.recent, base.recent) { places.visit(edit @recent, id) }
   replaced
 }
 
@@ -163,11 +159,6 @@ fn Progress.has_same_marks(self, other: Progress, slug: Str) -> Bool {
     and @cleared.get(slug) == other.cleared.get(slug)
 }
 
-fn Progress.visits_since(self, base: Progress) -> List<PuzzleId> {
-  @recent_ids()
-    .filter(id => not base.recent.has(id.slug()) or (id == @latest() and id != base.latest()))
-}
-
 pub fn Progress.tabletop(self, id: PuzzleId, clues: Clues) -> Tabletop {
   Tabletop {
     position: replay(@marks.get(id.slug()) else "", clues),
@@ -175,56 +166,8 @@ pub fn Progress.tabletop(self, id: PuzzleId, clues: Clues) -> Tabletop {
   }
 }
 
-// An empty table has no letters, so that it's the same as one that was never played.
-fn spell(position: Position) -> Text {
-  if position == Position(position.clues) { return "" }
-  position.layout.cells()
-    .map(cell => Text(letter(position.mark(cell), position.note(cell))))
-    .join("")
-}
-
-// The marks are replayed as moves, so even a damaged save can't break the rules.
-fn replay(letters: Str, clues: Clues) -> Position {
-  var position = Position(clues)
-  for index, cell in clues.needles.cells() {
-    found = letters.bytes.get(index)
-    for pole in poles {
-      if found == letter(none, pole)[0] { position.add_note(cell, pole) }
-    }
-
-    piece = Piece.all.first_where(it => found == letter(it, none)[0]) else continue
-    position.set(cell, piece) catch _ { continue }
-  }
-
-  position
-}
-
-table letter(mark: Piece?, note: Pole?) -> Str {
-  some(:blank) | _            => "x"
-  some(:north) | _            => "N"
-  some(:south) | _            => "S"
-  none         | some(:north) => "n"
-  none         | some(:south) => "s"
-  none         | _            => "."
-}
-
 pub fn Progress.has_solved(self, id: PuzzleId) -> Bool { @solved.has(id.slug()) }
 
 pub fn Progress.solved_count(self, level: Level) -> Int {
   @solved.count(slug => PuzzleId.parse(slug)?.level == level)
 }
-
-pub fn Progress.latest(self) -> PuzzleId {
-  @recent_ids().last() else PuzzleId { level: :lesson, number: 1 }
-}
-
-pub fn Progress.latest_at(self, level: Level) -> PuzzleId {
-  @recent_ids().last_where(id => id.level == level) else PuzzleId { level, number: 1 }
-}
-
-// The end of one level leads to the player's place in the next.
-pub fn Progress.after(self, id: PuzzleId) -> PuzzleId? {
-  id.next() else @latest_at(try Level.all.get(Int(id.level) + 1))
-}
-
-fn Progress.recent_ids(self) -> List<PuzzleId> { @recent.filter_map(slug => PuzzleId.parse(slug)) }

@@ -1,14 +1,10 @@
 import ./grid { Cell }
+import ./physics { Piece, Pole }
 
 type Place = Int where 0 <= it < 4
 type Choice = Int where 0 <= it < 3
 type Change = mark(Piece?) | note(Pole)
 data Move { choice: Choice, row: Place, column: Place, change: Change, is_then_cleared: Bool }
-
-expect Progress {}.after(PuzzleId { level: :lesson, number: 6 })
-  == PuzzleId { level: :gentle, number: 1 }
-
-expect Progress {}.after(PuzzleId { level: :fiendish, number: 999 }) is none
 
 test "each puzzle's marks and notes come back from a save just as they were left" (
   moves: List<Move>,
@@ -54,9 +50,4 @@ test "a puzzle isn't counted as solved just because every pole is placed" {
   table.set(Cell { row: 2, column: 1 }, :north)
   expect progress.record(id, progress.tabletop(id, table.clues), Tabletop { position: table })
   expect not progress.has_solved(id)
-}
-
-test "a damaged save can't put a note under a compass" {
-  clues = PuzzleId { level: :lesson, number: 1 }.puzzle().clues
-  expect spell(replay("nnss?xsN", clues)) == "xnxs.xxNx"
 }
