@@ -84,7 +84,9 @@ fn restore_marks() {
   hinting.close()
 }
 
-pub fn toggle_inspected(cell: Cell) { @inspected = if @inspected == cell { none } else { cell } }
+pub fn toggle_inspected(cell: Cell) {
+  @inspected = if @inspected == cell { none } else { cell }
+}
 
 pub fn clear() {
   make_move(Tabletop { position: Position(@puzzle.clues), cleared: @position })

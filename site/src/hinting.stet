@@ -12,6 +12,7 @@ pub type Stage = closed | nudging(Hint) | revealed(Hint) | mended(Mend)
 pub var stage = Stage.closed
 
 pub live is_revealed = @stage is :revealed(_)
+
 pub live hint: Hint? = match @stage {
   :nudging(shown) | :revealed(shown) => shown
   :closed | :mended(_) => none

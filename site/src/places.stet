@@ -8,6 +8,11 @@ pub fn visit(edit recent: List<Text>, id: PuzzleId) {
   recent.push(id.slug())
 }
 
+pub fn with_visits(take recent: List<Text>, visits: [PuzzleId]) -> List<Text> {
+  for id in visits { visit(edit recent, id) }
+  recent
+}
+
 pub fn latest(recent: [Text]) -> PuzzleId {
   ids(recent).last() else PuzzleId { level: :lesson, number: 1 }
 }

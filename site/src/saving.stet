@@ -11,6 +11,7 @@ import json
 import storage
 import widgets/toasts
 import ./catalog { PuzzleId }
+import ./merging { fate_of, merge }
 import ./progress { Origin, Progress }
 import ./wording { listed }
 
@@ -62,7 +63,7 @@ pub helper shared_save(on.outside_change) {
   // copy. A tab whose saves are failing leaves that to its next `sync`.
   fn restore_lost_games() {
     if @is_failing { return }
-    if @slot.found is some(stored) and stored.has_lost(@last_seen) {
+    if @slot.found is some(stored) and fate_of(@last_seen, stored) == :lost {
       merge_into_storage(@last_seen)
     } else {
       update_last_seen()
@@ -80,7 +81,7 @@ pub helper shared_save(on.outside_change) {
     }
 
     var merged = copy stored
-    replaced = merged.take_in(@last_seen, own)
+    replaced = merge(edit merged, @last_seen, own)
     @last_seen = stored
     @slot.set(merged)
     update_last_seen()
