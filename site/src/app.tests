@@ -1,5 +1,6 @@
 import test_tabs { css, open_tab, wait }
 import ./player { drawn, open_on_touch_screen, open_puzzle, place, save_elsewhere }
+import ./sketches { saved_letters }
 
 with test_tabs
 
@@ -23,7 +24,7 @@ test "an old link opens the same table, and an old save still solves it" {
     ("fiendish-999", "...oo.. ..o.So. ..So... o.NS.No o.o.ooS N..o.S. o...NoN"),
   )
   tab = open_tab("/")
-  save_elsewhere(tab, slug, sketch.replace(" ", "").replace("o", "x"))
+  save_elsewhere(tab, slug, saved_letters(sketch))
   tab.visit("/?puzzle={slug}")
   expect drawn(tab) == sketch and tab.is_visible("Every needle agrees")
 }

@@ -1,8 +1,7 @@
-import json
 import random
 import test_tabs { BrowserTab, css, open_tab }
 import ./places { latest_at }
-import ./player { drawn, open_puzzle, place, read_save }
+import ./player { drawn, open_puzzle, place, read_save, write_save, write_save_text }
 
 with test_tabs
 
@@ -108,7 +107,7 @@ test "however you move about, only a link or a step within a level moves your pl
         var save = read_save(tab)
         save.recent.retain(it => not it.starts_with(levels[other].1.lower_ascii()))
         save.recent.push(slug(other, number))
-        tab.store(:local, "needles", json.encode(save), is_heard: rng.chance(0.5))
+        write_save(tab, save, is_heard: rng.chance(0.5))
         places[other] = number
       }
       2 | 3 if tab.is_enabled("Next puzzle") => {
@@ -152,7 +151,7 @@ test "two tabs share a puzzle's marks, and neither can undo the other's" {
 
 test "a save that breaks the rules loses just the marks that do" {
   tab = open_puzzle("lesson-4")
-  tab.store(:local, "needles", `{"marks": {"lesson-4": "SN.?xNNSN"}}`)
+  write_save_text(tab, `{"marks": {"lesson-4": "SN.?xNNSN"}}`)
   tab.reload()
   expect drawn(tab) == "oNo. x.NS .... o.o."
 }

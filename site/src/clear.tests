@@ -1,6 +1,6 @@
 import random
-import test_tabs { css, open_blank_tab }
-import ./player { drawn, open_puzzle, place, symbol }
+import test_tabs { css }
+import ./player { drawn, open_puzzle, open_with_save, place, symbol, write_save_text }
 
 with test_tabs
 
@@ -43,7 +43,7 @@ test "a Clear can be undone in another tab, but only once" {
 test "a move doesn't erase cleared marks that this tab hasn't yet heard of" {
   tab = open_puzzle("lesson-1")
   save = `{"marks": {"lesson-1": "x.x...x.x"}, "cleared": {"lesson-1": "xNx...x.x"}}`
-  tab.store(:local, "needles", save, is_heard: false)
+  write_save_text(tab, save, is_heard: false)
   place(tab, "blank", "A2")
   expect drawn(tab) == "o.o ... o.o"
   tab.click("Undo")
@@ -51,14 +51,8 @@ test "a move doesn't erase cleared marks that this tab hasn't yet heard of" {
 }
 
 test "a save from before Clears were kept opens with its marks, its wins and its place" {
-  tab = open_blank_tab()
   marks = `{"lesson-1":"x.x...x.x","lesson-4":"xNx.x.......xSx."}`
-  tab.store(
-    :local,
-    "needles",
-    `{"marks":` + marks + `,"solved":["lesson-1"],"recent":["lesson-4"]}`,
-  )
-  tab.visit("/")
+  tab = open_with_save("/", `{"marks":` + marks + `,"solved":["lesson-1"],"recent":["lesson-4"]}`)
   expect drawn(tab) == "oNo. x... .... oSo." and tab.is_visible("1 solved at this level")
   tab.visit("/?puzzle=lesson-1")
   expect drawn(tab) == "o.o ... o.o" and tab.count(css(".done")) == 1 and tab.is_disabled("Undo")

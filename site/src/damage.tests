@@ -1,13 +1,17 @@
 // A save that's damaged or wiped while tabs are open.
 import random
 import test_tabs { BrowserTab, css, open_blank_tab, open_tab }
-import ./player { drawn, open_puzzle, place, read_and_dismiss_toasts, read_save, symbol }
+import ./player {
+  drawn, is_warning, open_puzzle, place, read_and_dismiss_toasts, read_save, read_save_text, symbol,
+  write_save_text,
+}
+import ./sketches { saved_letters }
 
 with test_tabs
 
 fn cut_save_short(tab: BrowserTab, is_heard: Bool) {
-  save = tab.stored(:local, "needles") else panic("a visit is saved")
-  tab.store(:local, "needles", save[..save.size - 5], is_heard: is_heard)
+  save = read_save_text(tab) else panic("a visit is saved")
+  write_save_text(tab, save[..save.size - 5], is_heard: is_heard)
 }
 
 fn win_one_lesson_and_begin_the_next() -> BrowserTab {
@@ -49,10 +53,10 @@ const clash = "Another tab has changed Lesson 2, so your unsaved marks there wer
 // Has a second tab play on a tab's save, in such a way that the first hears only of the outcome.
 fn while_frozen(tab: BrowserTab, slug: Str, is_heard: Bool, play: fn(BrowserTab)) {
   other = open_blank_tab(browser: "other")
-  other.store(:local, "needles", tab.stored(:local, "needles"))
+  write_save_text(other, read_save_text(tab))
   other.visit("/?puzzle={slug}")
   play(other)
-  tab.store(:local, "needles", other.stored(:local, "needles"), is_heard: is_heard)
+  write_save_text(tab, read_save_text(other), is_heard: is_heard)
 }
 
 test "if both tabs have marks in one puzzle, the saved ones win, and the page names it" {
@@ -68,14 +72,14 @@ test "if both tabs have marks in one puzzle, the saved ones win, and the page na
 test "a tab that's behind doesn't silently put its older marks in place of a damaged save's" {
   tab = open_puzzle("lesson-2")
   place(tab, "north", "B1")
-  older = tab.stored(:local, "needles")
+  older = read_save_text(tab)
   place(tab, "blank", "A2")
   behind = open_blank_tab(browser: "other")
-  behind.store(:local, "needles", older)
+  write_save_text(behind, older)
   behind.visit("/?puzzle=lesson-2")
   cut_save_short(behind, false)
   behind.click("Next puzzle")
-  tab.store(:local, "needles", behind.stored(:local, "needles"))
+  write_save_text(tab, read_save_text(behind))
   expect drawn(tab) == "oNo ... o.." and tab.is_visible(clash)
 }
 
@@ -92,11 +96,11 @@ test "a tab that finds no room to save its games again warns, and saves them onc
   tab = win_one_lesson_and_begin_the_next()
   cut_save_short(tab, false)
   fresh = open_tab("/?puzzle=gentle-1", browser: "other")
-  fresh.store(:local, "needles", "garbage")
+  write_save_text(fresh, "garbage")
   fresh.reload()
   tab.set_storage_full(true)
-  tab.store(:local, "needles", fresh.stored(:local, "needles"))
-  expect drawn(tab) == "oNo ... o.." and tab.is_visible(css(".unsaved"))
+  write_save_text(tab, read_save_text(fresh))
+  expect drawn(tab) == "oNo ... o.." and is_warning(tab)
   tab.set_storage_full(false)
   place(tab, "blank", "A2")
   expect read_save(tab).marks.values() == ["xNx...xSx", "xNxx..x.."]
@@ -106,15 +110,15 @@ test "a tab that finds no room to save its games again warns, and saves them onc
 test "a win is saved again if another tab's save crosses it" {
   tab = open_puzzle("lesson-1")
   place(tab, "north", "B1")
-  before = tab.stored(:local, "needles")
+  before = read_save_text(tab)
   place(tab, "south", "B3")
-  tab.store(:local, "needles", before)
+  write_save_text(tab, before)
   expect read_save(tab).solved == ["lesson-1"] and tab.is_visible("1 solved at this level")
 }
 
 test "clearing the browser's data empties an open tab" {
   tab = win_one_lesson_and_begin_the_next()
-  tab.store(:local, "needles", none)
+  write_save_text(tab, none)
   expect drawn(tab) == "o.o ... o.." and tab.is_visible("0 solved at this level")
   _ = open_puzzle("gentle-1")
   place(tab, "blank", "A2")
@@ -123,7 +127,7 @@ test "clearing the browser's data empties an open tab" {
 
 test "it does so even if the tab only finds out after another has begun a new save" {
   tab = win_one_lesson_and_begin_the_next()
-  tab.store(:local, "needles", none, is_heard: false)
+  write_save_text(tab, none, is_heard: false)
   while_frozen(tab, "gentle-1", each(true, false), other => place(other, "blank", "C4"))
   tab.click("Previous puzzle")
   expect drawn(tab) == "o.o ... o.o" and tab.is_visible("0 solved at this level")
@@ -169,9 +173,9 @@ test "however a save is damaged, no tab loses a win, or loses a mark without say
     lesson: index / 2,
   })
 
-  var save = players[0].tab.stored(:local, "needles") else ""
+  var save = read_save_text(players[0].tab) else ""
   for player in players {
-    player.tab.store(:local, "needles", save)
+    write_save_text(player.tab, save)
     player.tab.reload()
   }
 
@@ -180,7 +184,7 @@ test "however a save is damaged, no tab loses a win, or loses a mark without say
     player = players[rng.below(3)]
     (tab, marked, wins) = (player.tab, player.marked(), player.wins())
     tab.set_storage_full(false)
-    tab.store(:local, "needles", save, is_heard: rng.chance(0.5))
+    write_save_text(tab, save, is_heard: rng.chance(0.5))
     tab.set_storage_full(rng.chance(0.15))
     if rng.chance(0.2) {
       tab.reload()
@@ -189,15 +193,15 @@ test "however a save is damaged, no tab loses a win, or loses a mark without say
       (now_marked, said) = (player.marked(), read_and_dismiss_toasts(tab))
       expect player.wins() >= wins
       expect marked.all(cell => now_marked.has(cell)) or said.contains("Lesson {player.lesson + 1}")
-      if not tab.is_visible(css(".unsaved")) {
-        letters = drawn(tab).replace(" ", "").replace("o", "x")
+      if not is_warning(tab) {
+        letters = saved_letters(drawn(tab))
         expect read_save(tab).solved.size == player.wins()
         expect now_marked.is_empty()
           or read_save(tab).marks.get("lesson-{player.lesson + 1}") == letters
       }
     }
 
-    save = tab.stored(:local, "needles") else ""
+    save = read_save_text(tab) else ""
   }
 }
 

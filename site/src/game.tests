@@ -1,7 +1,7 @@
-import json
 import random
 import test_tabs { css }
-import ./player { drawn, open_puzzle, place, read_save, save_elsewhere }
+import ./player { drawn, is_warning, open_puzzle, place, read_save, save_elsewhere, write_save }
+import ./sketches { saved_letters }
 
 with test_tabs
 
@@ -43,7 +43,7 @@ test "whenever two tabs' moves cross, each changes only its own cell, and no win
       if rng.chance(0.5) { marks = toggled } else { wins.push("gentle-{turn}") }
       other.marks["lesson-1"] = marks.utf8_lossy()
       other.solved = wins
-      tab.store(:local, "needles", json.encode(other), is_heard: is_heard)
+      write_save(tab, other, is_heard: is_heard)
       if is_heard { shown = marks }
     }
 
@@ -75,8 +75,8 @@ test "however storage fills and empties, a move is either saved or warned of" {
     tab.set_storage_full(rng.chance(0.3))
     if rng.chance(0.2) { open_puzzle("lesson-{1 + rng.below(3)}").close() }
     place(tab, "blank", cell)
-    letters = drawn(tab).replace(" ", "").replace("o", "x")
-    expect tab.is_visible(css(".unsaved")) == (read_save(tab).marks.get("lesson-4") != letters)
+    letters = saved_letters(drawn(tab))
+    expect is_warning(tab) == (read_save(tab).marks.get("lesson-4") != letters)
   }
 }
 

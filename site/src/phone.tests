@@ -1,5 +1,5 @@
 import test_tabs { BrowserTab, css, wait }
-import ./player { drawn, is_in_window, open_on_touch_screen, open_puzzle, place }
+import ./player { drawn, is_in_window, open_on_touch_screen, open_puzzle, place, write_save_text }
 
 with test_tabs
 
@@ -55,7 +55,7 @@ test "in every lesson and at every level, the totals fit on a phone, and nothing
 test "the totals fit under the notice of a save that couldn't be read" {
   set_time_limit(120s)
   tab = open_on_touch_screen(each("lesson-2", "lesson-5", "fiendish-103"), 390, 700)
-  tab.store(:local, "needles", "garbage")
+  write_save_text(tab, "garbage")
   tab.reload()
   expect tab.is_visible(css(".unreadable"))
   check_fit(tab, 390, 700)
@@ -189,7 +189,7 @@ test "so it is in every lesson and at every level, even beside the notice of an 
   (width, height, save) =
     each((390, 700, "garbage"), (390, 700, `{}`), (360, 700, `{}`), (1366, 650, `{}`))
   tab = open_on_touch_screen("lesson-1", width, height)
-  tab.store(:local, "needles", save)
+  write_save_text(tab, save)
   tab.set_storage_full(true)
   tab.reload()
   expect is_warning_in_view(tab, width, height)

@@ -5,6 +5,13 @@ import ./progress { Progress }
 
 pub fn open_puzzle(slug: Str) -> BrowserTab { open_tab("/?puzzle={slug}") }
 
+pub fn open_with_save(address: Str, save: Str?) -> BrowserTab {
+  tab = open_blank_tab()
+  write_save_text(tab, save)
+  tab.visit(address)
+  tab
+}
+
 pub fn open_on_touch_screen(slug: Str, width: Int, height: Int) -> BrowserTab {
   tab = open_blank_tab()
   tab.add_touch_screen()
@@ -26,14 +33,31 @@ pub fn pencil(tab: BrowserTab, pole: Str, cells: Str) {
   tab.click("Pencil")
 }
 
-// Saves a puzzle's marks, with a letter for each cell, as another tab would.
-pub fn save_elsewhere(tab: BrowserTab, slug: Str, marks: Str, is_heard: Bool = true) {
-  tab.store(:local, "needles", "\{\"marks\": \{\"{slug}\": \"{marks}\"}}", is_heard: is_heard)
+// It's not taken from the page's code, since a change there would lose everyone's games.
+const save_key = "needles"
+
+pub fn read_save_text(tab: BrowserTab) -> Text? { tab.stored(:local, save_key) }
+
+// Replaces the save, or with none wipes it, as another tab would.
+pub fn write_save_text(tab: BrowserTab, text: Str?, is_heard: Bool = true) {
+  tab.store(:local, save_key, text, is_heard: is_heard)
 }
 
 pub fn read_save(tab: BrowserTab) -> Progress {
-  json.decode<Progress>(tab.stored(:local, "needles") else panic("a visit is saved"))
+  json.decode<Progress>(read_save_text(tab) else panic("a visit is saved"))
 }
+
+pub fn write_save(tab: BrowserTab, save: Progress, is_heard: Bool = true) {
+  write_save_text(tab, json.encode(save), is_heard: is_heard)
+}
+
+// Saves a puzzle's marks, with a letter for each cell, as another tab would.
+pub fn save_elsewhere(tab: BrowserTab, slug: Str, marks: Str, is_heard: Bool = true) {
+  write_save_text(tab, "\{\"marks\": \{\"{slug}\": \"{marks}\"}}", is_heard: is_heard)
+}
+
+// Whether the page says that moves aren't being saved.
+pub fn is_warning(tab: BrowserTab) -> Bool { tab.is_visible(css(".unsaved")) }
 
 pub fn read_and_dismiss_toasts(tab: BrowserTab) -> Text {
   var said = ""

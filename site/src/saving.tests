@@ -1,12 +1,11 @@
 import random
-import test_tabs { BrowserTab, css, open_blank_tab, wait }
+import test_tabs { BrowserTab, css, wait }
 import ./player {
-  drawn, open_puzzle, place, read_and_dismiss_toasts, read_save, save_elsewhere, symbol,
+  drawn, is_warning, open_puzzle, open_with_save, place, read_and_dismiss_toasts, read_save,
+  read_save_text, save_elsewhere, symbol, write_save_text,
 }
 
 with test_tabs
-
-fn is_warning(tab: BrowserTab) -> Bool { tab.is_visible(css(".unsaved")) }
 
 test "once there's room, a move saves all that was waiting, and keeps what another tab saved" {
   first = open_puzzle("lesson-1")
@@ -72,7 +71,7 @@ test "a tab with unsaved marks saves all that it has, even if the save was wiped
   tab.set_storage_full(true)
   place(tab, "blank", "A2")
   tab.set_storage_full(false)
-  tab.store(:local, "needles", each(none, some("garbage")))
+  write_save_text(tab, each(none, some("garbage")))
   place(tab, "blank", "B2")
   expect read_save(tab).marks.values() == ["xNx...xSx", "xNxxx.x.."]
   expect read_save(tab).solved == ["lesson-1"] and not is_warning(tab)
@@ -182,12 +181,10 @@ test "a save with every field opens where it was left, and opening it changes no
   save = `{"marks":{"lesson-1":"xNx...xSx","lesson-2":"xsxn..x..","lesson-4":""},`
     + `"cleared":{"lesson-4":"xNxN........x.x."},"solved":["lesson-1"],`
     + `"recent":["gentle-250","lesson-4"],"origin":{"damaged":7}}`
-  tab = open_blank_tab()
-  tab.store(:local, "needles", save)
-  tab.visit("/")
+  tab = open_with_save("/", save)
   expect tab.texts(css("h2, .tally")) == ["Lesson 4", "1 solved at this level"]
   expect drawn(tab) == "o.o. .... .... o.o." and tab.count(css("[role='alert'], .toast")) == 0
-  expect tab.stored(:local, "needles") == save
+  expect read_save_text(tab) == save
   tab.click("Undo")
   expect drawn(tab) == "oNoN .... .... o.o."
   for _ in 0..2 { tab.click("Previous puzzle") }

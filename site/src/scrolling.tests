@@ -2,6 +2,7 @@
 import random
 import test_tabs { BrowserTab, css }
 import ./player { drawn, is_in_window, open_on_touch_screen, open_puzzle, place, save_elsewhere }
+import ./sketches { saved_letters }
 
 with test_tabs
 
@@ -91,7 +92,7 @@ test "so it is if Put it right wins in the top row, and takes a pole back to do 
   set_time_limit(120s)
   tab = open_on_phone("fiendish-103")
   while not tab.is_visible(css(".finish")) { tab.press("h") }
-  solution = drawn(tab).replace(" ", "").replace("o", "x")
+  solution = saved_letters(drawn(tab))
   save_elsewhere(tab, "fiendish-103", "x" + solution[1..43] + "N" + solution[44..])
   for _ in 0..3 { tab.press("h") }
   expect tab.count(css(".mend p, .finish")) == 3 and tab.is_visible("A1 is a north pole.")

@@ -10,3 +10,6 @@ pub fn cell(name: Str) -> Cell { Cell { row: Int(name[1] - '1'), column: Int(nam
 pub fn layout(sketch: Str) -> Layout { sketched_layout(sketch) }
 
 pub fn clues_of(sketch: Str) -> Clues { sketched_clues(sketch) }
+
+// How a table such as "oNo ... o.o" is written in the save, where a compass counts as a blank.
+pub fn saved_letters(sketch: Str) -> Text { sketch.replace(" ", "").replace("o", "x") }
