@@ -1,5 +1,5 @@
 import test_tabs { css, open_tab, wait }
-import ./player { drawn, open_on_touch_screen, open_puzzle, place, save_elsewhere }
+import ./player { drawn, open_on_touch_screen, open_puzzle, place, reveal_hint, save_elsewhere }
 import ./sketches { saved_letters }
 
 with test_tabs
@@ -59,8 +59,7 @@ test "the largest table fits on a phone, and a hint comes into view" {
   expect not tab.overflows_horizontally(css("html"))
   pieces = tab.bounding_box(css(".tray"))
   expect pieces.y + pieces.height < 700.0
-  tab.click("Hint")
-  tab.click("Show me")
+  reveal_hint(tab)
   card = tab.bounding_box(css(".hint"))
   expect card.y + card.height <= 700.0
 }

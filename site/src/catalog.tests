@@ -1,5 +1,5 @@
 import ./brute_force { solutions }
-import ./sketches { layout }
+import ./lessons { sketched_layout }
 
 expect PuzzleId.parse("tricky-12") == PuzzleId { level: :tricky, number: 12 }
 expect PuzzleId.parse(each("", "tricky", "tricky-0", "tricky-1000", "tricky--1", "hard-1")) is none
@@ -24,7 +24,7 @@ test "each level has the size and the poles of its recipe" {
 test "a lesson's only solution is the one that was sketched" {
   for index, lesson in course {
     puzzle = PuzzleId { level: :lesson, number: index + 1 }.puzzle()
-    expect puzzle.solution == layout(lesson.sketch)
+    expect puzzle.solution == sketched_layout(lesson.sketch)
     expect solutions(puzzle.clues) == [puzzle.solution]
   }
 }

@@ -1,5 +1,5 @@
 import ./catalog { PuzzleId }
-import ./sketches { layout }
+import ./lessons { sketched_layout }
 
 test "at each compass, the field points the way that the needle does" {
   puzzle = PuzzleId { level: :steady, number: each(1..=5) }.puzzle()
@@ -12,7 +12,7 @@ test "at each compass, the field points the way that the needle does" {
 }
 
 test "filings lie along the row between two unlike poles, and are sparse where there's no field" {
-  filings = scatter(layout("..... N...S ..... ..... ....."))
+  filings = scatter(sketched_layout("..... N...S ..... ..... ....."))
   between = filings.filter(it => 2.0 < it.start.x < 3.0 and 1.0 < it.start.y < 2.0)
   far_away = filings.filter(it => 2.0 < it.start.x < 3.0 and 3.5 < it.start.y < 4.5)
   expect between.all(it => (it.end.x - it.start.x).abs() > 2.0 * (it.end.y - it.start.y).abs())
@@ -20,7 +20,7 @@ test "filings lie along the row between two unlike poles, and are sparse where t
 }
 
 test "close to a pole, the field runs out of a north and into a south" {
-  smooth = Field(layout("..... .N.S. ..... ..... ....."))
+  smooth = Field(sketched_layout("..... .N.S. ..... ..... ....."))
   expect smooth.at(Vector { x: 1.5, y: 1.2 }).y < 0.0
     and smooth.at(Vector { x: 1.2, y: 1.5 }).x < 0.0
   expect smooth.at(Vector { x: 3.5, y: 1.2 }).y > 0.0

@@ -1,6 +1,6 @@
 import test_tabs { css }
+import ./lessons { sketched_layout }
 import ./player { drawn, open_puzzle, place }
-import ./sketches { layout }
 
 with test_tabs
 
@@ -12,7 +12,7 @@ test "filings are scattered only when the last pole is right, and then the marks
   expect tab.texts(css(".news")) == ["Every pole is placed, but 2 needles don't agree."]
   place(tab, "south", "B2 B3")
   expect tab.attribute(css(".filings path:first-child"), "d")
-    == pinches(scatter(layout(".N. ... .S.")))[0]
+    == pinches(scatter(sketched_layout(".N. ... .S.")))[0]
   expect tab.is_visible("Every needle agrees") and tab.is_disabled("Hint")
   place(tab, "south", "B3")
   expect drawn(tab) == "oNo ... oSo"

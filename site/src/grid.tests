@@ -1,4 +1,5 @@
-import ./sketches { cell, layout }
+import ./lessons { sketched_layout }
+import ./sketches { cell }
 
 expect Cell { row: 2, column: 1 }.name() == "B3"
 expect cell("B3").line(:across).name() == "row 3"
@@ -11,7 +12,7 @@ test "rows are read from the left, and columns from the top" {
 }
 
 test "neighbors share a side, and don't wrap round an edge" {
-  pieces = layout("..N ... ...")
+  pieces = sketched_layout("..N ... ...")
   beside = pieces.cells().filter(at => pieces.neighbor_with(at, :north) == cell("C1"))
   expect beside == [cell("B1"), cell("C2")]
 }

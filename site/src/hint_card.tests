@@ -1,5 +1,5 @@
 import test_tabs { css }
-import ./player { drawn, open_puzzle, pencil, place }
+import ./player { drawn, follow_hint, open_puzzle, pencil, place, press_h, reveal_hint }
 
 with test_tabs
 
@@ -65,8 +65,7 @@ test "a hint finds a wrong mark, and removes only that" {
 test "a hint goes when it's closed or the marks change, and the next one starts as a nudge" {
   tab = open_puzzle("lesson-4")
   place(tab, "north", "B1")
-  tab.click("Hint")
-  tab.click("Show me")
+  reveal_hint(tab)
   tab.click(each("Close hint", "Hint", "Undo", "Clear", "D1, open"))
   expect tab.count(css(".hint, .hinted, .cited")) == 0
   tab.click("Hint")
@@ -90,8 +89,7 @@ test "a hint that takes two needles names them both" {
 
   // Links and saved games rely on a numbered puzzle never changing.
   expect drawn(tab) == "xooxox .S.o.. .N.x.. oo.x.o .o.o.. .Nooxo"
-  tab.click("Hint")
-  tab.click("Show me")
+  reveal_hint(tab)
   expect tab.is_visible("F5 must be a north pole")
   expect tab.is_visible(
     "If it were blank, F4 would need a force of at least 1 upward. Nothing else in column F could supply that and also satisfy the needle at F6."
@@ -102,17 +100,14 @@ test "a hint that takes two needles names them both" {
 test "a south pole's force is called a pull" {
   tab = open_puzzle("lesson-1")
   place(tab, "north", "B1")
-  tab.click("Hint")
-  tab.click("Show me")
+  reveal_hint(tab)
   expect tab.is_visible("It gives the needle at A3 a pull of 2 to the right.")
 }
 
 // Follows the hints before this one, and then reads its nudge and the start of its answer.
 fn read_hint(slug: Str, number: Int) -> List<Text> {
   tab = open_puzzle(slug)
-  for _ in 1..number {
-    for button in ["Hint", "Show me", "Mark it"] { tab.click(button) }
-  }
+  for _ in 1..number { follow_hint(tab, "Mark it") }
 
   tab.click("Hint")
   asked = tab.texts(css(".hint p"))
@@ -176,7 +171,7 @@ test "a pole that would help, but not enough, isn't said to add a force to make 
 
 test "hints remove wrong marks, then wrong notes in reading order, and then go on as without notes" {
   tab = open_puzzle("lesson-4")
-  for _ in 0..2 { tab.press("h") }
+  press_h(tab, 2)
   without_notes = tab.texts(css(".hint h3, .hint p"))
   pencil(tab, "south", "B1 B4")
   pencil(tab, "north", "D1")
@@ -195,7 +190,7 @@ test "hints remove wrong marks, then wrong notes in reading order, and then go o
     expect drawn(tab) == left
   }
 
-  for _ in 0..2 { tab.press("h") }
+  press_h(tab, 2)
   expect tab.is_visible("A2 must be blank") and tab.texts(css(".hint h3, .hint p")) == without_notes
 }
 
@@ -204,7 +199,7 @@ test "a note closes a hint, and a hinted mark replaces a note" {
   tab.click("Hint")
   pencil(tab, "south", "B1")
   expect tab.count(css(".hint")) == 0
-  for _ in 0..3 { tab.press("h") }
+  press_h(tab, 3)
   expect drawn(tab) == "oNo ... o.o"
   place(tab, "north", "B1")
   expect drawn(tab) == "o.o ... o.o"

@@ -1,5 +1,5 @@
 import test_tabs { css }
-import ./player { drawn, label, open_puzzle, pencil, place, save_elsewhere, symbol }
+import ./player { drawn, label, open_puzzle, pencil, pick_up, place, save_elsewhere, symbol }
 
 with test_tabs
 
@@ -161,7 +161,7 @@ test "a finished table can't be ruled out from, even with a compass selected" {
 
 test "the chosen piece and Pencil outlast a change of puzzle, but not a reload" {
   tab = open_puzzle("lesson-1")
-  tab.click(css(".tool-south"))
+  pick_up(tab, "south")
   tab.click("Pencil")
   tab.click("Next puzzle")
   tab.click(css("#cell-B2"))

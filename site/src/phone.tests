@@ -1,17 +1,19 @@
 import test_tabs { BrowserTab, css, wait }
-import ./player { drawn, is_in_window, open_on_touch_screen, open_puzzle, place, write_save_text }
+import ./player {
+  drawn, follow_hint, is_in_window, open_on_touch_screen, open_puzzle, place, reveal_hint,
+  write_save_text,
+}
 
 with test_tabs
 
 // Whether the table, both totals, the pieces, Pencil and Rule out are all in the window, and clear
 // of each other.
 fn is_all_in_view(tab: BrowserTab, width: Int, height: Int) -> Bool {
-  boxes = tab.bounding_boxes(css(".paper, .totals p, .tray, .pencil, .rule-out"))
-  boxes.size == 6 and boxes.all(box => {
-    0.0 <= box.x <= F64(width) - box.width
-      and 0.0 <= box.y <= F64(height) - box.height
-      and boxes.count(other => other.overlaps(box)) == 1
-  })
+  parts = ".paper, .totals p, .tray, .pencil, .rule-out"
+  boxes = tab.bounding_boxes(css(parts))
+  boxes.size == 6
+    and is_in_window(tab, parts, width, height)
+    and boxes.all(box => boxes.count(other => other.overlaps(box)) == 1)
 }
 
 test "on a phone, a compass's totals are in view with the table and the pieces" {
@@ -134,8 +136,7 @@ test "on a phone, a mistake and its card's three buttons come into view, with no
   (width, height) = each((390, 700), (360, 700), (320, 568))
   tab = open_on_touch_screen("fiendish-103", width, height)
   place(tab, "blank", "A7")
-  for button in ["Hint", "Show me"] { tab.tap(button) }
-
+  reveal_hint(tab, is_touch: true)
   expect tab.texts(css(".hint button")) == ["Put it right", "Remove it", "Close hint"]
   expect is_in_window(tab, "#cell-A7, .hint, .hint button", width, height)
   expect not tab.overflows_horizontally(css("html, .hint, .hint .row, .hint button"))
@@ -150,8 +151,7 @@ test "on a phone, if Put it right wins, the way on to the next puzzle is in view
   tab = open_on_touch_screen("lesson-1", 390, 700)
   place(tab, "north", "B1")
   place(tab, "blank", "B3")
-  for button in ["Hint", "Show me", "Put it right"] { tab.tap(button) }
-
+  follow_hint(tab, "Put it right", is_touch: true)
   expect tab.count(css(".mend, .finish")) == 2
   expect is_in_window(tab, ".cells, .mend, .finish", 390, 700)
 }

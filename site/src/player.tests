@@ -20,9 +20,11 @@ pub fn open_on_touch_screen(slug: Str, width: Int, height: Int) -> BrowserTab {
   tab
 }
 
+pub fn pick_up(tab: BrowserTab, piece: Str) { tab.click(css(".tool-{piece}")) }
+
 // Picks up a piece, and clicks cells such as "A1 B2".
 pub fn place(tab: BrowserTab, piece: Str, cells: Str) {
-  tab.click(css(".tool-{piece}"))
+  pick_up(tab, piece)
   for cell in cells.words() { tab.click(css("#cell-{cell}")) }
 }
 
@@ -31,6 +33,26 @@ pub fn pencil(tab: BrowserTab, pole: Str, cells: Str) {
   tab.click("Pencil")
   place(tab, pole, cells)
   tab.click("Pencil")
+}
+
+fn press_button(tab: BrowserTab, button: Str, is_touch: Bool) {
+  if is_touch { tab.tap(button) } else { tab.click(button) }
+}
+
+// Asks for a hint, and then for its answer.
+pub fn reveal_hint(tab: BrowserTab, is_touch: Bool = false) {
+  press_button(tab, "Hint", is_touch)
+  press_button(tab, "Show me", is_touch)
+}
+
+// Reveals a hint, and makes its move with "Mark it" or "Put it right".
+pub fn follow_hint(tab: BrowserTab, button: Str, is_touch: Bool = false) {
+  reveal_hint(tab, is_touch: is_touch)
+  press_button(tab, button, is_touch)
+}
+
+pub fn press_h(tab: BrowserTab, times: Int) {
+  for _ in 0..times { tab.press("h") }
 }
 
 // It's not taken from the page's code, since a change there would lose everyone's games.

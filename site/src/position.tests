@@ -1,9 +1,10 @@
-import ./sketches { cell, clues_of }
+import ./lessons { sketched_clues }
+import ./sketches { cell }
 
 const sketch = "No.S .o.. ..o. S..N"
 
 test "like poles can't share a side, though they can share a corner" {
-  var position = Position(clues_of(sketch))
+  var position = Position(sketched_clues(sketch))
   position.set(cell("C1"), :north)
   expect position.set(cell("C2"), :north) fails Refusal.beside(Cell { row: 0, column: 2 })
   position.set(cell("C2"), :south)
@@ -11,7 +12,7 @@ test "like poles can't share a side, though they can share a corner" {
 }
 
 test "poles run out, and come back when they're taken off" {
-  var position = Position(clues_of(sketch))
+  var position = Position(sketched_clues(sketch))
   position.set(cell("A1"), :south)
   position.set(cell("A3"), :south)
   position.set(cell("A3"), :south)
@@ -21,12 +22,12 @@ test "poles run out, and come back when they're taken off" {
 }
 
 test "a compass can't be marked" {
-  var position = Position(clues_of(sketch))
+  var position = Position(sketched_clues(sketch))
   expect position.set(cell("B1"), each(Piece.blank, Piece.north)) fails Refusal.compass
 }
 
 test "a table is solved by its poles, with no blanks marked" {
-  var position = Position(clues_of(sketch))
+  var position = Position(sketched_clues(sketch))
   position.set(cell("A1"), :north)
   position.set(cell("D1"), :south)
   expect position.explains(cell("B1")) and not position.is_solved()
@@ -40,7 +41,7 @@ test "a table is solved by its poles, with no blanks marked" {
 
 test "a blank counts as both notes" {
   (first, second) = each((Piece.north, Piece.south), (Piece.south, Piece.north))
-  var position = Position(clues_of(sketch))
+  var position = Position(sketched_clues(sketch))
   at = cell("A1")
   expect position.toggle_note(at, first) and position.note(at) == first and position.is_open(at)
   expect position.toggle_note(at, second) and position.note(at) is none
@@ -53,7 +54,7 @@ test "a blank counts as both notes" {
 }
 
 test "adding a note takes nothing back, and leaves marks and compasses alone" {
-  var position = Position(clues_of(sketch))
+  var position = Position(sketched_clues(sketch))
   position.set(cell("A1"), :south)
   position.set(cell("C1"), :blank)
   position.add_note(cell("D1"), :north)
@@ -64,7 +65,7 @@ test "adding a note takes nothing back, and leaves marks and compasses alone" {
 }
 
 test "any mark replaces a note, unless it's refused" {
-  var position = Position(clues_of(sketch))
+  var position = Position(sketched_clues(sketch))
   position.set(cell("C1"), :south)
   position.add_note(cell("D1"), :north)
   expect position.set(cell("D1"), :south) fails Refusal.beside(_)

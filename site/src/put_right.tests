@@ -1,15 +1,7 @@
 import test_tabs { BrowserTab, css }
-import ./player { drawn, open_puzzle, pencil, place, save_elsewhere }
+import ./player { drawn, follow_hint, open_puzzle, pencil, pick_up, place, press_h, save_elsewhere }
 
 with test_tabs
-
-fn press_h(tab: BrowserTab, times: Int) {
-  for _ in 0..times { tab.press("h") }
-}
-
-fn put_it_right(tab: BrowserTab) {
-  for button in ["Hint", "Show me", "Put it right"] { tab.click(button) }
-}
 
 fn news(tab: BrowserTab) -> List<Text> { tab.texts(css(".news h3, .news p")) }
 
@@ -49,7 +41,7 @@ test "with Pencil on and any piece, marks and then notes are put right, one at a
   tab.click("Pencil")
   place(tab, "south", "B1 B4")
   place(tab, "north", "D1")
-  tab.click(css(".tool-{each("north", "south", "blank")}"))
+  pick_up(tab, each("north", "south", "blank"))
   expect drawn(tab) == "oson .... .... osox"
   for (sketch, said) in [
     ("oson .... .... osoS", "D4 is a south pole."),
@@ -92,7 +84,7 @@ test "a mistake that's put right is saved and shared, and the next hint finds th
   (tab, other) = (open_puzzle("lesson-5"), open_puzzle("lesson-5"))
   place(tab, "blank", "B1")
   place(tab, "south", "C3")
-  put_it_right(tab)
+  follow_hint(tab, "Put it right")
   expect drawn(tab) == "oNo. o... ..S. o.o." and drawn(other) == drawn(tab)
   tab.reload()
   expect drawn(tab) == "oNo. o... ..S. o.o."
@@ -106,7 +98,7 @@ test "a wrong pole that's needed elsewhere is taken back and named, and one Undo
   tab = open_puzzle("lesson-1")
   place(tab, "south", "B1")
   place(tab, "north", "B3")
-  put_it_right(tab)
+  follow_hint(tab, "Put it right")
   expect drawn(tab) == "oNo ... o.o" and tab.count(css(".toast")) == 0
   expect news(tab) == [
     "B1 is a north pole.",
@@ -121,7 +113,7 @@ test "so are all the like poles that share a side with the right one" {
   place(tab, "blank", "B2 C3")
   place(tab, "north", "C2 B3")
   place(tab, "south", "B4")
-  put_it_right(tab)
+  follow_hint(tab, "Put it right")
   expect drawn(tab) == "o.o. oN.o o.xo .S.."
   expect news(tab) == [
     "B2 is a north pole.",
@@ -134,7 +126,7 @@ test "so are all the like poles that share a side with the right one" {
 test "what Put it right said goes with the next move, hint or puzzle" {
   tab = open_puzzle("lesson-4")
   place(tab, "south", "B1")
-  put_it_right(tab)
+  follow_hint(tab, "Put it right")
   expect tab.is_visible("B1 is a north pole.")
   tab.click(each("Hint", "Undo", "Clear", "D1, open", "Next puzzle"))
   expect not tab.is_visible("B1 is a north pole.")

@@ -1,11 +1,13 @@
-import ./sketches { clues_of, layout }
+import ./lessons { sketched_clues, sketched_layout }
 
-expect Puzzle.solve(clues_of("oNo oo. .oS"), :whole_line)?.solution == layout(".N. ... ..S")
+expect Puzzle.solve(sketched_clues("oNo oo. .oS"), :whole_line)?.solution
+  == sketched_layout(".N. ... ..S")
 
 test "clues with two solutions aren't a puzzle" {
-  expect Puzzle.solve(clues_of("oNo ... ..S"), :counting) is none
+  expect Puzzle.solve(sketched_clues("oNo ... ..S"), :counting) is none
 }
 
 test "clues with no solution aren't a puzzle" {
-  expect Puzzle.solve(Clues { ..clues_of("oNo ooo ooS"), pairs: each(0, 2) }, :counting) is none
+  expect Puzzle.solve(Clues { ..sketched_clues("oNo ooo ooS"), pairs: each(0, 2) }, :counting)
+    is none
 }

@@ -1,15 +1,16 @@
 import ./brute_force { solutions }
 import ./clues { Clues }
 import ./generator { Recipe, generate }
-import ./sketches { cell, clues_of }
+import ./lessons { sketched_clues }
+import ./sketches { cell }
 import ./survey { Demand }
 
 fn objection_to(sketch: Str, name: Str, piece: Piece, skill: Skill) -> Objection? {
-  Reasoner(Position(clues_of(sketch))).objection(cell(name), piece, skill)
+  Reasoner(Position(sketched_clues(sketch))).objection(cell(name), piece, skill)
 }
 
 test "a needle with one open cell in its row settles that cell" {
-  found = Reasoner(Position(clues_of("oNo ... ..S"))).deduce(cell("B1"), :one_needle)
+  found = Reasoner(Position(sketched_clues("oNo ... ..S"))).deduce(cell("B1"), :one_needle)
   conflict = Objection.conflict(:across, [Demand { place: 0, lean: -1 }])
   expect found == Deduction {
     cell: cell("B1"),

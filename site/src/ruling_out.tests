@@ -1,7 +1,8 @@
 import random
 import /test/plain_table { Table, charge_of }
 import ./catalog { Level, PuzzleId }
-import ./sketches { cell, clues_of }
+import ./lessons { sketched_clues }
+import ./sketches { cell }
 
 // Tries every ending of the needle's two lines, on a table that has its own physics.
 fn slowly_ruled_out(position: Position, needle: Cell) -> Position? {
@@ -53,7 +54,7 @@ test "whatever is marked and noted, rightly or not, a needle rules out what a sl
 }
 
 test "a needle can't count on a pole when there are none left to place" {
-  var position = Position(clues_of("N..o .... .... o..S"))
+  var position = Position(sketched_clues("N..o .... .... o..S"))
   expect ruled_out_by(position, cell("D1"))?.is_open(cell("B1")) == true
   position.set(cell("B2"), :north)
   expect ruled_out_by(position, cell("D1")) is none

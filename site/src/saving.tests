@@ -1,9 +1,6 @@
 import random
 import test_tabs { BrowserTab, css, wait }
-import ./player {
-  drawn, is_warning, open_puzzle, open_with_save, place, read_and_dismiss_toasts, read_save,
-  read_save_text, save_elsewhere, symbol, write_save_text,
-}
+import ./player { drawn, is_warning, open_puzzle, open_with_save, place, read_and_dismiss_toasts, read_save, read_save_text, save_elsewhere, symbol, write_save_text }
 
 with test_tabs
 

@@ -1,7 +1,10 @@
 // What a phone has in view as the page scrolls.
 import random
 import test_tabs { BrowserTab, css }
-import ./player { drawn, is_in_window, open_on_touch_screen, open_puzzle, place, save_elsewhere }
+import ./player {
+  drawn, follow_hint, is_in_window, open_on_touch_screen, open_puzzle, place, press_h, reveal_hint,
+  save_elsewhere,
+}
 import ./sketches { saved_letters }
 
 with test_tabs
@@ -10,16 +13,12 @@ fn open_on_phone(slug: Str) -> BrowserTab { open_on_touch_screen(slug, 390, 700)
 
 fn is_in_view(tab: BrowserTab, selector: Str) -> Bool { is_in_window(tab, selector, 390, 700) }
 
-fn follow_hint(tab: BrowserTab) {
-  for button in ["Hint", "Show me", "Mark it"] { tab.tap(button) }
-}
-
 test "a hint's cell in the top row is in view with its heading and its buttons" {
   set_time_limit(120s)
   tab = open_on_phone("gentle-1")
-  for _ in 0..4 { follow_hint(tab) }
+  for _ in 0..4 { follow_hint(tab, "Mark it", is_touch: true) }
   expect drawn(tab) == "..o. o.o. x.ox ooxN"
-  for button in ["Hint", "Show me"] { tab.tap(button) }
+  reveal_hint(tab, is_touch: true)
   expect tab.texts(css(".hint :is(h3, button)"))
     == ["A1 must be a south pole", "Mark it", "Close hint"]
   expect is_in_view(tab, "#cell-A1, .hint h3, .hint button")
@@ -94,7 +93,7 @@ test "so it is if Put it right wins in the top row, and takes a pole back to do 
   while not tab.is_visible(css(".finish")) { tab.press("h") }
   solution = saved_letters(drawn(tab))
   save_elsewhere(tab, "fiendish-103", "x" + solution[1..43] + "N" + solution[44..])
-  for _ in 0..3 { tab.press("h") }
+  press_h(tab, 3)
   expect tab.count(css(".mend p, .finish")) == 3 and tab.is_visible("A1 is a north pole.")
   check_cards(tab)
 }
@@ -102,7 +101,7 @@ test "so it is if Put it right wins in the top row, and takes a pole back to do 
 test "the next lesson opens with its title, its advice and its table in view" {
   set_time_limit(120s)
   tab = open_on_phone("lesson-1")
-  while not tab.is_visible(css(".finish")) { follow_hint(tab) }
+  while not tab.is_visible(css(".finish")) { follow_hint(tab, "Mark it", is_touch: true) }
   tab.tap("On to Lesson 2")
   expect tab.texts(css("h2")) == ["Lesson 2"] and is_in_view(tab, "h2, .goal, .paper")
 }
@@ -125,7 +124,7 @@ test "however another puzzle is opened, and from wherever, its title and advice 
 test "another tab's moves don't scroll this one, even if they close its hint or win" {
   set_time_limit(120s)
   tab = open_on_phone("lesson-1")
-  for button in ["Hint", "Show me"] { tab.tap(button) }
+  reveal_hint(tab, is_touch: true)
   tab.scroll_by(css(".tray"), 0.0, each(-500.0, 0.0, 100.0))
   paper = tab.bounding_box(css(".paper"))
   other = open_puzzle("lesson-1")

@@ -1,15 +1,8 @@
 // Short ways for tests to write a cell or a table.
-import ./clues { Clues }
 import ./grid { Cell }
-import ./lessons { sketched_clues, sketched_layout }
-import ./physics { Layout }
 
 // Reads a name such as "B3".
 pub fn cell(name: Str) -> Cell { Cell { row: Int(name[1] - '1'), column: Int(name[0] - 'A') } }
-
-pub fn layout(sketch: Str) -> Layout { sketched_layout(sketch) }
-
-pub fn clues_of(sketch: Str) -> Clues { sketched_clues(sketch) }
 
 // How a table such as "oNo ... o.o" is written in the save, where a compass counts as a blank.
 pub fn saved_letters(sketch: Str) -> Text { sketch.replace(" ", "").replace("o", "x") }

@@ -1,6 +1,6 @@
 import random
 import test_tabs { BrowserTab, css }
-import ./player { drawn, open_puzzle, pencil, place }
+import ./player { drawn, open_puzzle, pencil, pick_up, place }
 
 with test_tabs
 
@@ -14,7 +14,7 @@ fn drag_over(tab: BrowserTab, cells: Str) {
 test "a drag marks the open cells that it crosses as one move, wherever it's let go" {
   tab = open_puzzle("lesson-4")
   place(tab, "north", "B2")
-  place(tab, "blank", "")
+  pick_up(tab, "blank")
   drag_over(tab, "A2 B2 C2 C1 D1")
   tab.hover(css(each("h1", "#cell-A2")))
   tab.pointer_up()
@@ -28,7 +28,7 @@ test "a drag marks the open cells that it crosses as one move, wherever it's let
 
 test "Escape abandons a drag" {
   tab = open_puzzle("lesson-4")
-  place(tab, "blank", "")
+  pick_up(tab, "blank")
   drag_over(tab, "A2 B2")
   expect drawn(tab) == "o.o. xx.. .... o.o."
   tab.press("escape")
@@ -47,7 +47,7 @@ test "a drag with a pole in hand marks nothing, but a right click marks a blank"
 test "a quick drag marks the cells that it jumps over in a row or a column, as one move" {
   tab = open_puzzle("lesson-4")
   place(tab, "north", "B2")
-  place(tab, "blank", "")
+  pick_up(tab, "blank")
   drag_over(tab, "A2 D2 D4 B3")
   tab.pointer_up()
   expect drawn(tab) == "o.o. xNxx .x.x o.ox"
@@ -72,7 +72,7 @@ test "whatever path a drag takes, it marks just its stops and the straight runs 
 
   tab = open_puzzle("lesson-4")
   place(tab, "north", "B2")
-  place(tab, "blank", "")
+  pick_up(tab, "blank")
   drag_over(tab, stops.map(((row, column)) => "{Char("ABCD"[column])}{row + 1}").join(" "))
   tab.pointer_up()
   expect drawn(tab) == expected.utf8_lossy()
@@ -80,14 +80,14 @@ test "whatever path a drag takes, it marks just its stops and the straight runs 
 
 test "a jump starts from where the mouse is, even if it had been there before" {
   tab = open_puzzle("lesson-4")
-  place(tab, "blank", "")
+  pick_up(tab, "blank")
   drag_over(tab, "A2 A3 A2 D2")
   expect drawn(tab) == "o.o. xxxx x... o.o."
 }
 
 test "a drag that goes around the outside of the table crosses nothing on the way" {
   tab = open_puzzle("lesson-4")
-  place(tab, "blank", "")
+  pick_up(tab, "blank")
   drag_over(tab, "A2")
   tab.hover(css("h1"))
   tab.hover(css("#cell-D2"))
@@ -107,7 +107,7 @@ test "a drag adds its note to each cell that has no mark, as one move, and Blank
   place(tab, "blank", "D2")
   pencil(tab, "north", "D3")
   tab.click("Pencil")
-  place(tab, tool, "")
+  pick_up(tab, tool)
   drag_over(tab, "A2 D2 D4")
   expect drawn(tab) == expected
   tab.pointer_up()
