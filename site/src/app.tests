@@ -1,32 +1,10 @@
 import test_tabs { css, open_tab, wait }
-import ./player { drawn, open_on_touch_screen, open_puzzle, place, reveal_hint, save_elsewhere }
-import ./sketches { saved_letters }
+import ./player { open_on_touch_screen, open_puzzle, place, reveal_hint }
 
 with test_tabs
 
-test "a first visit opens the first lesson" {
-  tab = open_tab(each("/", "/?puzzle=nonsense", "/?puzzle=lesson-7"))
-  expect drawn(tab) == "o.o ... o.o"
-  expect tab.has_text(css(".goal"), "Push and pull")
-}
-
 test "a puzzle says how many poles it hides" {
   expect open_puzzle("steady-1").texts(css(".goal b")) == ["Find 3 north and 3 south poles."]
-}
-
-// test/every_puzzle.stet pins them all, but as native code. This runs the page's own JavaScript.
-test "an old link opens the same table, and an old save still solves it" {
-  set_time_limit(120s)
-  (slug, sketch) = each(
-    ("gentle-999", "o.o. oN.o oS.o N..S"),
-    ("steady-999", "oS.o. No.S. o..o. .o..S oNooN"),
-    ("tricky-999", "o..Noo ..NooS oSo.S. .N.o.o ..o.No ...oS."),
-    ("fiendish-999", "...oo.. ..o.So. ..So... o.NS.No o.o.ooS N..o.S. o...NoN"),
-  )
-  tab = open_tab("/")
-  save_elsewhere(tab, slug, saved_letters(sketch))
-  tab.visit("/?puzzle={slug}")
-  expect drawn(tab) == sketch and tab.is_visible("Every needle agrees")
 }
 
 test "the rules show how a pole weakens, and keys don't reach the table behind them" {

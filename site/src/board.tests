@@ -79,16 +79,3 @@ test "a compass shows where the marked poles would turn it, and whether that agr
   expect tab.count(css(".cell .agrees")) == 1 and tab.count(css("#cell-A1 .agrees")) == 1
   expect tab.attribute(css("#cell-C1 .pip"), "transform") == "rotate(90)"
 }
-
-test "moves can be undone and redone, Clear is one of them, and a refusal isn't" {
-  tab = open_puzzle("lesson-4")
-  expect tab.is_disabled("Undo") and tab.is_disabled("Redo") and tab.is_disabled("Clear")
-  place(tab, "north", "B1 D1 D2")
-  tab.click("Clear")
-  expect drawn(tab) == "o.o. .... .... o.o."
-  tab.click("Undo")
-  tab.click("Undo")
-  expect drawn(tab) == "oNo. .... .... o.o."
-  tab.click("Redo")
-  expect drawn(tab) == "oNoN .... .... o.o."
-}

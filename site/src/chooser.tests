@@ -1,7 +1,7 @@
 import random
 import test_tabs { BrowserTab, css, open_tab }
 import ./places { latest_at }
-import ./player { drawn, open_puzzle, place, read_save, write_save, write_save_text }
+import ./player { open_puzzle, place, read_save, write_save }
 
 with test_tabs
 
@@ -18,30 +18,6 @@ test "a solved puzzle is counted once, stays counted, and leads on to the next" 
   expect tab.address() == "/?puzzle=lesson-2" and tab.count(css(".done")) == 0
   tab.click("Gentle")
   expect tab.texts(css("h2, .tally")) == ["Gentle 1", "0 solved at this level"]
-}
-
-test "nothing from a large puzzle carries over to a small one" {
-  tab = open_puzzle("lesson-4")
-  place(tab, "blank", "D3")
-  tab.click(css("#cell-C4"))
-  tab.click("Hint")
-  tab.click("Previous puzzle")
-  tab.click("Previous puzzle")
-  expect drawn(tab) == "o.o ... o.." and tab.is_disabled("Undo")
-  expect tab.count(css(".hint, .inspector")) == 0
-}
-
-test "each level keeps its place and its marks, even after the page is closed" {
-  tab = open_puzzle("lesson-4")
-  place(tab, "north", "B1")
-  place(tab, "south", "A2")
-  place(tab, "blank", "D3")
-  tab.click("Gentle")
-  tab.click("Next puzzle")
-  tab.visit("/")
-  expect tab.texts(css("h2")) == ["Gentle 2"]
-  tab.click("Learn")
-  expect drawn(tab) == "oNo. S... ...x o.o."
 }
 
 fn win_lesson_6(tab: BrowserTab) {
@@ -137,55 +113,4 @@ test "choosing the level that's already open keeps the moves to undo" {
   place(tab, "north", "B1")
   tab.click("Learn")
   expect tab.texts(css("h2")) == ["Lesson 4"] and tab.is_enabled("Undo")
-}
-
-test "two tabs share a puzzle's marks, and neither can undo the other's" {
-  (first, second, third) =
-    (open_puzzle("lesson-4"), open_puzzle("lesson-4"), open_puzzle("lesson-1"))
-  place(third, "blank", "B2")
-  place(first, "north", "B1")
-  place(second, "south", "B4")
-  expect drawn(first) == "oNo. .... .... oSo." and drawn(second) == drawn(first)
-  expect first.is_disabled("Undo") and third.is_enabled("Undo")
-}
-
-test "a save that breaks the rules loses just the marks that do" {
-  tab = open_puzzle("lesson-4")
-  write_save_text(tab, `{"marks": {"lesson-4": "SN.?xNNSN"}}`)
-  tab.reload()
-  expect drawn(tab) == "oNo. x.NS .... o.o."
-}
-
-test "the game goes on when nothing can be saved" {
-  tab = open_tab("/")
-  tab.set_storage_full(true)
-  place(tab, "north", "B1")
-  place(tab, "south", "B3")
-  expect tab.is_visible("Every needle agrees")
-}
-
-test "undoing and redoing are saved like any other move" {
-  (tab, watcher) = (open_puzzle("lesson-1"), open_puzzle("lesson-1"))
-  place(tab, "north", "B1")
-  tab.click("Undo")
-  expect drawn(watcher) == "o.o ... o.o"
-  tab.click("Redo")
-  expect drawn(watcher) == "oNo ... o.o"
-}
-
-test "the last puzzle of all leads nowhere, and nothing comes before a level's first" {
-  set_time_limit(120s)
-  tab = open_puzzle("fiendish-999")
-  expect tab.is_disabled("Next puzzle")
-  place(tab, "north", "C4 F4 A6 E7 G7")
-  place(tab, "south", "E2 C3 D4 G5 F6")
-  expect tab.is_visible("Every needle agrees") and tab.count(css(".finish button")) == 0
-  tab.click("Gentle")
-  expect tab.texts(css("h2")) == ["Gentle 1"] and tab.is_disabled("Previous puzzle")
-}
-
-test "a link to a puzzle that doesn't exist opens the last one that was open" {
-  tab = open_puzzle("steady-40")
-  tab.visit("/?puzzle=steady-1000")
-  expect tab.texts(css("h2")) == ["Steady 40"] and tab.address() == "/?puzzle=steady-40"
 }

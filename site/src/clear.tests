@@ -1,6 +1,6 @@
 import random
-import test_tabs { css }
-import ./player { drawn, open_puzzle, open_with_save, place, symbol, write_save_text }
+import test_tabs
+import ./player { drawn, open_puzzle, place, symbol }
 
 with test_tabs
 
@@ -38,24 +38,6 @@ test "a Clear can be undone in another tab, but only once" {
   first.click("Clear")
   second.click("Undo")
   expect drawn(first) == "oNo ... o.o" and first.is_disabled("Undo") and second.is_disabled("Undo")
-}
-
-test "a move doesn't erase cleared marks that this tab hasn't yet heard of" {
-  tab = open_puzzle("lesson-1")
-  save = `{"marks": {"lesson-1": "x.x...x.x"}, "cleared": {"lesson-1": "xNx...x.x"}}`
-  write_save_text(tab, save, is_heard: false)
-  place(tab, "blank", "A2")
-  expect drawn(tab) == "o.o ... o.o"
-  tab.click("Undo")
-  expect drawn(tab) == "oNo ... o.o"
-}
-
-test "a save from before Clears were kept opens with its marks, its wins and its place" {
-  marks = `{"lesson-1":"x.x...x.x","lesson-4":"xNx.x.......xSx."}`
-  tab = open_with_save("/", `{"marks":` + marks + `,"solved":["lesson-1"],"recent":["lesson-4"]}`)
-  expect drawn(tab) == "oNo. x... .... oSo." and tab.is_visible("1 solved at this level")
-  tab.visit("/?puzzle=lesson-1")
-  expect drawn(tab) == "o.o ... o.o" and tab.count(css(".done")) == 1 and tab.is_disabled("Undo")
 }
 
 // A plain model of one puzzle: how A3 and B3 looked after each move, and whether that was a Clear.

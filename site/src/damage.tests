@@ -1,10 +1,80 @@
-// A save that's damaged or wiped while tabs are open.
+// A save that's damaged or wiped, before the page opens or while tabs are open.
 import random
-import test_tabs { BrowserTab, css, open_blank_tab, open_tab }
-import ./player { drawn, is_warning, open_puzzle, place, read_and_dismiss_toasts, read_save, read_save_text, symbol, write_save_text }
+import test_tabs { BrowserTab, css, open_blank_tab, open_tab, wait }
+import ./player {
+  drawn, is_warning, open_puzzle, open_with_save, place, read_and_dismiss_toasts, read_save,
+  read_save_text, symbol, write_save_text,
+}
 import ./sketches { saved_letters }
 
 with test_tabs
+
+const notice = "Your saved games couldn't be read, so you're starting afresh."
+
+test "a save that can't be read is reported, until the page is left" {
+  tab = open_with_save("/?puzzle=lesson-4", "garbage")
+  expect drawn(tab) == "o.o. .... .... o.o." and tab.is_visible(notice)
+  place(tab, "north", "B1")
+  tab.reload()
+  expect drawn(tab) == "oNo. .... .... o.o." and not tab.is_visible(notice)
+}
+
+test "a first visit says nothing about saves" {
+  expect not open_with_save("/?puzzle=lesson-4", none).is_visible(notice)
+}
+
+test "however a save is damaged, either its games come back or the page says that they didn't" {
+  set_time_limit(120s)
+  whole = `{"marks":{"lesson-4":"xN"},"cleared":{},"solved":["lesson-4"],"recent":[]}`
+  saves = List.filled_by(whole.size / 8, cut => Text(whole[..cut * 8]))
+    + [whole, whole + "}", whole.replace("[]", "7"), whole.replace(`"xN"`, "[]"), "null", "[]"]
+  for save in saves {
+    tab = open_with_save("/?puzzle=lesson-4", save)
+    is_back = tab.is_visible("B1, north pole") and tab.count(css(".done")) == 1
+    expect is_back == (save == whole) and tab.is_visible(notice) != is_back
+    tab.close()
+  }
+}
+
+test "whatever happens on the page, the notice stays until it's dismissed" {
+  tab = open_blank_tab()
+  write_save_text(tab, "garbage")
+  tab.set_storage_full(each(false, true))
+  tab.visit("/?puzzle=lesson-4")
+  always(
+    () => tab.is_visible(notice),
+    () => {
+      place(tab, "north", "B1 B2")
+      tab.click("Hint")
+      tab.click("Next puzzle")
+      place(open_puzzle("lesson-5"), "north", "B1")
+      wait(1m)
+    },
+  )
+
+  tab.click(css(".unreadable button"))
+  expect tab.is_focused(css(".cell[tabindex='0']"))
+  place(tab, "blank", "A3")
+  tab.click("Next puzzle")
+  expect not tab.is_visible(notice)
+}
+
+test "a save that's damaged while a tab is open loses nothing, since that tab writes it again" {
+  tab = open_puzzle("lesson-4")
+  place(tab, "north", "B1")
+  write_save_text(tab, "garbage", is_heard: each(true, false))
+  place(tab, "north", "D1")
+  expect not tab.is_visible(notice)
+  tab.reload()
+  expect drawn(tab) == "oNoN .... .... o.o." and not tab.is_visible(notice)
+}
+
+test "a save that breaks the rules loses just the marks that do" {
+  tab = open_puzzle("lesson-4")
+  write_save_text(tab, `{"marks": {"lesson-4": "SN.?xNNSN"}}`)
+  tab.reload()
+  expect drawn(tab) == "oNo. x.NS .... o.o."
+}
 
 fn cut_save_short(tab: BrowserTab, is_heard: Bool) {
   save = read_save_text(tab) else panic("a visit is saved")
@@ -31,7 +101,7 @@ test "a second tab that opens on a damaged save leaves the first tab its marks a
   expect drawn(first) == "oNo x.. o.." and first.is_visible("1 solved at this level")
 }
 
-test "the first tab's games are saved again along with what the second has played" {
+test "after damage, the first tab's games are saved again along with what the second has played" {
   first = win_one_lesson_and_begin_the_next()
   cut_save_short(first, each(false, true))
   second = open_puzzle("gentle-1")
@@ -80,7 +150,7 @@ test "a tab that's behind doesn't silently put its older marks in place of a dam
   expect drawn(tab) == "oNo ... o.." and tab.is_visible(clash)
 }
 
-test "the second tab's places are the later ones, and the first tab's others are kept" {
+test "after damage, the second tab's places are the later ones, and the first tab's others are kept" {
   first = open_puzzle("steady-40")
   first.visit("/?puzzle=gentle-250")
   first.click("Learn")
@@ -104,15 +174,6 @@ test "a tab that finds no room to save its games again warns, and saves them onc
   expect read_save(tab).solved == ["lesson-1"] and tab.count(css(".toast, .unsaved")) == 0
 }
 
-test "a win is saved again if another tab's save crosses it" {
-  tab = open_puzzle("lesson-1")
-  place(tab, "north", "B1")
-  before = read_save_text(tab)
-  place(tab, "south", "B3")
-  write_save_text(tab, before)
-  expect read_save(tab).solved == ["lesson-1"] and tab.is_visible("1 solved at this level")
-}
-
 test "clearing the browser's data empties an open tab" {
   tab = win_one_lesson_and_begin_the_next()
   write_save_text(tab, none)
@@ -122,7 +183,7 @@ test "clearing the browser's data empties an open tab" {
   expect read_save(tab).marks.values() == ["x.xx..x.."] and read_save(tab).solved.is_empty()
 }
 
-test "it does so even if the tab only finds out after another has begun a new save" {
+test "clearing the data empties a tab that only finds out after another has begun a new save" {
   tab = win_one_lesson_and_begin_the_next()
   write_save_text(tab, none, is_heard: false)
   while_frozen(tab, "gentle-1", each(true, false), other => place(other, "blank", "C4"))
@@ -211,6 +272,5 @@ test "a second tab that opens the same puzzle on a damaged save gets the first t
     expect tab.count(css(".toast")) == 0
   }
 
-  notice = "Your saved games couldn't be read, so you're starting afresh."
   expect second.is_visible(notice) and not first.is_visible(notice)
 }

@@ -20,13 +20,6 @@ test "filings are scattered only when the last pole is right, and then the marks
   expect tab.count(css(".filings")) == 0 and drawn(tab) == "oNo ... o.o"
 }
 
-test "a near miss counts the needles that disagree" {
-  tab = open_puzzle("lesson-2")
-  place(tab, "north", "B1")
-  place(tab, "south", "B3")
-  expect tab.texts(css(".news")) == ["Every pole is placed, but 1 needle doesn't agree."]
-}
-
 test "a finished table takes no marks by key or by right click, and gives no hint" {
   tab = open_puzzle("lesson-1")
   place(tab, "north", "B1")

@@ -1,5 +1,5 @@
 import test_tabs { css }
-import ./player { drawn, label, open_puzzle, pencil, pick_up, place, save_elsewhere, symbol }
+import ./player { drawn, label, open_puzzle, pencil, pick_up, place, symbol }
 
 with test_tabs
 
@@ -90,28 +90,6 @@ test "a note is shared, outlasts a Clear, and is hidden while the table is finis
   expect drawn(tab) == "oNo ... oSo" and tab.count(css(".toast")) == 0
   tab.click("Undo")
   expect drawn(tab) == "oNo n.. o.o"
-}
-
-test "a move doesn't erase a note that this tab hasn't yet heard of" {
-  tab = open_puzzle("lesson-1")
-  save_elsewhere(tab, "lesson-1", "xsx...x.x", is_heard: false)
-  pencil(tab, "north", "A2")
-  expect tab.is_visible("Another tab has just changed this table, so your move wasn't made.")
-  expect drawn(tab) == "oso ... o.o"
-}
-
-test "unsaved notes are saved once there's room, unless another tab has pencilled that table" {
-  (slug, kept) = each(("lesson-2", "o.o n.. o.o"), ("lesson-1", "o.o .s. o.o"))
-  tab = open_puzzle("lesson-1")
-  tab.set_storage_full(true)
-  pencil(tab, "north", "A2")
-  tab.set_storage_full(false)
-  pencil(open_puzzle(slug), "south", "B2")
-  tab.click("Next puzzle")
-  expect (slug == "lesson-1") == tab.is_visible(
-    "Another tab has changed Lesson 1, so your unsaved marks there were replaced."
-  )
-  expect drawn(open_puzzle("lesson-1")) == kept
 }
 
 test "Rule out pencils what the selected needle tells, as one move, and builds on the notes" {

@@ -108,7 +108,7 @@ test "a wrong pole that's needed elsewhere is taken back and named, and one Undo
   expect drawn(tab) == "oSo ... oNo" and tab.is_enabled("Redo")
 }
 
-test "so are all the like poles that share a side with the right one" {
+test "Put it right takes back and names all the like poles that share a side with the right one" {
   tab = open_puzzle("gentle-999")
   place(tab, "blank", "B2 C3")
   place(tab, "north", "C2 B3")
