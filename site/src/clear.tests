@@ -1,5 +1,4 @@
 import random
-import test_tabs
 import ./player { drawn, open_puzzle, place, symbol }
 
 with test_tabs

@@ -1,10 +1,24 @@
+// What a phone has in view: the table and the pieces, toasts and warnings, a hint's cards, and the
+// top of a puzzle that has just opened.
+import random
 import test_tabs { BrowserTab, css, wait }
 import ./player {
-  drawn, follow_hint, is_in_window, open_on_touch_screen, open_puzzle, place, reveal_hint,
-  write_save_text,
+  drawn, follow_hint, open_on_touch_screen, open_puzzle, place, press_h, reveal_hint,
+  save_elsewhere, write_save_text,
 }
+import ./sketches { saved_letters }
 
 with test_tabs
+
+fn open_on_phone(slug: Str) -> BrowserTab { open_on_touch_screen(slug, 390, 700) }
+
+fn is_in_window(tab: BrowserTab, selector: Str, width: Int, height: Int) -> Bool {
+  tab.bounding_boxes(css(selector)).all(box => {
+    0.0 <= box.x <= F64(width) - box.width and 0.0 <= box.y <= F64(height) - box.height
+  })
+}
+
+fn is_in_view(tab: BrowserTab, selector: Str) -> Bool { is_in_window(tab, selector, 390, 700) }
 
 // Whether the table, both totals, the pieces, Pencil and Rule out are all in the window, and clear
 // of each other.
@@ -30,6 +44,21 @@ test "on a phone, a compass's totals are in view with the table and the pieces" 
   expect tab.attribute(css(".total-down [role='img']"), "aria-label") == "doesn't agree"
   place(tab, "south", "G6")
   expect tab.texts(css(".totals p")) == ["Row 1: 5 right", "Column G: 0"]
+}
+
+test "on a phone, the totals under the table match the inspector's, before and after a Clear" {
+  set_time_limit(120s)
+  tab = open_puzzle("lesson-4")
+  tab.resize(390, 700)
+  place(tab, "north", "B1 D1")
+  place(tab, "south", "B4")
+  tab.click(css("#cell-C4"))
+  expect tab.texts(css(".totals p")) == ["Row 4: 3 left", "Column C: 0"]
+  expect tab.texts(css(".sum .total b")) == ["3 left", "0 ✓"]
+  tab.click("Clear")
+  expect tab.attribute(css(".inspected"), "id") == "cell-C4"
+  expect tab.texts(css(".totals p")) == ["Row 4: 0", "Column C: 0"]
+  expect tab.texts(css(".sum .total b")) == ["0 ✓", "0 ✓"]
 }
 
 // Selects a compass and lets it go, and checks what's in view meanwhile.
@@ -131,29 +160,30 @@ test "on any other screen too, Pencil's longer names fit, and shift nothing" {
   }
 }
 
-test "on a phone, a mistake and its card's three buttons come into view, with nothing cut off" {
+test "on a phone, the reason for a refusal doesn't cover the other pole" {
   set_time_limit(120s)
-  (width, height) = each((390, 700), (360, 700), (320, 568))
-  tab = open_on_touch_screen("fiendish-103", width, height)
-  place(tab, "blank", "A7")
-  reveal_hint(tab, is_touch: true)
-  expect tab.texts(css(".hint button")) == ["Put it right", "Remove it", "Close hint"]
-  expect is_in_window(tab, "#cell-A7, .hint, .hint button", width, height)
-  expect not tab.overflows_horizontally(css("html, .hint, .hint .row, .hint button"))
-  tab.tap("Put it right")
-  expect tab.is_visible("A7, south pole") and tab.texts(css(".tool-south small")) == ["4 to place"]
-  expect tab.is_visible("A7 is a south pole.")
-    and is_in_window(tab, "#cell-A7, .mend", width, height)
+  tab = open_on_touch_screen("fiendish-999", 360, 700)
+  place(tab, "north", "A1 B1")
+  wait(1s)
+  expect not tab.bounding_box(css(".toast")).overlaps(tab.bounding_box(css(".tool-south")))
 }
 
-test "on a phone, if Put it right wins, the way on to the next puzzle is in view too" {
+test "on any screen, however many marks are refused, the latest reason shows and covers no play" {
   set_time_limit(120s)
-  tab = open_on_touch_screen("lesson-1", 390, 700)
-  place(tab, "north", "B1")
-  place(tab, "blank", "B3")
-  follow_hint(tab, "Put it right", is_touch: true)
-  expect tab.count(css(".mend, .finish")) == 2
-  expect is_in_window(tab, ".cells, .mend, .finish", 390, 700)
+  (width, height) = each((320, 568), (360, 700), (390, 844), (768, 1024), (1024, 768), (1366, 650))
+  tab = open_on_touch_screen("gentle-999", width, height)
+  for cell in ["B1", "D1"] { tab.tap(css("#cell-{cell}")) }
+
+  for cell in "B2 C2 B2 C2".words() {
+    tab.tap(css("#cell-{cell}"))
+    wait(500ms)
+    expect tab.has_text(css(".toast"), if cell == "B2" { "share a side" } else { "every north" })
+    controls = tab.bounding_boxes(css(".cells, .tray, .actions"))
+    for toast in tab.bounding_boxes(css(".toast")) {
+      expect 0.0 <= toast.y <= F64(height) - toast.height
+      expect not controls.any(control => control.overlaps(toast))
+    }
+  }
 }
 
 const warning = "Your moves aren't being saved, and will be lost if you leave this page."
@@ -184,7 +214,7 @@ test "on a phone, a warning is in view for as long as saves fail, and covers not
   expect drawn(tab).ends_with(" xxx...o")
 }
 
-test "so it is in every lesson and at every level, even beside the notice of an unreadable save" {
+test "the warning of failed saves is in view on every table, even beside an unreadable save's notice" {
   set_time_limit(120s)
   (width, height, save) =
     each((390, 700, "garbage"), (390, 700, `{}`), (360, 700, `{}`), (1366, 650, `{}`))
@@ -199,17 +229,161 @@ test "so it is in every lesson and at every level, even beside the notice of an 
   }
 }
 
-test "on a phone, the totals under the table match the inspector's, before and after a Clear" {
+test "the largest table fits on a phone, and a hint comes into view" {
   set_time_limit(120s)
-  tab = open_puzzle("lesson-4")
-  tab.resize(390, 700)
-  place(tab, "north", "B1 D1")
-  place(tab, "south", "B4")
-  tab.click(css("#cell-C4"))
-  expect tab.texts(css(".totals p")) == ["Row 4: 3 left", "Column C: 0"]
-  expect tab.texts(css(".sum .total b")) == ["3 left", "0 ✓"]
-  tab.click("Clear")
-  expect tab.attribute(css(".inspected"), "id") == "cell-C4"
-  expect tab.texts(css(".totals p")) == ["Row 4: 0", "Column C: 0"]
-  expect tab.texts(css(".sum .total b")) == ["0 ✓", "0 ✓"]
+  tab = open_puzzle("fiendish-1")
+  tab.resize(360, 700)
+  expect not tab.overflows_horizontally(css("html"))
+  pieces = tab.bounding_box(css(".tray"))
+  expect pieces.y + pieces.height < 700.0
+  reveal_hint(tab)
+  card = tab.bounding_box(css(".hint"))
+  expect card.y + card.height <= 700.0
+}
+
+test "on a phone, a mistake and its card's three buttons come into view, with nothing cut off" {
+  set_time_limit(120s)
+  (width, height) = each((390, 700), (360, 700), (320, 568))
+  tab = open_on_touch_screen("fiendish-103", width, height)
+  place(tab, "blank", "A7")
+  reveal_hint(tab, is_touch: true)
+  expect tab.texts(css(".hint button")) == ["Put it right", "Remove it", "Close hint"]
+  expect is_in_window(tab, "#cell-A7, .hint, .hint button", width, height)
+  expect not tab.overflows_horizontally(css("html, .hint, .hint .row, .hint button"))
+  tab.tap("Put it right")
+  expect tab.is_visible("A7, south pole") and tab.texts(css(".tool-south small")) == ["4 to place"]
+  expect tab.is_visible("A7 is a south pole.")
+    and is_in_window(tab, "#cell-A7, .mend", width, height)
+}
+
+test "on a phone, if Put it right wins, the way on to the next puzzle is in view too" {
+  set_time_limit(120s)
+  tab = open_on_touch_screen("lesson-1", 390, 700)
+  place(tab, "north", "B1")
+  place(tab, "blank", "B3")
+  follow_hint(tab, "Put it right", is_touch: true)
+  expect tab.count(css(".mend, .finish")) == 2
+  expect is_in_window(tab, ".cells, .mend, .finish", 390, 700)
+}
+
+test "a hint's cell in the top row is in view with its heading and its buttons" {
+  set_time_limit(120s)
+  tab = open_on_phone("gentle-1")
+  for _ in 0..4 { follow_hint(tab, "Mark it", is_touch: true) }
+  expect drawn(tab) == "..o. o.o. x.ox ooxN"
+  reveal_hint(tab, is_touch: true)
+  expect tab.texts(css(".hint :is(h3, button)"))
+    == ["A1 must be a south pole", "Mark it", "Close hint"]
+  expect is_in_view(tab, "#cell-A1, .hint h3, .hint button")
+
+  // The argument scrolls from its first paragraph to its last, and then the page does.
+  (frame, cell) = (tab.bounding_box(css(".argument")), tab.bounding_box(css("#cell-A1")))
+  expect tab.bounding_boxes(css(".argument p"))[0].y == frame.y and frame.height >= 80.0
+  tab.scroll_by(css(".argument"), 0.0, 500.0)
+  [_, _, last] = tab.bounding_boxes(css(".argument p")) else panic("it has three paragraphs")
+  expect frame.y <= last.y <= frame.y + frame.height - last.height
+  expect tab.bounding_box(css("#cell-A1")) == cell
+  tab.scroll_by(css(".hint h3"), 0.0, -500.0)
+  expect is_in_view(tab, "h1")
+}
+
+// Every cell that the cards name is in view and uncovered, and so are their headings and buttons.
+// An argument also names needles, but it's about the cell in its heading.
+fn check_cards(tab: BrowserTab) {
+  words = tab.texts(css(".hint h3, .hint:not(:has(h3)) p, .mend")).join(" ").words().list()
+  toasts = if tab.is_visible(css(".toast")) { tab.bounding_boxes(css(".toast")) } else { [] }
+  var wanted: List<Text> = [".news h3", ".news button", ".mend"]
+  for word in words {
+    if word.size >= 2 and word[0] is 'A'..='G' and word[1].is_digit() {
+      wanted.push("#cell-{word[..2]}")
+    }
+  }
+
+  expect is_in_view(tab, wanted.join(", "))
+  for box in tab.bounding_boxes(css(wanted.join(", "))) {
+    expect not toasts.any(toast => toast.overlaps(box))
+  }
+}
+
+test "all the way to a win, each hint's cell is in view with its heading and its buttons" {
+  set_time_limit(120s)
+  tab = open_on_phone("fiendish-103")
+  var verdicts = List<Text>()
+  while not tab.is_visible(css(".finish")) {
+    for _ in 0..2 {
+      tab.press("h")
+      check_cards(tab)
+    }
+
+    verdicts += tab.texts(css(".hint h3"))
+    tab.press("h")
+  }
+
+  expect verdicts[1] == "G2 must be a north pole" and verdicts[6] == "A1 must be a north pole"
+}
+
+test "a card and its cells are in view on any table, whatever the mistakes, scrolling or toasts" {
+  set_time_limit(120s)
+  (seed, slug) =
+    each((0, "lesson-5"), (1, "gentle-2"), (2, "steady-3"), (3, "tricky-4"), (4, "fiendish-5"))
+  var rng = random.new(seed)
+  tab = open_on_phone(slug)
+  letters = drawn(tab).replace(" ", "").bytes.map(_ => "....xxNSns"[rng.below(10)])
+  save_elsewhere(tab, slug, letters.utf8_lossy())
+  for _ in 0..30 {
+    if tab.is_visible(css(".finish")) { break }
+    if rng.chance(0.3) { tab.right_click(css(".cell:nth-child(1 of :has(.compass))")) }
+    tab.set_storage_full(rng.chance(0.3))
+    if rng.chance(0.5) { tab.scroll_by(css(".tray"), 0.0, F64(rng.below(1200) - 600)) }
+    tab.press("h")
+    if tab.is_visible(css(".hint, .mend")) { check_cards(tab) }
+  }
+}
+
+test "the cards and their cells are in view if Put it right wins in the top row, taking a pole back" {
+  set_time_limit(120s)
+  tab = open_on_phone("fiendish-103")
+  while not tab.is_visible(css(".finish")) { tab.press("h") }
+  solution = saved_letters(drawn(tab))
+  save_elsewhere(tab, "fiendish-103", "x" + solution[1..43] + "N" + solution[44..])
+  press_h(tab, 3)
+  expect tab.count(css(".mend p, .finish")) == 3 and tab.is_visible("A1 is a north pole.")
+  check_cards(tab)
+}
+
+test "the next lesson opens with its title, its advice and its table in view" {
+  set_time_limit(120s)
+  tab = open_on_phone("lesson-1")
+  while not tab.is_visible(css(".finish")) { follow_hint(tab, "Mark it", is_touch: true) }
+  tab.tap("On to Lesson 2")
+  expect tab.texts(css("h2")) == ["Lesson 2"] and is_in_view(tab, "h2, .goal, .paper")
+}
+
+test "however another puzzle is opened, and from wherever, its title and advice are in view" {
+  set_time_limit(120s)
+  tab = open_on_phone("lesson-5")
+  var rng = random.new(each(0..2))
+  for control in [
+    "Next puzzle", "Next puzzle", "Next puzzle", "Previous puzzle", "Steady", "Learn",
+  ] {
+    tab.focus(control)
+    tab.scroll_by(css("h2"), 0.0, F64(150 + rng.below(400)))
+    expect not is_in_view(tab, "h2")
+    tab.press("enter")
+    expect is_in_view(tab, "h2, .goal")
+  }
+}
+
+test "another tab's moves don't scroll this one, even if they close its hint or win" {
+  set_time_limit(120s)
+  tab = open_on_phone("lesson-1")
+  reveal_hint(tab, is_touch: true)
+  tab.scroll_by(css(".tray"), 0.0, each(-500.0, 0.0, 100.0))
+  paper = tab.bounding_box(css(".paper"))
+  other = open_puzzle("lesson-1")
+  place(other, "north", "B1")
+  expect tab.count(css(".hint")) == 0 and tab.bounding_box(css(".paper")) == paper
+  place(other, "south", "B3")
+  other.click("On to Lesson 2")
+  expect tab.is_visible(css(".finish")) and tab.bounding_box(css(".paper")) == paper
 }

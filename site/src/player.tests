@@ -91,12 +91,6 @@ pub fn read_and_dismiss_toasts(tab: BrowserTab) -> Text {
   said
 }
 
-pub fn is_in_window(tab: BrowserTab, selector: Str, width: Int, height: Int) -> Bool {
-  tab.bounding_boxes(css(selector)).all(box => {
-    0.0 <= box.x <= F64(width) - box.width and 0.0 <= box.y <= F64(height) - box.height
-  })
-}
-
 pub fn label(tab: BrowserTab, cell: Str) -> Text? {
   tab.attribute(css("#cell-{cell}"), "aria-label")
 }
