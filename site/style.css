@@ -49,7 +49,7 @@ body {
 .goal { margin: 0; color: #d3dfd3; font-size: 0.95rem; line-height: 1.45 }
 .goal b { color: var(--brass) }
 
-/* A slip of paper beside the board. */
+/* A slip of paper, which the cards, the warnings and the inspector are all written on. */
 .note {
   display: grid;
   gap: 0.5rem;
@@ -64,19 +64,12 @@ body {
 
 .note > * { margin: 0 }
 .note h3 { font: 700 1.25rem/1.2 var(--font-heading) }
-.hint, .mend { border-left: 6px solid var(--hint) }
-.finish { border-left: 6px solid var(--agrees) }
-.unsaved, .unreadable { border-left: 6px solid var(--north) }
-.unreadable { grid-template-columns: 1fr auto; align-items: center; margin-bottom: 0.6rem; padding: 0.4rem 0.5rem 0.4rem 1rem }
-.news { display: grid; gap: 0.7rem; scroll-margin: 0.75rem; outline: none }
+
 .toast { border: 0; background: var(--brass); color: var(--ink) }
 .toast button { color: inherit }
 
 /* Only the newest toast shows, since a pile of them would reach the table. */
 .toast ~ .toast { display: none }
-
-/* It stays on the page for screen readers, but takes no room. */
-.news:empty { position: absolute }
 
 @media (max-width: 56rem) {
   .page { max-width: 36rem; padding-inline: 0.6rem }
@@ -93,16 +86,10 @@ body {
   .play.lesson { --advice: 3rem }
   .unreadable ~ .play { --notice: 4rem }
   .play:has(.unsaved) { --unsaved: 3rem }
-  .unsaved { padding: 0.25rem 0.6rem; font-size: 0.85rem; line-height: 1.25 }
   .tabletop .paper { max-width: var(--paper-width); margin-inline: auto }
 
   /* Under both notices, the largest table's cells have to be smaller than that. */
   .unreadable ~ .play:has(.unsaved) { --least: 4rem }
-
-  /* The long cards leave room for the table above them, even when a win follows Put it right. */
-  .news:has(.argument, .mend) { gap: 0.4rem; scroll-margin: 0.3rem }
-  .news:has(.argument, .mend) .note { padding-block: 0.6rem }
-  .mend:has(p + p) + .finish p { display: none }
 
   /* There's always room for the longest list of forces, since a page that got shorter would scroll. */
   .forces { min-height: 29rem }

@@ -1,3 +1,4 @@
+.hint, .mend { border-left: 6px solid var(--hint) }
 .argument { display: flex; flex-direction: column; gap: inherit }
 .argument p { margin: 0 }
 
