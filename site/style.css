@@ -12,6 +12,12 @@
   --agrees: #2c7a43;
   --hint: #12878a;
   --felt: #132e2a;
+
+  /* Lengths that one style sheet lays out and another has to make room for. */
+  --least-paper-margin: 1.1rem;
+  --desk-gap: 0.7rem;
+  --slip-gap: 0.5rem;
+  --slip-heading-height: 1.5rem;
 }
 
 body {
@@ -45,14 +51,14 @@ body {
 
 .tabletop { grid-area: tabletop }
 .brief { grid-area: brief; display: grid; gap: 0.4rem }
-.desk { grid-area: desk; display: grid; gap: 0.7rem }
+.desk { grid-area: desk; display: grid; gap: var(--desk-gap) }
 .goal { margin: 0; color: #d3dfd3; font-size: 0.95rem; line-height: 1.45 }
 .goal b { color: var(--brass) }
 
 /* A slip of paper, which the cards, the warnings and the inspector are all written on. */
 .note {
   display: grid;
-  gap: 0.5rem;
+  gap: var(--slip-gap);
   padding: 0.85rem 1rem 1rem;
   border-radius: 6px;
   background: var(--cream);
@@ -63,7 +69,7 @@ body {
 }
 
 .note > * { margin: 0 }
-.note h3 { font: 700 1.25rem/1.2 var(--font-heading) }
+.note h3 { font: 700 1.25rem/var(--slip-heading-height) var(--font-heading) }
 
 .toast { border: 0; background: var(--brass); color: var(--ink) }
 .toast button { color: inherit }
@@ -72,24 +78,57 @@ body {
 .toast ~ .toast { display: none }
 
 @media (max-width: 56rem) {
-  .page { max-width: 36rem; padding-inline: 0.6rem }
+  .page { --page-width: 36rem; --page-padding: 0.6rem; max-width: var(--page-width); padding-inline: var(--page-padding) }
   .masthead { padding: 0.5rem 0 0.75rem }
   .masthead .levels { width: 100% }
-  .play { grid-template: "brief" "tabletop" "desk" / minmax(0, 1fr); row-gap: 0.45rem }
+  .play { grid-template: "brief" "tabletop" "desk" / minmax(0, 1fr); row-gap: var(--play-gap) }
 
-  /* The table shrinks to keep its totals and the pieces in view, while its cells still fit a finger. */
+  /* These set the heights of what's under the table. Change one here, and the table and a hint's
+     argument (hint_card.css) make room for it. */
   .play {
-    --rest-of-page: calc(22.5rem + var(--advice, 0rem) + var(--notice, 0rem) + var(--unsaved, 0rem));
-    --paper-width: min(min(100vw, 36rem) - 1.2rem, max(100svh - var(--rest-of-page), var(--least, 7rem) + var(--size) * 1.45rem));
+    --play-gap: 0.45rem;
+    --totals-gap: 0.55rem;
+    --totals-height: 1.6rem;
+    --tray-height: 3.8rem;
+    --under-table: calc(var(--totals-gap) + var(--totals-height) + var(--play-gap) + var(--tray-height));
   }
 
-  .play.lesson { --advice: 3rem }
-  .unreadable ~ .play { --notice: 4rem }
-  .play:has(.unsaved) { --unsaved: 3rem }
-  .tabletop .paper { max-width: var(--paper-width); margin-inline: auto }
+  /* What's above the table is as tall as its text, so these are only measurements, taken on a touch
+     screen that's 390 pixels wide. If a test in phone.tests fails after a change there, measure
+     again. */
+  .play {
+    --masthead-room: 7.75rem;
+    --brief-room: 7.3rem; /* The title, and three lines of advice. */
+    --lesson-room: 0rem;
+    --unreadable-room: 0rem;
+    --unsaved-room: 0rem;
+    --above-table: calc(
+      var(--masthead-room) + var(--brief-room) + var(--lesson-room) + var(--unreadable-room) + var(--unsaved-room)
+      + var(--play-gap)
+    );
+  }
 
-  /* Under both notices, the largest table's cells have to be smaller than that. */
-  .unreadable ~ .play:has(.unsaved) { --least: 4rem }
+  .play.lesson { --lesson-room: 3rem } /* Two more lines of advice. */
+  .unreadable ~ .play { --unreadable-room: 4rem }
+  .play:has(.unsaved) { --unsaved-room: 3rem }
+
+  /* The table shrinks to keep the pieces in view, but only while its cells still fit a finger. Each
+     cell keeps a least width, and an equal share of a bonus, so a small table's cells stay larger.
+     That comes to 34 pixels at 7 × 7, and 49 at 3 × 3. */
+  .play {
+    --least-cell: 1.45rem;
+    --cells-bonus: 4.8rem;
+    --room-below-pieces: 0.6rem;
+    --least-paper: calc(2 * var(--least-paper-margin) + var(--size) * var(--least-cell) + var(--cells-bonus));
+    --fitting-paper: calc(100svh - var(--above-table) - var(--under-table) - var(--room-below-pieces));
+    --widest-paper: calc(min(100vw, var(--page-width)) - 2 * var(--page-padding));
+    --paper-width: min(var(--widest-paper), max(var(--fitting-paper), var(--least-paper)));
+  }
+
+  /* Under both warnings, the largest table only fits with cells of 27 pixels. */
+  .unreadable ~ .play:has(.unsaved) { --cells-bonus: 1.8rem }
+
+  .tabletop .paper { max-width: var(--paper-width); margin-inline: auto }
 
   /* There's always room for the longest list of forces, since a page that got shorter would scroll. */
   .forces { min-height: 29rem }

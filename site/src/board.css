@@ -1,5 +1,5 @@
 .paper {
-  --margin: clamp(1.1rem, 3.2vw, 1.9rem);
+  --margin: clamp(var(--least-paper-margin), 3.2vw, 1.9rem);
   display: grid;
   grid-template: var(--margin) auto / var(--margin) minmax(0, 1fr);
   padding: 0 var(--margin) var(--margin) 0;

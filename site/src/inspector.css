@@ -22,8 +22,7 @@ li { display: flex; justify-content: space-between; gap: 0.5rem; margin: 0 }
   font-size: 0.9rem;
 }
 
-/* Its height is fixed, so that the pieces don't move when a compass is selected. */
-.totals { display: none; gap: 0.5rem; height: 1.6rem; margin-top: 0.55rem; font-size: 0.85rem; white-space: nowrap }
+.totals { display: none; gap: 0.5rem; font-size: 0.85rem; white-space: nowrap }
 .totals > * { display: flex; flex: 1; align-items: center; justify-content: center; gap: 0.3rem; margin: 0 }
 .totals p { border-radius: 6px; background: var(--cream); color: var(--ink) }
 .totals [role="img"] { display: flex; color: var(--north) }
@@ -31,6 +30,7 @@ li { display: flex; justify-content: space-between; gap: 0.5rem; margin: 0 }
 .prompt { color: #bfd0c3; font-size: min(0.85rem, 3.7vw) }
 
 @media (max-width: 56rem) {
-  .totals { display: flex }
+  /* Its height is fixed, so that the pieces don't move when a compass is selected. */
+  .totals { display: flex; height: var(--totals-height); margin-top: var(--totals-gap) }
   .invitation { display: none }
 }

@@ -12,7 +12,13 @@
   .unsaved { padding: 0.25rem 0.6rem; font-size: 0.85rem; line-height: 1.25 }
 
   /* The long cards leave room for the table above them, even when a win follows Put it right. */
-  .news:has(:global(.argument), :global(.mend)) { gap: 0.4rem; scroll-margin: 0.3rem }
-  .news:has(:global(.argument), :global(.mend)) :global(.note) { padding-block: 0.6rem }
+  .news:has(:global(.argument), :global(.mend)) {
+    --card-padding: 0.6rem;
+    --room-below-card: 0.3rem;
+    gap: 0.4rem;
+    scroll-margin: var(--room-below-card);
+  }
+
+  .news:has(:global(.argument), :global(.mend)) :global(.note) { padding-block: var(--card-padding) }
   :global(.mend:has(p + p)) + .finish p { display: none }
 }

@@ -36,7 +36,7 @@
 /* A narrow window has no height to spare, so the pencil shares a row with the pieces. */
 @media (max-width: 56rem) {
   .kit { grid-template-columns: minmax(0, 9fr) minmax(0, 5fr); gap: 0.3rem }
-  .tray { grid-auto-rows: 3.8rem }
+  .tray { grid-auto-rows: var(--tray-height) }
 
   .tool, .pencil-case > * {
     display: grid;
