@@ -56,7 +56,7 @@ body {
 .goal b { color: var(--brass) }
 
 /* A slip of paper, which the cards, the warnings and the inspector are all written on. */
-.note {
+.slip {
   display: grid;
   gap: var(--slip-gap);
   padding: 0.85rem 1rem 1rem;
@@ -68,8 +68,8 @@ body {
   line-height: 1.4;
 }
 
-.note > * { margin: 0 }
-.note h3 { font: 700 1.25rem/var(--slip-heading-height) var(--font-heading) }
+.slip > * { margin: 0 }
+.slip h3 { font: 700 1.25rem/var(--slip-heading-height) var(--font-heading) }
 
 .toast { border: 0; background: var(--brass); color: var(--ink) }
 .toast button { color: inherit }

@@ -55,7 +55,7 @@
 .strength.acting { background: var(--ink); color: white }
 
 /* A note keeps to the corner that's farthest from the strength. */
-.cell :global(.pencilled) { position: absolute; inset: auto 3% 3% auto; width: 56%; height: 56% }
+.cell :global(.note) { position: absolute; inset: auto 3% 3% auto; width: 56%; height: 56% }
 
 .preview { display: none; opacity: 0.22; pointer-events: none }
 

@@ -46,7 +46,7 @@ view Square(cell: Cell) {
     class.hinted={hinting.is_revealed and hinting.hint?.cell() == cell}
     class.refused={moves.refused == cell}
     tabindex={if keys.cursor == cell { 0 } else { -1 }}
-    on.focus={keys.note_focus(cell)}
+    on.focus={keys.follow_focus(cell)}
     on.pointerdown={sweep.begin(cell, event)}
     on.pointerenter={sweep.enter(cell)}
     on.click={sweep.click(cell, event)}

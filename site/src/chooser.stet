@@ -34,16 +34,16 @@ pub view PuzzleHeading() {
       </span>
     }
     <small class="tally">"{game.progress.solved_count(game.id.level)} solved at this level"</small>
-    <Step label="Previous puzzle" to={game.id.previous()} on.go={game.open(value)}>
+    <ArrowButton label="Previous puzzle" to={game.id.previous()} on.go={game.open(value)}>
       <Icon name={icons.chevron_left}/>
-    </Step>
-    <Step label="Next puzzle" to={game.next_id} on.go={game.open_next()}>
+    </ArrowButton>
+    <ArrowButton label="Next puzzle" to={game.next_id} on.go={game.open_next()}>
       <Icon name={icons.chevron_right}/>
-    </Step>
+    </ArrowButton>
   </div>
 }
 
-view Step(label: Str, to: PuzzleId?, children: view(), on.go: PuzzleId) {
+view ArrowButton(label: Str, to: PuzzleId?, children: view(), on.go: PuzzleId) {
   <button
     class="ghost icon"
     aria-label={label}

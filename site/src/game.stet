@@ -8,7 +8,7 @@ import ./grid { Cell }
 import ./hinting
 import ./places
 import ./position { Position }
-import ./progress { Tabletop }
+import ./progress { SavedMarks }
 import ./saving { shared_save }
 
 pub live save = shared_save(on.outside_change: catch_up())
@@ -17,8 +17,8 @@ pub live progress = @save.progress
 pub var id = PuzzleId.parse(router.query("puzzle") else "") else places.latest(@progress.recent)
 pub live puzzle = @id.puzzle()
 pub live next_id = places.after(@progress.recent, @id)
-var tabletop = @progress.tabletop(@id, @puzzle.clues)
-pub live position = @tabletop.position
+var marks = @progress.saved_marks(@id, @puzzle.clues)
+pub live position = @marks.position
 pub live is_solved = @position.is_solved()
 
 // The compass whose forces are showing.
@@ -26,18 +26,18 @@ pub var inspected: Cell? = none
 
 // The marks belong to the open puzzle, and are those that a player would come back to.
 tested claim @position.clues == @puzzle.clues
-tested claim @tabletop == @progress.tabletop(@id, @puzzle.clues)
+tested claim @marks == @progress.saved_marks(@id, @puzzle.clues)
 
-var history = lasting_history(@tabletop)
+var history = lasting_history(@marks)
 pub live can_undo = @history.can_undo()
 pub live can_redo = @history.can_redo()
 pub live has_marks = @position != Position(@puzzle.clues)
 
 // A Clear is the only move that can still be undone once a table has been left.
-fn lasting_history(left: Tabletop) -> History<Tabletop> {
-  var moves = History<Tabletop>.new()
-  if left.cleared is some(marks) { moves.record(Tabletop { position: marks }) }
-  moves
+fn lasting_history(left: SavedMarks) -> History<SavedMarks> {
+  var lasting = History<SavedMarks>.new()
+  if left.cleared is some(cleared) { lasting.record(SavedMarks { position: cleared }) }
+  lasting
 }
 
 pub fn open(chosen: PuzzleId) {
@@ -75,12 +75,12 @@ task remember_place {
 
 // Another tab may have made a move in the same puzzle.
 fn catch_up() {
-  if @progress.tabletop(@id, @puzzle.clues) != @tabletop { restore_marks() }
+  if @progress.saved_marks(@id, @puzzle.clues) != @marks { restore_marks() }
 }
 
 fn restore_marks() {
-  @tabletop = @progress.tabletop(@id, @puzzle.clues)
-  @history = lasting_history(@tabletop)
+  @marks = @progress.saved_marks(@id, @puzzle.clues)
+  @history = lasting_history(@marks)
   hinting.close()
 }
 
@@ -89,37 +89,37 @@ pub fn toggle_inspected(cell: Cell) {
 }
 
 pub fn clear() {
-  make_move(Tabletop { position: Position(@puzzle.clues), cleared: @position })
+  make_move(SavedMarks { position: Position(@puzzle.clues), cleared: @position })
 }
 
 pub fn undo_move() {
-  var earlier = copy @tabletop
+  var earlier = copy @marks
   if @history.undo(edit earlier) { save_and_show(earlier) }
 }
 
 pub fn redo_move() {
-  var later = copy @tabletop
+  var later = copy @marks
   if @history.redo(edit later) { save_and_show(later) }
 }
 
-pub fn move_to(next: Position) { make_move(Tabletop { position: next }) }
+pub fn move_to(next: Position) { make_move(SavedMarks { position: next }) }
 
-fn make_move(next: Tabletop) {
+fn make_move(next: SavedMarks) {
   if next.position == @position { return }
-  @history.record(@tabletop)
+  @history.record(@marks)
   save_and_show(next)
 }
 
 // The save comes first, since it may be how this tab hears of another's move.
-fn save_and_show(next: Tabletop) {
-  (played, seen) = (@id, @tabletop)
+fn save_and_show(next: SavedMarks) {
+  (played, seen) = (@id, @marks)
   if not @save.change(it => it.record(played, seen, next)) {
     restore_marks()
     toasts.show("Another tab has just changed this table, so your move wasn't made.")
     return
   }
 
-  @tabletop = next
+  @marks = next
   hinting.close()
 
   // The filings get a clear table, except in a lesson, where the last pole completes a sum to

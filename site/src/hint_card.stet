@@ -1,4 +1,5 @@
-// Shows a hint in two stages: a nudge, and then the whole argument.
+// The cards for a hint's stages: a nudge, then the whole argument or the mistake, and then what Put
+// it right has done.
 import ./game
 import ./hint_text {
   describe_dead_end, describe_mend, describe_taken_back, nudge, supplied_force, verdict,
@@ -22,7 +23,7 @@ pub view HintCard(hint: Hint) {
     show_card_and_table()
   }
 
-  <section class="hint note light" aria-label="Your hint">
+  <section class="hint slip light" aria-label="Your hint">
     match (hint, hinting.is_revealed) {
       (:mistake(_), false) => <h3>"One of your marks is wrong"</h3>
       (:mistake(cell), true) => <h3>"Your mark at {cell.name()} is wrong"</h3>
@@ -64,7 +65,7 @@ pub view MendCard(mend: Mend) {
   // With a win's card below it, it takes more room than the hint did.
   task come_into_view { show_card_and_table() }
 
-  <div class="mend note light">
+  <div class="mend slip light">
     <p><b>{describe_mend(mend)}</b></p>
     if describe_taken_back(mend) is some(sentence) { <p>{sentence}</p> }
   </div>

@@ -1,4 +1,4 @@
-// Puts a hint into words.
+// Puts a hint into words, and also what Put it right has done.
 import ./dead_ends { Budget, DeadEnd }
 import ./forces { Force, Shortfall }
 import ./grid { Axis, Cell }

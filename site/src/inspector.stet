@@ -9,7 +9,7 @@ import ./wording { capitalized, describe_force, describe_needle, heading }
 
 pub view Inspector() {
   if game.inspected is some(cell) and game.position.clues.needles.at(cell) is some(needle) {
-    <section class="inspector note light" aria-label="Forces">
+    <section class="inspector slip light" aria-label="Forces">
       <h3>"The needle at {cell.name()} {describe_needle(needle)}"</h3>
       <figure>
         <Diagram layout={game.position.layout} cell={cell} needle={needle}/>

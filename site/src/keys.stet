@@ -30,7 +30,7 @@ pub live cursor = if game.position.layout.has(@last_focused) {
   Cell { row: 0, column: 0 }
 }
 
-pub fn note_focus(cell: Cell) { @last_focused = cell }
+pub fn follow_focus(cell: Cell) { @last_focused = cell }
 
 pub fn run_shortcut(event: KeyEvent) {
   action = @listener.press(event, commands) else return
@@ -56,13 +56,13 @@ pub fn run_shortcut(event: KeyEvent) {
 
 pub fn move_cursor(event: KeyEvent) {
   if event.alt or event.ctrl or event.meta { return }
-  (down, across) = step(event.key) else return
+  (down, across) = offset(event.key) else return
   event.prevent_default()
   next = Cell { row: @cursor.row + down, column: @cursor.column + across }
   if game.position.layout.has(next) { focus(next) }
 }
 
-table step(key: Str) -> (Int, Int)? {
+table offset(key: Str) -> (Int, Int)? {
   "ArrowUp"    => (-1, 0)
   "ArrowDown"  => (1, 0)
   "ArrowLeft"  => (0, -1)

@@ -19,6 +19,6 @@
     scroll-margin: var(--room-below-card);
   }
 
-  .news:has(:global(.argument), :global(.mend)) :global(.note) { padding-block: var(--card-padding) }
+  .news:has(:global(.argument), :global(.mend)) :global(.slip) { padding-block: var(--card-padding) }
   :global(.mend:has(p + p)) + .finish p { display: none }
 }

@@ -21,7 +21,7 @@ pub view News() {
 // These two go above the table, since on a phone the other news is out of sight.
 pub view UnsavedWarning() {
   if game.save.is_failing {
-    <p class="unsaved note light" role="alert">
+    <p class="unsaved slip light" role="alert">
       "Your moves aren't being saved, and will be lost if you leave this page."
     </p>
   }
@@ -36,7 +36,7 @@ pub view UnreadableNotice() {
   }
 
   if game.save.was_unreadable and not @is_dismissed {
-    <div class="unreadable note light" role="alert">
+    <div class="unreadable slip light" role="alert">
       <p>"Your saved games couldn't be read, so you're starting afresh."</p>
       <button class="ghost" on.click={dismiss()}>"Dismiss"</button>
     </div>
@@ -48,13 +48,13 @@ view NearMiss() {
   count = position.layout.cells()
     .count(cell => position.clues.has_compass(cell) and not position.explains(cell))
 
-  <p class="note light">
+  <p class="slip light">
     "Every pole is placed, but {count.with_noun("needle doesn't", "needles don't")} agree."
   </p>
 }
 
 view Finish() {
-  <section class="finish note light" aria-label="Solved">
+  <section class="finish slip light" aria-label="Solved">
     <h3>"Every needle agrees"</h3>
     <p>"A pinch of iron filings shows the field that was there all along."</p>
     if game.next_id is some(next) {

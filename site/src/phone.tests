@@ -113,7 +113,7 @@ test "on a page that's scrolled down, the table stays put as the longest list of
 // The notes are large enough to read, and none touches a strength.
 fn check_notes(tab: BrowserTab) {
   strengths = tab.bounding_boxes(css(".strength"))
-  for note in tab.bounding_boxes(css(".cell > .pencilled")) {
+  for note in tab.bounding_boxes(css(".cell > .note")) {
     expect note.height >= 24.0 and not strengths.any(strength => strength.overlaps(note))
   }
 }

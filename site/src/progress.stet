@@ -7,7 +7,7 @@ import ./letters { replay, spell }
 import ./position { Position }
 
 // What's kept of one puzzle. If its last move was a Clear, `cleared` has the marks from before it.
-pub data Tabletop { position: Position, cleared: Position? = none }
+pub data SavedMarks { position: Position, cleared: Position? = none }
 
 // What was in storage when a save was begun. The number is random, and tells such saves apart.
 pub type Origin = unknown | empty(Int) | damaged(Int)
@@ -25,9 +25,12 @@ pub Origin is Json
 pub Progress is Json
 
 // Records a move, unless the player made it without seeing the marks that are saved.
-pub fn Progress.record(edit self, id: PuzzleId, seen: Tabletop, next: Tabletop) -> Bool {
+pub fn Progress.record(edit self, id: PuzzleId, seen: SavedMarks, next: SavedMarks) -> Bool {
   spec is_win = next.position.clues.is_solved_by(next.position.layout)
-  claim if (old self).tabletop(id, seen.position.clues) returns saved { result == (saved == seen) }
+  claim if (old self).saved_marks(id, seen.position.clues) returns saved {
+    result == (saved == seen)
+  }
+
   claim if not result { identical(self, old self) }
   claim if result { @cleared.has(id.slug()) == (next.cleared is not none) }
   claim every slug, letters in old @marks { slug == id.slug() or @marks.get(slug) == letters }
@@ -35,7 +38,7 @@ pub fn Progress.record(edit self, id: PuzzleId, seen: Tabletop, next: Tabletop) 
   claim every slug in old @solved { @solved.has(slug) }
   claim @has_solved(id) == (old @has_solved(id) or (result and is_win))
 
-  if @tabletop(id, seen.position.clues) != seen { return false }
+  if @saved_marks(id, seen.position.clues) != seen { return false }
   @set_marks(id.slug(), spell(next.position), next.cleared.map(spell))
   if next.position.is_solved() and not @has_solved(id) { @solved.push(id.slug()) }
   true
@@ -46,8 +49,8 @@ pub fn Progress.set_marks(edit self, slug: Str, marks: Str, cleared: Text?) {
   if cleared is some(letters) { @cleared[slug] = letters } else { _ = @cleared.swap_remove(slug) }
 }
 
-pub fn Progress.tabletop(self, id: PuzzleId, clues: Clues) -> Tabletop {
-  Tabletop {
+pub fn Progress.saved_marks(self, id: PuzzleId, clues: Clues) -> SavedMarks {
+  SavedMarks {
     position: replay(@marks.get(id.slug()) else "", clues),
     cleared: @cleared.get(id.slug()).map(letters => replay(letters, clues)),
   }

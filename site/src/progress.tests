@@ -18,7 +18,7 @@ test "each puzzle's marks and notes come back from a save just as they were left
     PuzzleId { level: :gentle, number: 4 },
   ]
   var progress = Progress {}
-  var tables = ids.map(id => Tabletop { position: Position(id.puzzle().clues) })
+  var tables = ids.map(id => SavedMarks { position: Position(id.puzzle().clues) })
   for move in moves {
     var position = copy tables[move.choice].position
     cell = Cell { row: move.row, column: move.column }
@@ -28,9 +28,9 @@ test "each puzzle's marks and notes come back from a save just as they were left
     }
 
     next = if move.is_then_cleared {
-      Tabletop { position: Position(position.clues), cleared: position }
+      SavedMarks { position: Position(position.clues), cleared: position }
     } else {
-      Tabletop { position }
+      SavedMarks { position }
     }
 
     expect progress.record(ids[move.choice], tables[move.choice], next)
@@ -39,7 +39,7 @@ test "each puzzle's marks and notes come back from a save just as they were left
 
   loaded = json.decode<Progress>(json.encode(progress))
   for index, table in tables {
-    expect loaded.tabletop(ids[index], table.position.clues) == table
+    expect loaded.saved_marks(ids[index], table.position.clues) == table
   }
 }
 
@@ -48,6 +48,6 @@ test "a puzzle isn't counted as solved just because every pole is placed" {
   var progress = Progress {}, table = Position(id.puzzle().clues)
   table.set(Cell { row: 0, column: 1 }, :south)
   table.set(Cell { row: 2, column: 1 }, :north)
-  expect progress.record(id, progress.tabletop(id, table.clues), Tabletop { position: table })
+  expect progress.record(id, progress.saved_marks(id, table.clues), SavedMarks { position: table })
   expect not progress.has_solved(id)
 }

@@ -7,7 +7,7 @@
 .bevel { fill: rgb(255 255 255 / 8%); stroke: rgb(255 255 255 / 28%); stroke-width: 1.5 }
 .letter { fill: none; stroke: white; stroke-width: 6 }
 .cross { fill: none; stroke: currentColor; stroke-width: 4; opacity: 0.6 }
-.pencilled { display: block; fill: none; stroke: currentColor; stroke-width: 4.5; stroke-linecap: round; stroke-linejoin: round }
+.note { display: block; fill: none; stroke: currentColor; stroke-width: 4.5; stroke-linecap: round; stroke-linejoin: round }
 .strike { stroke: var(--ink); stroke-width: 3 }
 
 @media (prefers-reduced-motion: no-preference) {

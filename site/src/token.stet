@@ -16,7 +16,7 @@ pub view Token(piece: Piece) {
 }
 
 pub view Note(pole: Pole) {
-  <svg class="pencilled not-{pole.name}" viewBox="-25 -25 50 50" aria-hidden="true">
+  <svg class="note not-{pole.name}" viewBox="-25 -25 50 50" aria-hidden="true">
     <path d={letter(pole)}/>
     <path class="strike" d="M-20 5L20-5"/>
   </svg>

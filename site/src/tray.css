@@ -27,7 +27,7 @@
 .sample { flex: 0 1 3.2rem; min-width: 0 }
 
 /* A note is shown on a scrap of paper, which takes just the room of a pole. */
-.sample :global(.pencilled) { width: 70%; margin: 15%; border-radius: 12%; background: var(--cream) }
+.sample :global(.note) { width: 70%; margin: 15%; border-radius: 12%; background: var(--cream) }
 
 .actions { display: grid; grid-template-columns: repeat(4, minmax(0, 1fr)); gap: 0.25rem }
 .actions button { padding-inline: 0 }
