@@ -5,7 +5,7 @@ import ./grid { Axis, Cell }
 import ./hints { Step }
 import ./mending { Mend }
 import ./physics { Piece, sign }
-import ./wording { capitalized, heading, listed, noun }
+import ./wording { capitalized, heading, listed, no_pole_under_compass, noun }
 
 // Says where to look, without giving the cell away.
 pub fn nudge(step: Step, size: Int) -> Text {
@@ -66,7 +66,7 @@ pub fn supplied_force(step: Step, size: Int) -> Text? {
 
 pub fn describe_dead_end(piece: Piece, dead_end: DeadEnd) -> Text {
   match dead_end {
-    :refused(:compass) => "There's never a pole under a compass."
+    :refused(:compass) => no_pole_under_compass
     :refused(:beside(other)) => "A {noun(piece)} would share a side with the one at {other.name()}."
     :refused(:none_left) => "Every {noun(piece)} has been placed."
     :unsupplied(missing, others) => {

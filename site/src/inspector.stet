@@ -7,6 +7,18 @@ import ./grid { Axis, Cell }
 import ./physics { Sign, sign, total }
 import ./wording { capitalized, describe_force, describe_needle, heading }
 
+// What the marked poles come to along one of a needle's lines, and whether that agrees with it.
+data LineSum { key axis: Axis, cell: Cell, lean: Sign, amount: Int, is_met: Bool }
+
+// The selected needle's two sums, or none if no compass is selected.
+live sums = Axis.all.filter_map(axis => line_sum(try game.inspected, axis))
+
+fn line_sum(cell: Cell, axis: Axis) -> LineSum? {
+  lean = (try game.position.clues.needles.at(cell)).lean(axis)
+  amount = total(game.position.layout, cell, axis)
+  LineSum { axis, cell, lean, amount, is_met: sign(amount) == lean }
+}
+
 pub view Inspector() {
   if game.inspected is some(cell) and game.position.clues.needles.at(cell) is some(needle) {
     <section class="inspector slip light" aria-label="Forces">
@@ -16,9 +28,7 @@ pub view Inspector() {
         <figcaption>"Land the dot in green."</figcaption>
       </figure>
       <div class="sums">
-        for axis in Axis.all {
-          <Sum cell={cell} axis={axis} lean={needle.lean(axis)}/>
-        }
+        for sum in @sums { <Sum sum={sum}/> }
       </div>
     </section>
   } else {
@@ -26,14 +36,13 @@ pub view Inspector() {
   }
 }
 
-view Sum(cell: Cell, axis: Axis, lean: Sign) {
-  live sum = total(game.position.layout, cell, axis)
-  live is_met = sign(@sum) == lean
+view Sum(sum: LineSum) {
+  (cell, axis) = (sum.cell, sum.axis)
 
   <div class="sum sum-{axis.name}">
     <h4>
       "{capitalized(cell.line(axis).name())} must "
-      if lean == 0 { "come to 0" } else { "turn it {heading(axis, lean)}" }
+      if sum.lean == 0 { "come to 0" } else { "turn it {heading(axis, sum.lean)}" }
     </h4>
     <ul>
       for force in forces_on(game.position.layout, cell, axis) key force.source.name() {
@@ -42,10 +51,10 @@ view Sum(cell: Cell, axis: Axis, lean: Sign) {
           <b>{describe_force(axis, force.amount)}</b>
         </li>
       }
-      <li class="total" class.met={@is_met}>
+      <li class="total" class.met={sum.is_met}>
         "Your total "
         <b>
-          {describe_force(axis, @sum)} if @is_met { " ✓" }
+          {describe_force(axis, sum.amount)} if sum.is_met { " ✓" }
         </b>
       </li>
     </ul>
@@ -55,24 +64,18 @@ view Sum(cell: Cell, axis: Axis, lean: Sign) {
 // In a narrow window the inspector is out of sight, so its totals are repeated under the table.
 pub view Totals() {
   <div class="totals">
-    if game.inspected is some(cell) and game.position.clues.needles.at(cell) is some(needle) {
-      for axis in Axis.all {
-        <Total cell={cell} axis={axis} lean={needle.lean(axis)}/>
-      }
-    } else {
-      <span class="prompt"><Invitation/></span>
-    }
+    for sum in @sums { <Total sum={sum}/> }
+    if @sums.is_empty() { <span class="prompt"><Invitation/></span> }
   </div>
 }
 
-view Total(cell: Cell, axis: Axis, lean: Sign) {
-  live sum = total(game.position.layout, cell, axis)
-  live is_met = sign(@sum) == lean
+view Total(sum: LineSum) {
+  (cell, axis) = (sum.cell, sum.axis)
 
-  <p class="total-{axis.name}" class.met={@is_met}>
-    <span>"{capitalized(cell.line(axis).name())}: "<b>{describe_force(axis, @sum)}</b></span>
-    <span role="img" aria-label={if @is_met { "agrees" } else { "doesn't agree" }}>
-      <Icon name={if @is_met { icons.check } else { icons.x }}/>
+  <p class="total-{axis.name}" class.met={sum.is_met}>
+    <span>"{capitalized(cell.line(axis).name())}: "<b>{describe_force(axis, sum.amount)}</b></span>
+    <span role="img" aria-label={if sum.is_met { "agrees" } else { "doesn't agree" }}>
+      <Icon name={if sum.is_met { icons.check } else { icons.x }}/>
     </span>
   </p>
 }

@@ -3,6 +3,8 @@ import ./grid { Axis }
 import ./physics { Needle, Piece, Pole }
 import ./position { Refusal }
 
+pub const no_pole_under_compass = "There's never a pole under a compass."
+
 pub fn heading(axis: Axis, amount: Int) -> Str { direction(axis, amount > 0).0 }
 
 pub fn arrow(axis: Axis, amount: Int) -> Str { direction(axis, amount > 0).1 }
@@ -32,7 +34,7 @@ pub fn describe_note(pole: Pole) -> Text { "not {pole.name}" }
 
 pub fn describe_refusal(refusal: Refusal, piece: Piece) -> Text {
   match refusal {
-    :compass => "There's never a pole under a compass."
+    :compass => no_pole_under_compass
     :beside(other) =>
       "Like poles never share a side, and there's a {noun(piece)} at {other.name()}."
     :none_left => "You've placed every {noun(piece)}. Take one back first."
