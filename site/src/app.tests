@@ -1,7 +1,30 @@
 import test_tabs { css, open_tab }
-import ./player { open_puzzle }
+import ./player { drawn, label, open_puzzle, place }
 
 with test_tabs
+
+test "Lesson 1 goes as README.md shows it" {
+  tab = open_tab("/")
+  for (cell, way) in [("A1", "left"), ("C1", "right"), ("A3", "right"), ("C3", "left")] {
+    expect label(tab, cell) == "{cell}, needle points {way}"
+  }
+
+  tab.click(css("#cell-A1"))
+  expect tab.is_visible("The needle at A1 points left")
+    and tab.is_visible("Row 1 must turn it left")
+  place(tab, "north", "B1")
+  expect tab.texts(css(".sum-across .total b")) == ["2 left ✓"]
+  expect tab.count(css("#cell-A1 .seal, #cell-C1 .seal")) == 2
+  tab.click("Hint")
+  expect tab.is_visible(
+    "The needle at A3 needs a force of at least 1 to the right. What could supply it?"
+  )
+  tab.click("Show me")
+  expect tab.is_visible("B3 must be a south pole")
+  place(tab, "south", "B3")
+  expect drawn(tab) == "oNo ... oSo" and tab.count(css(".filings")) == 1
+  expect tab.is_visible("Every needle agrees")
+}
 
 test "a puzzle says how many poles it hides" {
   expect open_puzzle("steady-1").texts(css(".goal b")) == ["Find 3 north and 3 south poles."]
