@@ -152,9 +152,9 @@ Working out a hint and Put it right are proved to finish without crashing, and b
 call that the marks belong to the puzzle. The rest is proved of any answer that's given.
 
 - **Needles and puzzles.** The forces and needles follow rules 2 and 3, and a needle's list of
-  forces has each of its poles once and adds up to its totals. It agrees exactly when your poles
-  give both totals the right signs, and a table is solved exactly when rule 4 says. Every puzzle has
-  one solution, which the hints' kinds of argument reach without guessing.
+  forces has each of its poles once and adds up to its totals. A needle agrees exactly when your
+  poles give both totals the right signs, and a table is solved exactly when rule 4 says. Every
+  puzzle has one solution, which the hints' kinds of argument reach without guessing.
 - **Marks and notes.** Your marks never break rule 1. A mark is refused exactly when it would, or is
   on a compass, and the reason given is true. A mark or a note changes only its own cell, and notes
   follow rule 8, apart from its last sentence.
