@@ -1,4 +1,5 @@
 import random
+import test_tabs
 import ./player { drawn, open_puzzle, place, symbol }
 
 with test_tabs

@@ -1,7 +1,10 @@
 // A save that's damaged or wiped, before the page opens or while tabs are open.
 import random
 import test_tabs { BrowserTab, css, open_blank_tab, open_tab, wait }
-import ./player { drawn, is_warning, open_puzzle, open_with_save, place, read_and_dismiss_toasts, read_save, read_save_text, symbol, write_save_text }
+import ./player {
+  drawn, is_warning, open_puzzle, open_with_save, place, read_and_dismiss_toasts, read_save,
+  read_save_text, symbol, write_save_text,
+}
 import ./sketches { saved_letters }
 
 with test_tabs

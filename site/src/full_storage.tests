@@ -1,7 +1,10 @@
 // A tab whose saves fail, and what it saves once there's room.
 import random
 import test_tabs { BrowserTab, css, open_tab, wait }
-import ./player { drawn, is_warning, open_puzzle, pencil, place, read_and_dismiss_toasts, read_save, save_elsewhere, symbol, write_save_text }
+import ./player {
+  drawn, is_warning, open_puzzle, pencil, place, read_and_dismiss_toasts, read_save, save_elsewhere,
+  symbol, write_save_text,
+}
 import ./sketches { saved_letters }
 
 with test_tabs

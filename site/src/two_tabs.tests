@@ -1,7 +1,10 @@
 // Tabs that play at the same time, on a save that's working.
 import random
 import test_tabs { css }
-import ./player { drawn, open_puzzle, pencil, place, read_save, read_save_text, save_elsewhere, write_save, write_save_text }
+import ./player {
+  drawn, open_puzzle, pencil, place, read_save, read_save_text, save_elsewhere, write_save,
+  write_save_text,
+}
 
 with test_tabs
 
