@@ -28,12 +28,14 @@ pub view PuzzleHeading() {
 
   <div class="heading">
     <h2>{game.id.title()}</h2>
-    if game.progress.has_solved(game.id) {
+    if game.save.progress.has_solved(game.id) {
       <span class="done" role="img" aria-label="You've solved this one">
         <Icon name={icons.circle_check}/>
       </span>
     }
-    <small class="tally">"{game.progress.solved_count(game.id.level)} solved at this level"</small>
+    <small class="tally">
+      "{game.save.progress.solved_count(game.id.level)} solved at this level"
+    </small>
     <ArrowButton label="Previous puzzle" to={game.id.previous()} on.go={game.open(value)}>
       <Icon name={icons.chevron_left}/>
     </ArrowButton>

@@ -12,12 +12,13 @@ import ./progress { SavedMarks }
 import ./saving { shared_save }
 
 pub live save = shared_save(on.outside_change: catch_up())
-pub live progress = @save.progress
 
-pub var id = PuzzleId.parse(router.query("puzzle") else "") else places.latest(@progress.recent)
+pub var id =
+  PuzzleId.parse(router.query("puzzle") else "") else places.latest(@save.progress.recent)
+
 pub live puzzle = @id.puzzle()
-pub live next_id = places.after(@progress.recent, @id)
-var marks = @progress.saved_marks(@id, @puzzle.clues)
+pub live next_id = places.after(@save.progress.recent, @id)
+var marks = @save.progress.saved_marks(@id, @puzzle.clues)
 pub live position = @marks.position
 pub live is_solved = @position.is_solved()
 
@@ -26,7 +27,7 @@ pub var inspected: Cell? = none
 
 // The marks belong to the open puzzle, and are those that a player would come back to.
 tested claim @position.clues == @puzzle.clues
-tested claim @marks == @progress.saved_marks(@id, @puzzle.clues)
+tested claim @marks == @save.progress.saved_marks(@id, @puzzle.clues)
 
 var history = lasting_history(@marks)
 pub live can_undo = @history.can_undo()
@@ -48,7 +49,7 @@ pub fn open(chosen: PuzzleId) {
 // These two sync first, since a place that's out of date would replace another tab's.
 pub fn open_level(level: Level) {
   @save.sync()
-  open(places.latest_at(@progress.recent, level))
+  open(places.latest_at(@save.progress.recent, level))
 }
 
 pub fn open_next() {
@@ -75,11 +76,11 @@ task remember_place {
 
 // Another tab may have made a move in the same puzzle.
 fn catch_up() {
-  if @progress.saved_marks(@id, @puzzle.clues) != @marks { restore_marks() }
+  if @save.progress.saved_marks(@id, @puzzle.clues) != @marks { restore_marks() }
 }
 
 fn restore_marks() {
-  @marks = @progress.saved_marks(@id, @puzzle.clues)
+  @marks = @save.progress.saved_marks(@id, @puzzle.clues)
   @history = lasting_history(@marks)
   hinting.close()
 }
